@@ -1,0 +1,16 @@
+# Notes
+
+## Open questions about the spec
+- **What does it mean to block?** The processes are simulated, so the table parks the simulated thread, and tells the caller's scheduler when to run it again.
+- **May the first process exit?** No. Later orphans would have nowhere to go, so that's refused.
+- **Who counts as an ancestor?** Only the chain of current parents, as on Linux. Once a process has been adopted, the ancestors that it skipped can't get its orphans, even if they volunteer later.
+- **Does a thread leave a zombie?** No. Only a process has an exit status and children, and any of its threads may wait for them.
+
+## Rules that must always hold
+1. An exit status is collected at most once, and only by the child's current parent.
+2. No exit status is lost: a finished process stays a zombie, with its status, until it's collected.
+3. An orphan goes to its nearest living volunteer ancestor, or else to the first process.
+4. An old handle never reaches a newer process or thread with the same number.
+5. No thread is left asleep once its wait has an answer.
+6. The table never grows and never leaks an entry, and collecting a child never scans it.
+7. A call that's refused changes nothing.
