@@ -1,0 +1,87 @@
+test "a zombie keeps its status until its parent collects it, once" {
+  var table = Table.new(4)
+  first = table.first_process()
+  child = table.spawn(first)
+  expect table.try_wait(first, :child(child)) is none and table.try_wait(first, :any_child) is none
+
+  table.exit(child, -7)
+  expect table.state(child) == :zombie and table.zombies(first) == [child]
+  expect table.exit(child, 0) fails :has_exited
+  expect table.spawn(child) fails :has_exited
+
+  expect table.try_wait(first, :child(child)) == Exit { child, status: -7 }
+  expect table.state(child) is none and table.size == 1
+  expect table.try_wait(first, :child(child)) fails :no_such_child
+  expect table.try_wait(first, :any_child) fails :no_such_child
+}
+
+test "only the parent can collect a child" {
+  var table = Table.new(4)
+  first = table.first_process()
+  parent = table.spawn(first)
+  sibling = table.spawn(first)
+  child = table.spawn(parent)
+  table.exit(child, 1)
+  expect table.try_wait(each(first, sibling), :child(child)) fails :no_such_child
+  expect table.try_wait(parent, :child(parent)) fails :no_such_child
+  expect table.try_wait(parent, :child(child)) == Exit { child, status: 1 }
+}
+
+test "any child means the one that exited first" {
+  var table = Table.new(4)
+  first = table.first_process()
+  older = table.spawn(first)
+  younger = table.spawn(first)
+  table.exit(younger, 2)
+  table.exit(older, 1)
+  expect table.try_wait(first, :any_child) == Exit { child: younger, status: 2 }
+  expect table.try_wait(first, :any_child) == Exit { child: older, status: 1 }
+}
+
+test "an old handle doesn't reach the process that reuses its number" {
+  var table = Table.new(2)
+  first = table.first_process()
+  earlier = table.spawn(first)
+  table.exit(earlier, 0)
+  _ = table.try_wait(first, :any_child)
+  later = table.spawn(first)
+  expect later.number == earlier.number and table.find(later.number) == later
+
+  expect table.exit(earlier, 9) fails :no_such_process
+  expect table.spawn(earlier) fails :no_such_process
+  expect table.state(later) == :living and table.parent(earlier) is none
+  table.exit(later, 1)
+  expect table.try_wait(first, :child(earlier)) fails :no_such_child
+}
+
+test "a zombie takes up an entry until it's collected" {
+  var table = Table.new(2)
+  first = table.first_process()
+  table.exit(table.spawn(first), 0)
+  expect table.spawn(first) fails :full
+  _ = table.try_wait(first, :any_child)
+  expect table.spawn(first).number == 2 and table.capacity() == 2
+}
+
+test "the smallest table holds just the first process, which can't exit" {
+  var table = Table.new(1)
+  first = table.first_process()
+  expect first.number == 1 and table.parent(first) is none
+  expect table.spawn(first) fails :full
+  expect table.exit(first, 0) fails :first_process
+  expect table.find(each(Int.min_value(), -1, 0, 2, 1 << 32, Int.max_value())) is none
+}
+
+test "the first process adopts orphans, including zombies" {
+  var table = Table.new(5)
+  first = table.first_process()
+  grandparent = table.spawn(first)
+  parent = table.spawn(grandparent)
+  living = table.spawn(parent)
+  finished = table.spawn(parent)
+  table.exit(finished, 3)
+  table.exit(parent, 0)
+  expect table.parent(living) == first and table.children(first) == [grandparent, living]
+  expect table.try_wait(parent, :child(finished)) fails :has_exited
+  expect table.try_wait(first, :any_child) == Exit { child: finished, status: 3 }
+}
