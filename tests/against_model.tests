@@ -1,0 +1,117 @@
+// Makes the same calls on the real table and on the model, and compares all that a caller can see.
+import proctable { Exit, Process, Refusal, Status, Table, Target }
+import random
+import ./model { Id, Model }
+
+// A pick chooses among all the handles that have been returned, including stale ones.
+type Pick = u16
+
+type Step = spawn(Pick) | exit(Pick) | try_wait(Pick, Pick?)
+
+// `processes` has the real handle for each of the model's ids.
+type Pair { table: Table, model: Model, processes: List<Process> }
+
+fn Pair.new(capacity: Int) -> Pair {
+  table = Table.new(capacity)
+  Pair { processes: [table.first_process()], table, model: Model { capacity } }
+}
+
+fn Pair.process_id(self, pick: Pick) -> Id { Int(pick) % @processes.size }
+
+fn Pair.target(self, child: Id?) -> Target {
+  if child is some(id) { :child(@processes[id]) } else { :any_child }
+}
+
+fn Pair.handles(self, ids: [Id]) -> List<Process> { ids.map(id => @processes[id]) }
+
+fn refusal_of(call: fn() fails Refusal) -> Refusal? {
+  call() catch refusal { return refusal }
+  none
+}
+
+// Returns whether the step was accepted.
+fn Pair.run(edit self, step: Step) -> Bool {
+  before = copy @table
+  status = Status(@model.time)  // Every exit gets its own status.
+  var real: Refusal? = none, plain: Refusal? = none
+  match step {
+    :spawn(pick) => {
+      id = @process_id(pick)
+      plain = refusal_of(() => @model.spawn(id))
+      real = refusal_of(() => {
+        child = @table.spawn(@processes[id])
+        expect not @processes.has(child)
+        @processes.push(child)
+      })
+    }
+    :exit(pick) => {
+      id = @process_id(pick)
+      plain = refusal_of(() => @model.exit(id, status))
+      real = refusal_of(() => @table.exit(@processes[id], status))
+    }
+    :try_wait(pick, child_pick) => {
+      id = @process_id(pick)
+      child = child_pick.map(each => @process_id(each))
+      var expected: Exit? = none, found: Exit? = none
+      plain = refusal_of(() => { expected = @model.try_wait(id, child).map(e => @exit_of(e)) })
+      real = refusal_of(() => { found = @table.try_wait(@processes[id], @target(child)) })
+      expect found == expected
+    }
+  }
+
+  expect real == plain
+  if real is not none { expect @table == before }
+  @expect_agreement()
+  real is none
+}
+
+fn Pair.exit_of(self, collected: (Id, Status)) -> Exit {
+  Exit { child: @processes[collected.0], status: collected.1 }
+}
+
+fn Pair.expect_agreement(self) {
+  expect @table.size == @model.size() and @table.capacity() == @model.capacity
+  for id, record in @model.processes {
+    process = @processes[id]
+    expect @table.state(process) == record.state
+    expect (@table.find(process.number) == process) == (record.state is not none)
+    expect @table.parent(process) == record.parent.map(parent => @processes[parent])
+    expect @table.children(process) == @handles(@model.children(id, :living))
+    expect @table.zombies(process) == @handles(@model.children(id, :zombie))
+  }
+}
+
+type SmallCapacity = Int where 1 <= it <= 8
+
+test "the table agrees with the model" (capacity: SmallCapacity, steps: List<Step>) {
+  var pair = Pair.new(capacity)
+  for step in steps { _ = pair.run(step) }
+}
+
+// Mostly picks a process that's still in the table, and often the newest, which makes deep trees.
+fn Pair.likely_process(self, edit rng: random.Rng) -> Pick {
+  if rng.below(10) == 0 { return Pick(rng.below(@processes.size)) }
+  var present = List<Id>()
+  for id, record in @model.processes {
+    if record.state is not none { present.push(id) }
+  }
+
+  Pick(present[if rng.below(3) == 0 { present.size - 1 } else { rng.below(present.size) }])
+}
+
+fn Pair.likely_step(self, edit rng: random.Rng) -> Step {
+  process = @likely_process(edit rng)
+  parent = Pick(@model.processes[process].parent else 0)
+  match rng.below(8) {
+    0..=3 => :spawn(process)
+    4..=5 => :exit(process)
+    6 => :try_wait(parent, process)
+    else => :try_wait(parent, none)
+  }
+}
+
+test "they agree through long, busy runs, in which numbers are reused often" {
+  var rng = random.new(each(0..20)), pair = Pair.new(each(5, 16)), accepted = 0
+  for _ in 0..400 { accepted += Int(pair.run(pair.likely_step(edit rng))) }
+  expect accepted > 100 and pair.processes.size > 2 * pair.model.capacity
+}

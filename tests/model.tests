@@ -1,0 +1,73 @@
+// A slow, plain process table, written from the spec. It never reuses an id, has no links, and
+// answers each question by looking at every process. It shares only types with the real one.
+import proctable { Refusal, State, Status }
+
+// A position in `processes`. The first process is 0.
+pub type Id = Int
+
+pub data Record {
+  parent: Id?,
+  // This is none once the process has been collected.
+  state: State? = :living,
+  status: Status = 0,
+  // When it was last born, adopted or ended, which gives a parent's children their order.
+  since: Int = 0,
+}
+
+pub data Model { capacity: Int, processes: List<Record> = [Record { parent: none }], time: Int = 0 }
+
+pub fn Model.size(self) -> Int { @processes.count(record => record.state is not none) }
+
+pub fn Model.children(self, parent: Id, state: State) -> List<Id> {
+  var found = List<Id>()
+  for id, record in @processes {
+    if record.parent == parent and record.state == state { found.push(id) }
+  }
+
+  found.sorted_by(id => @processes[id].since)
+}
+
+pub fn Model.spawn(edit self, parent: Id) {
+  @check_living(parent)
+  if @size() == @capacity { fail Refusal.full }
+  @processes.push(Record { parent })
+  @join(@processes.size - 1, parent)
+}
+
+pub fn Model.exit(edit self, id: Id, status: Status) {
+  @check_living(id)
+  parent = @processes[id].parent else fail Refusal.first_process
+  @processes[id].state = :zombie
+  @processes[id].status = status
+  @join(id, parent)
+  for orphan in @children(id, :living) + @children(id, :zombie) { @join(orphan, 0) }
+}
+
+// A target of none means any child.
+pub fn Model.try_wait(edit self, parent: Id, target: Id?) -> (Id, Status)? {
+  @check_living(parent)
+  candidates = @candidates(parent, target)
+  if candidates.is_empty() { fail Refusal.no_such_child }
+  child = candidates[0]
+  if @processes[child].state == :living { return none }
+  @processes[child].state = none
+  @processes[child].parent = none
+  (child, @processes[child].status)
+}
+
+// The children that a wait is for, with the zombies first.
+fn Model.candidates(self, parent: Id, target: Id?) -> List<Id> {
+  all = @children(parent, :zombie) + @children(parent, :living)
+  all.filter(id => target is none or target == id)
+}
+
+fn Model.join(edit self, child: Id, parent: Id) {
+  @time += 1
+  @processes[child].parent = parent
+  @processes[child].since = @time
+}
+
+fn Model.check_living(self, id: Id) {
+  if @processes[id].state is none { fail Refusal.no_such_process }
+  if @processes[id].state == :zombie { fail Refusal.has_exited }
+}
