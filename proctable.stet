@@ -74,7 +74,8 @@ pub fn Table.spawn(edit self, parent: Process) -> Process fails Refusal {
   @process_at(number)
 }
 
-// Ends a process, which becomes a zombie. Its children, both living and zombies, are adopted.
+// Ends a process, which becomes a zombie. Its children, both living and zombies, go to its nearest
+// ancestor that's a volunteer, or else to the first process.
 pub fn Table.exit(edit self, process: Process, status: Status) fails Refusal {
   @check_living(process)
   number = process.number
@@ -85,8 +86,18 @@ pub fn Table.exit(edit self, process: Process, status: Status) fails Refusal {
   @slots[number].status = status
   rings.remove(edit @slots, parent, :children, number)
   rings.push_back(edit @slots, parent, :zombies, number)
-  @hand_over(number, first_number, :children)
-  @hand_over(number, first_number, :zombies)
+  if @has_children(number) {
+    adopter = @find_adopter(parent)
+    @hand_over(number, adopter, :children)
+    @hand_over(number, adopter, :zombies)
+  }
+}
+
+// Offers to adopt the orphans among a process's descendants, or withdraws the offer. Children don't
+// inherit it, and those that have already been adopted stay.
+pub fn Table.set_volunteer(edit self, process: Process, is_volunteer: Bool) fails Refusal {
+  @check_living(process)
+  @slots[process.number].is_volunteer = is_volunteer
 }
 
 // Collects a child that has exited, and frees its entry. Returns none if the target is still
@@ -123,6 +134,10 @@ pub fn Table.parent(self, process: Process) -> Process? {
   @process_at(@slots[process.number].parent)
 }
 
+pub fn Table.is_volunteer(self, process: Process) -> Bool {
+  @state(process) is :living and @slots[process.number].is_volunteer
+}
+
 // Returns a process's living children, in the order that they became its children.
 pub fn Table.children(self, parent: Process) -> List<Process> { @processes_in(parent, :children) }
 
@@ -149,7 +164,7 @@ fn Table.find_zombie(self, parent: Index, target: Target) -> Index? fails Refusa
     :any_child => {
       oldest = rings.first(@slots, parent, :zombies)
       if oldest != nobody { return oldest }
-      if rings.first(@slots, parent, :children) == nobody { fail :no_such_child }
+      if not @has_children(parent) { fail :no_such_child }
       none
     }
     :child(child) => {
@@ -158,6 +173,22 @@ fn Table.find_zombie(self, parent: Index, target: Target) -> Index? fails Refusa
       if state == :zombie { child.number } else { none }
     }
   }
+}
+
+fn Table.has_children(self, parent: Index) -> Bool {
+  rings.first(@slots, parent, :children) != nobody
+    or rings.first(@slots, parent, :zombies) != nobody
+}
+
+// Returns the nearest volunteer from `start` upward, or else the first process. Every ancestor is
+// living, since a process gives up its children as it exits.
+fn Table.find_adopter(self, start: Index) -> Index {
+  var ancestor = start
+  while ancestor != first_number and not @slots[ancestor].is_volunteer {
+    ancestor = @slots[ancestor].parent
+  }
+
+  ancestor
 }
 
 // Moves one ring of orphans to the back of their adopter's.

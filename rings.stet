@@ -21,6 +21,7 @@ pub data Slot {
   kind: Kind = :free,
   parent: Index = nobody,
   status: i32 = 0,
+  is_volunteer: Bool = false,
   // The first member of each Ring that this slot owns.
   heads: [Index; 2] = [nobody; 2],
   // Its neighbors in the ring that it's a member of. A free slot keeps the next free one here.

@@ -6,7 +6,7 @@ import ./model { Id, Model }
 // A pick chooses among all the handles that have been returned, including stale ones.
 type Pick = u16
 
-type Step = spawn(Pick) | exit(Pick) | try_wait(Pick, Pick?)
+type Step = spawn(Pick) | exit(Pick) | try_wait(Pick, Pick?) | set_volunteer(Pick, Bool)
 
 // `processes` has the real handle for each of the model's ids.
 type Pair { table: Table, model: Model, processes: List<Process> }
@@ -57,6 +57,11 @@ fn Pair.run(edit self, step: Step) -> Bool {
       real = refusal_of(() => { found = @table.try_wait(@processes[id], @target(child)) })
       expect found == expected
     }
+    :set_volunteer(pick, is_volunteer) => {
+      id = @process_id(pick)
+      plain = refusal_of(() => @model.set_volunteer(id, is_volunteer))
+      real = refusal_of(() => @table.set_volunteer(@processes[id], is_volunteer))
+    }
   }
 
   expect real == plain
@@ -76,6 +81,7 @@ fn Pair.expect_agreement(self) {
     expect @table.state(process) == record.state
     expect (@table.find(process.number) == process) == (record.state is not none)
     expect @table.parent(process) == record.parent.map(parent => @processes[parent])
+    expect @table.is_volunteer(process) == @model.is_living_volunteer(id)
     expect @table.children(process) == @handles(@model.children(id, :living))
     expect @table.zombies(process) == @handles(@model.children(id, :zombie))
   }
@@ -102,11 +108,12 @@ fn Pair.likely_process(self, edit rng: random.Rng) -> Pick {
 fn Pair.likely_step(self, edit rng: random.Rng) -> Step {
   process = @likely_process(edit rng)
   parent = Pick(@model.processes[process].parent else 0)
-  match rng.below(8) {
+  match rng.below(9) {
     0..=3 => :spawn(process)
     4..=5 => :exit(process)
     6 => :try_wait(parent, process)
-    else => :try_wait(parent, none)
+    7 => :try_wait(parent, none)
+    else => :set_volunteer(process, rng.below(3) > 0)
   }
 }
 

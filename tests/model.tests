@@ -10,6 +10,7 @@ pub data Record {
   // This is none once the process has been collected.
   state: State? = :living,
   status: Status = 0,
+  is_volunteer: Bool = false,
   // When it was last born, adopted or ended, which gives a parent's children their order.
   since: Int = 0,
 }
@@ -40,7 +41,25 @@ pub fn Model.exit(edit self, id: Id, status: Status) {
   @processes[id].state = :zombie
   @processes[id].status = status
   @join(id, parent)
-  for orphan in @children(id, :living) + @children(id, :zombie) { @join(orphan, 0) }
+  for orphan in @children(id, :living) + @children(id, :zombie) {
+    volunteers = @ancestors(orphan).filter(ancestor => @is_living_volunteer(ancestor))
+    @join(orphan, volunteers.first() else 0)
+  }
+}
+
+pub fn Model.set_volunteer(edit self, id: Id, is_volunteer: Bool) {
+  @check_living(id)
+  @processes[id].is_volunteer = is_volunteer
+}
+
+pub fn Model.is_living_volunteer(self, id: Id) -> Bool {
+  @processes[id].state == :living and @processes[id].is_volunteer
+}
+
+// Nearest first.
+fn Model.ancestors(self, id: Id) -> List<Id> {
+  parent = @processes[id].parent else return []
+  [parent] + @ancestors(parent)
 }
 
 // A target of none means any child.
