@@ -1,4 +1,4 @@
-// A fixed-size table of simulated processes, which keeps track of whose child is whose.
+// A fixed-size table of simulated processes and threads, which keeps track of whose child is whose.
 //
 // A process that exits stays as a zombie until its parent collects its status. Its own children
 // are adopted. A handle never reaches a newer process that was given the same number.
@@ -18,6 +18,14 @@ pub type Process { pub readonly number: u32, generation: Int }
 
 Process is Equal
 
+// Refers to one thread, and to nothing once that has ended.
+pub type Thread { pub readonly number: u32, generation: Int }
+
+Thread is Equal
+
+// The thread that a process starts with. It shares the process's number and its entry.
+pub fn Process.main_thread(self) -> Thread { Thread { number: @number, generation: @generation } }
+
 // What a parent collects.
 pub data Exit { child: Process, status: Status }
 
@@ -27,13 +35,20 @@ pub type Target = any_child | child(Process)
 pub type State = living | zombie
 
 // Why a call was refused. A call that fails leaves the table as it was.
-pub type Refusal = full | no_such_process | has_exited | first_process | no_such_child
+pub type Refusal =
+  | full
+  | no_such_process
+  | no_such_thread
+  | has_exited
+  | first_process
+  | no_such_child
 
 Refusal is Shown {
   fn text(self) -> Text {
     match self {
       :full => "the process table is full"
       :no_such_process => "there is no such process"
+      :no_such_thread => "there is no such thread"
       :has_exited => "the process has already exited"
       :first_process => "the first process can't exit"
       :no_such_child => "the process has no such child"
@@ -47,14 +62,14 @@ pub type Table {
   slots: List<Slot>,
   // The free slots form a stack, so a new process gets memory that's likely to be in the cache.
   first_free: Index,
-  // How many entries are in use, counting zombies.
+  // How many entries are in use, counting zombies and every thread but the main ones.
   pub readonly size: Size,
 }
 
 // Returns a table that holds only the first process. All of its memory is allocated here.
 pub fn Table.new(capacity: Capacity) -> Table {
   var table = Table { slots: List.filled(capacity + 1, Slot {}), first_free: nobody, size: 1 }
-  table.slots[first_number].kind = :living
+  table.slots[first_number] = Slot { kind: :living, activity: :running }
   for number in reverse first_number + 1..=capacity { table.add_free(u32(number)) }
   table
 }
@@ -67,20 +82,27 @@ pub fn Table.first_process(self) -> Process { @process_at(first_number) }
 // Creates a child of a living process.
 pub fn Table.spawn(edit self, parent: Process) -> Process fails Refusal {
   @check_living(parent)
-  number = @allocate()
-  @slots[number].kind = :living
-  @slots[number].parent = parent.number
-  rings.push_back(edit @slots, parent.number, :children, number)
-  @process_at(number)
+  @process_at(@allocate(:living, parent.number, :children))
 }
 
-// Ends a process, which becomes a zombie. Its children, both living and zombies, go to its nearest
-// ancestor that's a volunteer, or else to the first process.
+// Adds a thread to a living process. It takes an entry and a number, as a process does.
+pub fn Table.spawn_thread(edit self, process: Process) -> Thread fails Refusal {
+  @check_living(process)
+  @thread_at(@allocate(:extra_thread, process.number, :extra_threads))
+}
+
+// Ends a process and all of its threads, and makes it a zombie. Its children, both living and
+// zombies, go to its nearest ancestor that's a volunteer, or else to the first process.
 pub fn Table.exit(edit self, process: Process, status: Status) fails Refusal {
   @check_living(process)
   number = process.number
   if number == first_number { fail :first_process }
 
+  while rings.first(@slots, number, :extra_threads) != nobody {
+    @end_thread(rings.first(@slots, number, :extra_threads))
+  }
+
+  @end_thread(number)
   parent = @slots[number].parent
   @slots[number].kind = :zombie
   @slots[number].status = status
@@ -91,6 +113,13 @@ pub fn Table.exit(edit self, process: Process, status: Status) fails Refusal {
     @hand_over(number, adopter, :children)
     @hand_over(number, adopter, :zombies)
   }
+}
+
+// Ends one thread, which leaves no zombie. If it's the last in its process, that exits with this
+// status. Otherwise the status isn't kept.
+pub fn Table.exit_thread(edit self, thread: Thread, status: Status) fails Refusal {
+  process = @process_of(thread) else fail :no_such_thread
+  if @has_one_thread(process.number) { @exit(process, status) } else { @end_thread(thread.number) }
 }
 
 // Offers to adopt the orphans among a process's descendants, or withdraws the offer. Children don't
@@ -118,7 +147,7 @@ pub fn Table.state(self, process: Process) -> State? {
   match slot.kind {
     :living => :living
     :zombie => :zombie
-    :free => none
+    :free | :extra_thread => none
   }
 }
 
@@ -144,6 +173,26 @@ pub fn Table.children(self, parent: Process) -> List<Process> { @processes_in(pa
 // Returns a process's zombie children, in the order that :any_child would collect them.
 pub fn Table.zombies(self, parent: Process) -> List<Process> { @processes_in(parent, :zombies) }
 
+// Returns the thread that has this number now.
+pub fn Table.find_thread(self, number: Int) -> Thread? {
+  slot = try @slots.get(number)
+  if slot.activity is :absent { none } else { @thread_at(u32(number)) }
+}
+
+// Returns none once the thread has ended.
+pub fn Table.process_of(self, thread: Thread) -> Process? {
+  slot = try @slots.get(thread.number)
+  if slot.generation != thread.generation or slot.activity is :absent { return none }
+  @process_at(if slot.kind is :extra_thread { slot.parent } else { thread.number })
+}
+
+// Returns a process's threads, oldest first.
+pub fn Table.threads(self, process: Process) -> List<Thread> {
+  if @state(process) is not :living { return [] }
+  numbers = [process.number] + rings.members(@slots, process.number, :extra_threads)
+  numbers.filter_map(number => @find_thread(number))
+}
+
 fn Table.processes_in(self, parent: Process, ring: rings.Ring) -> List<Process> {
   if @state(parent) is not :living { return [] }
   rings.members(@slots, parent.number, ring).map(number => @process_at(number))
@@ -151,6 +200,10 @@ fn Table.processes_in(self, parent: Process, ring: rings.Ring) -> List<Process> 
 
 fn Table.process_at(self, number: Index) -> Process {
   Process { number, generation: @slots[number].generation }
+}
+
+fn Table.thread_at(self, number: Index) -> Thread {
+  Thread { number, generation: @slots[number].generation }
 }
 
 fn Table.check_living(self, process: Process) fails Refusal {
@@ -172,6 +225,20 @@ fn Table.find_zombie(self, parent: Index, target: Target) -> Index? fails Refusa
       if @slots[child.number].parent != parent { fail :no_such_child }
       if state == :zombie { child.number } else { none }
     }
+  }
+}
+
+fn Table.has_one_thread(self, process: Index) -> Bool {
+  extra = rings.first(@slots, process, :extra_threads)
+  extra == nobody or (@slots[process].activity is :absent and @slots[extra].link.next == extra)
+}
+
+// Ends the thread in a slot, if there is one, and leaves its process living.
+fn Table.end_thread(edit self, number: Index) {
+  @slots[number].activity = :absent
+  if @slots[number].kind is :extra_thread {
+    rings.remove(edit @slots, @slots[number].parent, :extra_threads, number)
+    @release(number)
   }
 }
 
@@ -199,11 +266,17 @@ inline fn Table.hand_over(edit self, from: Index, adopter: Index, ring: rings.Ri
   }
 }
 
-fn Table.allocate(edit self) -> Index fails Refusal {
+// Takes a free slot, starts a thread in it, and adds it to one of its parent's rings.
+inline fn Table.allocate(edit self, kind: rings.Kind, parent: Index, ring: rings.Ring) -> Index
+    fails Refusal {
   number = @first_free
   if number == nobody { fail :full }
   @first_free = @slots[number].link.next
   @size += 1
+  @slots[number].kind = kind
+  @slots[number].activity = :running
+  @slots[number].parent = parent
+  rings.push_back(edit @slots, parent, ring, number)
   number
 }
 

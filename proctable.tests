@@ -133,3 +133,44 @@ test "a volunteer's offer passes to neither its child nor the next holder of its
   later = table.spawn(first)
   expect later.number == volunteer.number and not table.is_volunteer(later)
 }
+
+test "a process lives until its last thread ends, and takes that one's status" {
+  var table = Table.new(4)
+  first = table.first_process()
+  process = table.spawn(first)
+  helper = table.spawn_thread(process)
+  child = table.spawn(process)
+  expect table.threads(process) == [process.main_thread(), helper]
+
+  table.exit_thread(process.main_thread(), 1)
+  expect table.exit_thread(process.main_thread(), 1) fails :no_such_thread
+  expect table.state(process) == :living and table.parent(child) == process
+
+  table.exit_thread(helper, 2)
+  expect table.try_wait(first, :any_child) == Exit { child: process, status: 2 }
+}
+
+test "an exit frees every thread's entry, and their handles don't reach the next holders" {
+  var table = Table.new(3)
+  first = table.first_process()
+  process = table.spawn(first)
+  helper = table.spawn_thread(process)
+  expect table.spawn_thread(process) fails :full
+  expect table.find(helper.number) is none and table.find_thread(helper.number) == helper
+
+  table.exit(process, 0)
+  later = table.spawn(first)
+  expect later.number == helper.number
+  expect table.exit_thread(helper, 0) fails :no_such_thread
+  expect table.threads(later) == [later.main_thread()] and table.threads(process) == []
+}
+
+test "the first process keeps its last thread, and a thread isn't a child" {
+  var table = Table.new(2)
+  first = table.first_process()
+  helper = table.spawn_thread(first)
+  expect table.try_wait(first, :any_child) fails :no_such_child
+  table.exit_thread(first.main_thread(), 0)
+  expect table.exit_thread(helper, 0) fails :first_process
+  expect table.threads(first) == [helper]
+}

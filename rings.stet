@@ -7,11 +7,16 @@ pub type Index = u32
 // Slot 0 is never handed out, so that 0 can mean "no slot".
 pub const nobody: Index = 0
 
-pub type Kind = free | living | zombie
+// A process's main thread shares its slot. Each of its other threads has a slot of its own.
+pub type Kind = free | living | zombie | extra_thread
+
+// What the thread in a slot is doing. A living process's slot has none if its main thread has
+// ended.
+pub type Activity = absent | running
 
 // The lists that a slot can own. Each is circular and doubly linked, so adding at the back and
 // removing from anywhere take constant time.
-pub type Ring = children | zombies
+pub type Ring = children | zombies | extra_threads
 
 pub data Link { previous: Index = nobody, next: Index = nobody }
 
@@ -19,11 +24,13 @@ pub data Slot {
   // How often this slot has been released. With 63 bits, it can't run out in centuries.
   generation: Int = 0,
   kind: Kind = :free,
+  activity: Activity = :absent,
+  // A process's parent, or the process that an extra thread belongs to.
   parent: Index = nobody,
   status: i32 = 0,
   is_volunteer: Bool = false,
   // The first member of each Ring that this slot owns.
-  heads: [Index; 2] = [nobody; 2],
+  heads: [Index; 3] = [nobody; 3],
   // Its neighbors in the ring that it's a member of. A free slot keeps the next free one here.
   link: Link = Link {},
 }

@@ -1,22 +1,31 @@
 // Makes the same calls on the real table and on the model, and compares all that a caller can see.
-import proctable { Exit, Process, Refusal, Status, Table, Target }
+import proctable { Exit, Process, Refusal, Status, Table, Target, Thread }
 import random
 import ./model { Id, Model }
 
 // A pick chooses among all the handles that have been returned, including stale ones.
 type Pick = u16
 
-type Step = spawn(Pick) | exit(Pick) | try_wait(Pick, Pick?) | set_volunteer(Pick, Bool)
+type Step =
+  | spawn(Pick)
+  | exit(Pick)
+  | try_wait(Pick, Pick?)
+  | set_volunteer(Pick, Bool)
+  | spawn_thread(Pick)
+  | exit_thread(Pick)
 
-// `processes` has the real handle for each of the model's ids.
-type Pair { table: Table, model: Model, processes: List<Process> }
+// `processes` and `threads` have the real handle for each of the model's ids.
+type Pair { table: Table, model: Model, processes: List<Process>, threads: List<Thread> }
 
 fn Pair.new(capacity: Int) -> Pair {
   table = Table.new(capacity)
-  Pair { processes: [table.first_process()], table, model: Model { capacity } }
+  first = table.first_process()
+  Pair { table, model: Model { capacity }, processes: [first], threads: [first.main_thread()] }
 }
 
 fn Pair.process_id(self, pick: Pick) -> Id { Int(pick) % @processes.size }
+
+fn Pair.thread_id(self, pick: Pick) -> Id { Int(pick) % @threads.size }
 
 fn Pair.target(self, child: Id?) -> Target {
   if child is some(id) { :child(@processes[id]) } else { :any_child }
@@ -40,9 +49,24 @@ fn Pair.run(edit self, step: Step) -> Bool {
       plain = refusal_of(() => @model.spawn(id))
       real = refusal_of(() => {
         child = @table.spawn(@processes[id])
-        expect not @processes.has(child)
+        expect not @processes.has(child) and not @threads.has(child.main_thread())
         @processes.push(child)
+        @threads.push(child.main_thread())
       })
+    }
+    :spawn_thread(pick) => {
+      id = @process_id(pick)
+      plain = refusal_of(() => @model.spawn_thread(id))
+      real = refusal_of(() => {
+        thread = @table.spawn_thread(@processes[id])
+        expect not @threads.has(thread)
+        @threads.push(thread)
+      })
+    }
+    :exit_thread(pick) => {
+      id = @thread_id(pick)
+      plain = refusal_of(() => @model.exit_thread(id, status))
+      real = refusal_of(() => @table.exit_thread(@threads[id], status))
     }
     :exit(pick) => {
       id = @process_id(pick)
@@ -84,6 +108,14 @@ fn Pair.expect_agreement(self) {
     expect @table.is_volunteer(process) == @model.is_living_volunteer(id)
     expect @table.children(process) == @handles(@model.children(id, :living))
     expect @table.zombies(process) == @handles(@model.children(id, :zombie))
+    expect @table.threads(process) == @model.threads_of(id).map(thread => @threads[thread])
+  }
+
+  for id, record in @model.threads {
+    thread = @threads[id]
+    expect @table.process_of(thread)
+      == if record.has_ended { none } else { some(@processes[record.process]) }
+    expect (@table.find_thread(thread.number) == thread) == not record.has_ended
   }
 }
 
@@ -108,11 +140,14 @@ fn Pair.likely_process(self, edit rng: random.Rng) -> Pick {
 fn Pair.likely_step(self, edit rng: random.Rng) -> Step {
   process = @likely_process(edit rng)
   parent = Pick(@model.processes[process].parent else 0)
-  match rng.below(9) {
+  thread = Pick(rng.choice(@model.threads_of(process)) else rng.below(@threads.size))
+  match rng.below(12) {
     0..=3 => :spawn(process)
     4..=5 => :exit(process)
     6 => :try_wait(parent, process)
     7 => :try_wait(parent, none)
+    8..=9 => :spawn_thread(process)
+    10 => :exit_thread(thread)
     else => :set_volunteer(process, rng.below(3) > 0)
   }
 }

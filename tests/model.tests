@@ -2,7 +2,7 @@
 // answers each question by looking at every process. It shares only types with the real one.
 import proctable { Refusal, State, Status }
 
-// A position in `processes`. The first process is 0.
+// A position in `processes` or in `threads`. The first process and its main thread are 0.
 pub type Id = Int
 
 pub data Record {
@@ -15,9 +15,28 @@ pub data Record {
   since: Int = 0,
 }
 
-pub data Model { capacity: Int, processes: List<Record> = [Record { parent: none }], time: Int = 0 }
+pub data ThreadRecord { process: Id, is_main: Bool, has_ended: Bool = false }
 
-pub fn Model.size(self) -> Int { @processes.count(record => record.state is not none) }
+pub data Model {
+  capacity: Int,
+  processes: List<Record> = [Record { parent: none }],
+  threads: List<ThreadRecord> = [ThreadRecord { process: 0, is_main: true }],
+  time: Int = 0,
+}
+
+pub fn Model.size(self) -> Int {
+  extra_threads = @threads.count(thread => not thread.is_main and not thread.has_ended)
+  @processes.count(record => record.state is not none) + extra_threads
+}
+
+pub fn Model.threads_of(self, process: Id) -> List<Id> {
+  var found = List<Id>()
+  for id, thread in @threads {
+    if thread.process == process and not thread.has_ended { found.push(id) }
+  }
+
+  found
+}
 
 pub fn Model.children(self, parent: Id, state: State) -> List<Id> {
   var found = List<Id>()
@@ -33,6 +52,19 @@ pub fn Model.spawn(edit self, parent: Id) {
   if @size() == @capacity { fail Refusal.full }
   @processes.push(Record { parent })
   @join(@processes.size - 1, parent)
+  @threads.push(ThreadRecord { process: @processes.size - 1, is_main: true })
+}
+
+pub fn Model.spawn_thread(edit self, process: Id) {
+  @check_living(process)
+  if @size() == @capacity { fail Refusal.full }
+  @threads.push(ThreadRecord { process, is_main: false })
+}
+
+pub fn Model.exit_thread(edit self, id: Id, status: Status) {
+  if @threads[id].has_ended { fail Refusal.no_such_thread }
+  process = @threads[id].process
+  if @threads_of(process) == [id] { @exit(process, status) } else { @threads[id].has_ended = true }
 }
 
 pub fn Model.exit(edit self, id: Id, status: Status) {
@@ -40,6 +72,7 @@ pub fn Model.exit(edit self, id: Id, status: Status) {
   parent = @processes[id].parent else fail Refusal.first_process
   @processes[id].state = :zombie
   @processes[id].status = status
+  for thread in @threads_of(id) { @threads[thread].has_ended = true }
   @join(id, parent)
   for orphan in @children(id, :living) + @children(id, :zombie) {
     volunteers = @ancestors(orphan).filter(ancestor => @is_living_volunteer(ancestor))
