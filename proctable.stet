@@ -5,7 +5,7 @@
 
 pub module
 
-import ./rings { Index, Slot, nobody }
+import ./rings { Index, Slot, family, nobody }
 
 // How many entries a table has. The upper limit is the largest 32-bit number.
 pub type Capacity = Int where 1 <= it <= 0xffff_ffff
@@ -32,6 +32,9 @@ pub data Exit { child: Process, status: Status }
 // The children that a wait is for.
 pub type Target = any_child | child(Process)
 
+// How a blocking wait turned out.
+pub type Waited = collected(Exit) | blocked
+
 pub type State = living | zombie
 
 // Why a call was refused. A call that fails leaves the table as it was.
@@ -42,6 +45,7 @@ pub type Refusal =
   | has_exited
   | first_process
   | no_such_child
+  | already_blocked
 
 Refusal is Shown {
   fn text(self) -> Text {
@@ -52,6 +56,7 @@ Refusal is Shown {
       :has_exited => "the process has already exited"
       :first_process => "the first process can't exit"
       :no_such_child => "the process has no such child"
+      :already_blocked => "the thread is already blocked"
     }
   }
 }
@@ -108,8 +113,13 @@ pub fn Table.exit(edit self, process: Process, status: Status) fails Refusal {
   @slots[number].status = status
   rings.remove(edit @slots, parent, :children, number)
   rings.push_back(edit @slots, parent, :zombies, number)
+
+  // Threads that asked for this very child get to run before those that would take any.
+  @wake_all(number, :exit_waiters)
+  @wake_all(parent, :any_waiters)
   if @has_children(number) {
     adopter = @find_adopter(parent)
+    if rings.first(@slots, number, :zombies) != nobody { @wake_all(adopter, :any_waiters) }
     @hand_over(number, adopter, :children)
     @hand_over(number, adopter, :zombies)
   }
@@ -138,6 +148,45 @@ pub fn Table.try_wait(edit self, parent: Process, target: Target) -> Exit? fails
   rings.remove(edit @slots, parent.number, :zombies, number)
   @release(number)
   exit
+}
+
+// Like try_wait for the thread's process, but blocks the thread if the target is still living. Once
+// next_woken has returned the thread, call this again. Nothing is collected in between, so no
+// status is lost if the thread ends first, but another thread of the process may get there before
+// it.
+pub fn Table.wait(edit self, thread: Thread, target: Target) -> Waited fails Refusal {
+  process = @process_of(thread) else fail :no_such_thread
+  if @is_blocked(thread) { fail :already_blocked }
+  if @try_wait(process, target) is some(exit) { return :collected(exit) }
+
+  match target {
+    :any_child => @enqueue(thread.number, :awaiting_any, process.number, :any_waiters)
+    :child(child) => @enqueue(thread.number, :awaiting_one, child.number, :exit_waiters)
+  }
+
+  :blocked
+}
+
+// Unblocks and returns the next thread that should repeat its wait, in the order that they were
+// woken.
+pub fn Table.next_woken(edit self) -> Thread? {
+  number = try rings.pop_front(edit @slots, nobody, :woken)
+  @slots[number].activity = :running
+  @thread_at(number)
+}
+
+// Unblocks a thread without an answer, as a signal or a timeout would. Returns whether it was
+// blocked.
+pub fn Table.cancel_wait(edit self, thread: Thread) -> Bool {
+  if not @is_blocked(thread) { return false }
+  @dequeue(thread.number)
+  @slots[thread.number].activity = :running
+  true
+}
+
+// A thread is blocked until next_woken returns it, its wait is canceled or it ends.
+pub fn Table.is_blocked(self, thread: Thread) -> Bool {
+  @process_of(thread) is not none and @slots[thread.number].activity is not :running
 }
 
 // Returns none once the process has been collected.
@@ -230,15 +279,47 @@ fn Table.find_zombie(self, parent: Index, target: Target) -> Index? fails Refusa
 
 fn Table.has_one_thread(self, process: Index) -> Bool {
   extra = rings.first(@slots, process, :extra_threads)
-  extra == nobody or (@slots[process].activity is :absent and @slots[extra].link.next == extra)
+  extra == nobody
+    or (@slots[process].activity is :absent and @slots[extra].links[family].next == extra)
 }
 
 // Ends the thread in a slot, if there is one, and leaves its process living.
 fn Table.end_thread(edit self, number: Index) {
+  @dequeue(number)
   @slots[number].activity = :absent
   if @slots[number].kind is :extra_thread {
     rings.remove(edit @slots, @slots[number].parent, :extra_threads, number)
     @release(number)
+  }
+}
+
+inline fn Table.enqueue(
+  edit self,
+  thread: Index,
+  activity: rings.Activity,
+  owner: Index,
+  ring: rings.Ring,
+) {
+  @slots[thread].activity = activity
+  @slots[thread].queue_owner = owner
+  rings.push_back(edit @slots, owner, ring, thread)
+}
+
+// Takes a thread out of the ring that it's blocked in, if there is one.
+fn Table.dequeue(edit self, thread: Index) {
+  owner = @slots[thread].queue_owner
+  match @slots[thread].activity {
+    :absent | :running => {}
+    :awaiting_any => rings.remove(edit @slots, owner, :any_waiters, thread)
+    :awaiting_one => rings.remove(edit @slots, owner, :exit_waiters, thread)
+    :woken => rings.remove(edit @slots, owner, :woken, thread)
+  }
+}
+
+// Waking only one waiter would strand the rest if that one ended, or didn't repeat its wait.
+inline fn Table.wake_all(edit self, owner: Index, ring: rings.Ring) {
+  while rings.pop_front(edit @slots, owner, ring) is some(thread) {
+    @enqueue(thread, :woken, nobody, :woken)
   }
 }
 
@@ -271,7 +352,7 @@ inline fn Table.allocate(edit self, kind: rings.Kind, parent: Index, ring: rings
     fails Refusal {
   number = @first_free
   if number == nobody { fail :full }
-  @first_free = @slots[number].link.next
+  @first_free = @slots[number].links[family].next
   @size += 1
   @slots[number].kind = kind
   @slots[number].activity = :running
@@ -288,6 +369,6 @@ fn Table.release(edit self, number: Index) {
 }
 
 fn Table.add_free(edit self, number: Index) {
-  @slots[number].link.next = @first_free
+  @slots[number].links[family].next = @first_free
   @first_free = number
 }

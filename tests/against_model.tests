@@ -13,6 +13,9 @@ type Step =
   | set_volunteer(Pick, Bool)
   | spawn_thread(Pick)
   | exit_thread(Pick)
+  | wait(Pick, Pick?)
+  | next_woken
+  | cancel_wait(Pick)
 
 // `processes` and `threads` have the real handle for each of the model's ids.
 type Pair { table: Table, model: Model, processes: List<Process>, threads: List<Thread> }
@@ -81,6 +84,22 @@ fn Pair.run(edit self, step: Step) -> Bool {
       real = refusal_of(() => { found = @table.try_wait(@processes[id], @target(child)) })
       expect found == expected
     }
+    :wait(pick, child_pick) => {
+      id = @thread_id(pick)
+      child = child_pick.map(each => @process_id(each))
+      var expected: Exit? = none, found: Exit? = none
+      plain = refusal_of(() => { expected = @model.wait(id, child).map(e => @exit_of(e)) })
+      real = refusal_of(() => {
+        if @table.wait(@threads[id], @target(child)) is :collected(exit) { found = exit }
+      })
+
+      expect found == expected
+    }
+    :next_woken => expect @table.next_woken() == @model.next_woken().map(id => @threads[id])
+    :cancel_wait(pick) => {
+      id = @thread_id(pick)
+      expect @table.cancel_wait(@threads[id]) == @model.cancel_wait(id)
+    }
     :set_volunteer(pick, is_volunteer) => {
       id = @process_id(pick)
       plain = refusal_of(() => @model.set_volunteer(id, is_volunteer))
@@ -116,7 +135,14 @@ fn Pair.expect_agreement(self) {
     expect @table.process_of(thread)
       == if record.has_ended { none } else { some(@processes[record.process]) }
     expect (@table.find_thread(thread.number) == thread) == not record.has_ended
+    expect @table.is_blocked(thread) == @model.is_blocked(id)
   }
+
+  // No thread is left asleep once its wait has an answer, whichever call gave it one.
+  expect not @model.asleep.any(wait => @model.has_answer(wait))
+  var drained = copy @table
+  for id in @model.woken { expect drained.next_woken() == @threads[id] }
+  expect drained.next_woken() is none
 }
 
 type SmallCapacity = Int where 1 <= it <= 8
@@ -141,19 +167,23 @@ fn Pair.likely_step(self, edit rng: random.Rng) -> Step {
   process = @likely_process(edit rng)
   parent = Pick(@model.processes[process].parent else 0)
   thread = Pick(rng.choice(@model.threads_of(process)) else rng.below(@threads.size))
-  match rng.below(12) {
+  match rng.below(18) {
     0..=3 => :spawn(process)
     4..=5 => :exit(process)
     6 => :try_wait(parent, process)
     7 => :try_wait(parent, none)
     8..=9 => :spawn_thread(process)
     10 => :exit_thread(thread)
+    11..=12 => :wait(thread, none)
+    13..=14 => :wait(thread, rng.choice(@model.children(process, :living)).map(id => Pick(id)))
+    15 => :next_woken
+    16 => :cancel_wait(thread)
     else => :set_volunteer(process, rng.below(3) > 0)
   }
 }
 
 test "they agree through long, busy runs, in which numbers are reused often" {
   var rng = random.new(each(0..20)), pair = Pair.new(each(5, 16)), accepted = 0
-  for _ in 0..400 { accepted += Int(pair.run(pair.likely_step(edit rng))) }
+  for _ in 0..600 { accepted += Int(pair.run(pair.likely_step(edit rng))) }
   expect accepted > 100 and pair.processes.size > 2 * pair.model.capacity
 }

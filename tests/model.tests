@@ -17,10 +17,15 @@ pub data Record {
 
 pub data ThreadRecord { process: Id, is_main: Bool, has_ended: Bool = false }
 
+// A blocked thread. A target of none means any child.
+pub data Wait { thread: Id, target: Id? }
+
 pub data Model {
   capacity: Int,
   processes: List<Record> = [Record { parent: none }],
   threads: List<ThreadRecord> = [ThreadRecord { process: 0, is_main: true }],
+  asleep: List<Wait> = [],
+  woken: List<Id> = [],
   time: Int = 0,
 }
 
@@ -64,7 +69,7 @@ pub fn Model.spawn_thread(edit self, process: Id) {
 pub fn Model.exit_thread(edit self, id: Id, status: Status) {
   if @threads[id].has_ended { fail Refusal.no_such_thread }
   process = @threads[id].process
-  if @threads_of(process) == [id] { @exit(process, status) } else { @threads[id].has_ended = true }
+  if @threads_of(process) == [id] { @exit(process, status) } else { @end_thread(id) }
 }
 
 pub fn Model.exit(edit self, id: Id, status: Status) {
@@ -72,11 +77,20 @@ pub fn Model.exit(edit self, id: Id, status: Status) {
   parent = @processes[id].parent else fail Refusal.first_process
   @processes[id].state = :zombie
   @processes[id].status = status
-  for thread in @threads_of(id) { @threads[thread].has_ended = true }
+  for thread in @threads_of(id) { @end_thread(thread) }
   @join(id, parent)
   for orphan in @children(id, :living) + @children(id, :zombie) {
     volunteers = @ancestors(orphan).filter(ancestor => @is_living_volunteer(ancestor))
     @join(orphan, volunteers.first() else 0)
+  }
+
+  // Those that named a child come first, and then the parent's threads, and then the adopter's.
+  answered = @asleep.filter(wait => @has_answer(wait))
+  for wait in answered.sorted_by(
+    wait => (wait.target is none, @threads[wait.thread].process != parent)
+  ) {
+    _ = @cancel_wait(wait.thread)
+    @woken.push(wait.thread)
   }
 }
 
@@ -105,6 +119,41 @@ pub fn Model.try_wait(edit self, parent: Id, target: Id?) -> (Id, Status)? {
   @processes[child].state = none
   @processes[child].parent = none
   (child, @processes[child].status)
+}
+
+// Returns none if the thread is now blocked.
+pub fn Model.wait(edit self, thread: Id, target: Id?) -> (Id, Status)? {
+  if @threads[thread].has_ended { fail Refusal.no_such_thread }
+  if @is_blocked(thread) { fail Refusal.already_blocked }
+  collected = @try_wait(@threads[thread].process, target)
+  if collected is none { @asleep.push(Wait { thread, target }) }
+  collected
+}
+
+pub fn Model.next_woken(edit self) -> Id? {
+  if @woken.is_empty() { none } else { @woken.remove(0) }
+}
+
+pub fn Model.cancel_wait(edit self, thread: Id) -> Bool {
+  was_blocked = @is_blocked(thread)
+  @asleep.retain(wait => wait.thread != thread)
+  @woken.retain(other => other != thread)
+  was_blocked
+}
+
+pub fn Model.is_blocked(self, thread: Id) -> Bool {
+  @asleep.any(wait => wait.thread == thread) or @woken.has(thread)
+}
+
+// Whether a wait would collect a child or fail, if it were made now.
+pub fn Model.has_answer(self, wait: Wait) -> Bool {
+  candidates = @candidates(@threads[wait.thread].process, wait.target)
+  candidates.is_empty() or @processes[candidates[0]].state == :zombie
+}
+
+fn Model.end_thread(edit self, thread: Id) {
+  _ = @cancel_wait(thread)
+  @threads[thread].has_ended = true
 }
 
 // The children that a wait is for, with the zombies first.
