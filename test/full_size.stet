@@ -1,0 +1,107 @@
+// Fills a table in several shapes, checks every answer, and prints the time for each entry. A step
+// that scanned the table would take hours at this size. The argument, if any, is the capacity.
+import proctable { Capacity, Exit, Process, Status, Table }
+import random
+
+// This is the most process numbers that Linux allows.
+const default_capacity = 1 << 22
+
+fn check(holds: Bool, what: Str) {
+  if not holds { panic("expected that {what}") }
+}
+
+// Every child exits with a status that's made from its number, so that a mix-up shows.
+fn status_of(process: Process) -> Status { i32.wrap(process.number) }
+
+fn collect_all(edit table: Table, parent: Process, count: Int) {
+  for _ in 0..count {
+    exit = table.try_wait(parent, :any_child) else panic("a zombie is missing")
+    check(exit.status == status_of(exit.child), "each child has its own status")
+  }
+}
+
+fn spawn_children(edit table: Table, parent: Process) -> List<Process> {
+  List.filled_by(table.capacity() - table.size, _ => table.spawn(parent))
+}
+
+fn turnover(edit table: Table) {
+  first = table.first_process()
+  for _ in 1..table.capacity() {
+    child = table.spawn(first)
+    check(table.wait(first.main_thread(), :any_child) == :blocked, "the parent blocks")
+    table.exit(child, status_of(child))
+    check(table.next_woken() == first.main_thread(), "the parent is woken")
+    collect_all(edit table, first, 1)
+  }
+}
+
+fn orphans(edit table: Table) {
+  first = table.first_process()
+  parent = table.spawn(first)
+  children = spawn_children(edit table, parent)
+  table.exit(parent, status_of(parent))
+  for child in children { table.exit(child, status_of(child)) }
+  collect_all(edit table, first, children.size + 1)
+}
+
+fn threads(edit table: Table) {
+  first = table.first_process()
+  process = table.spawn(first)
+  child = table.spawn(process)
+  while table.size < table.capacity() {
+    check(table.wait(table.spawn_thread(process), :child(child)) == :blocked, "each thread blocks")
+  }
+
+  table.exit(child, status_of(child))
+  table.exit(process, status_of(process))
+  check(table.next_woken() is none, "a thread that has ended isn't woken")
+  collect_all(edit table, first, 2)
+}
+
+fn shuffled(edit table: Table) {
+  first = table.first_process()
+  var children = spawn_children(edit table, first), rng = random.new(1)
+  rng.shuffle(edit children)
+  for child in children { table.exit(child, status_of(child)) }
+  rng.shuffle(edit children)
+  for child in children {
+    exit = Exit { child, status: status_of(child) }
+    check(table.try_wait(first, :child(child)) == exit, "the named child is collected")
+  }
+}
+
+fn time<E>(name: Str, capacity: Capacity, work: fn(edit Table) fails E) fails E {
+  var table = Table.new(capacity)
+  start = Clock.monotonic()
+  work(edit table)
+  nanoseconds = (Clock.monotonic() - start).micros() * 1000 / capacity
+  check(table.size == 1, "every entry is freed")
+  Console.print("{"{nanoseconds}".pad_start(5)} ns  {name}")
+}
+
+fn main() -> u8 {
+  wanted = if Env.args() is [argument] { argument.to_int() else 0 } else { default_capacity }
+  capacity = Capacity.of(wanted) else 1
+  if capacity < 4 {
+    Log.line("the capacity has to be a number from 4 to 2^32 - 1")
+    return 2
+  }
+
+  time(
+    "spawn, block, exit, wake and collect one child",
+    capacity,
+    (edit table) => turnover(edit table),
+  )
+  time("orphan a full table, and collect it", capacity, (edit table) => orphans(edit table))
+  time(
+    "block a full table of threads, and kill them",
+    capacity,
+    (edit table) => threads(edit table),
+  )
+  time(
+    "end and collect a full table in random order",
+    capacity,
+    (edit table) => shuffled(edit table),
+  )
+  0
+}
