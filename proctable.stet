@@ -67,6 +67,8 @@ pub type Table {
   slots: List<Slot>,
   // The free slots form a stack, so a new process gets memory that's likely to be in the cache.
   first_free: Index,
+  // Advancing this makes every slot forget its adopter. It starts above a new slot's epoch.
+  epoch: Int = 1,
   // How many entries are in use, counting zombies and every thread but the main ones.
   pub readonly size: Size,
 }
@@ -118,7 +120,8 @@ pub fn Table.exit(edit self, process: Process, status: Status) fails Refusal {
   @wake_all(number, :exit_waiters)
   @wake_all(parent, :any_waiters)
   if @has_children(number) {
-    adopter = @find_adopter(parent)
+    adopter = @find_adopter(number)
+    if @slots[number].is_volunteer { @forget_adopters_below(number) }
     if rings.first(@slots, number, :zombies) != nobody { @wake_all(adopter, :any_waiters) }
     @hand_over(number, adopter, :children)
     @hand_over(number, adopter, :zombies)
@@ -136,6 +139,7 @@ pub fn Table.exit_thread(edit self, thread: Thread, status: Status) fails Refusa
 // inherit it, and those that have already been adopted stay.
 pub fn Table.set_volunteer(edit self, process: Process, is_volunteer: Bool) fails Refusal {
   @check_living(process)
+  if @slots[process.number].is_volunteer != is_volunteer { @forget_adopters_below(process.number) }
   @slots[process.number].is_volunteer = is_volunteer
 }
 
@@ -328,15 +332,39 @@ fn Table.has_children(self, parent: Index) -> Bool {
     or rings.first(@slots, parent, :zombies) != nobody
 }
 
-// Returns the nearest volunteer from `start` upward, or else the first process. Every ancestor is
-// living, since a process gives up its children as it exits.
-fn Table.find_adopter(self, start: Index) -> Index {
-  var ancestor = start
-  while ancestor != first_number and not @slots[ancestor].is_volunteer {
-    ancestor = @slots[ancestor].parent
+// Returns the nearest volunteer above a process, or else the first process. Every ancestor is
+// living, since a process gives up its children as it exits. Those that the search passes remember
+// the answer, or else ending a deep chain from the bottom up would take quadratic time.
+fn Table.find_adopter(edit self, process: Index) -> Index {
+  var top = process
+  while @slots[top].adopter_epoch != @epoch {
+    parent = @slots[top].parent
+    if parent == first_number or @slots[parent].is_volunteer {
+      @remember_adopter(top, parent)
+    } else {
+      top = parent
+    }
   }
 
-  ancestor
+  adopter = @slots[top].adopter
+  var passed = process
+  while passed != top {
+    @remember_adopter(passed, adopter)
+    passed = @slots[passed].parent
+  }
+
+  adopter
+}
+
+fn Table.remember_adopter(edit self, process: Index, adopter: Index) {
+  @slots[process].adopter = adopter
+  @slots[process].adopter_epoch = @epoch
+}
+
+// Call this when a process starts or stops being a living volunteer. Nothing else changes anyone's
+// adopter, since any other exit moves the orphans to the one that they already had.
+fn Table.forget_adopters_below(edit self, process: Index) {
+  if rings.first(@slots, process, :children) != nobody { @epoch += 1 }
 }
 
 // Moves one ring of orphans to the back of their adopter's.

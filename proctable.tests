@@ -231,3 +231,18 @@ test "a canceled wait isn't woken" {
   table.exit(line[1], 0)
   expect table.next_woken() is none and table.state(line[1]) == :zombie
 }
+
+test "an adopter that was found earlier isn't used once the volunteers have changed" {
+  var (table, line) = chain(9)
+  table.set_volunteer(line[1], true)
+  table.exit(line[7], 0)
+  expect table.parent(line[8]) == line[1]
+
+  table.set_volunteer(line[3], true)
+  table.exit(line[6], 0)
+  expect table.parent(line[7]) == line[3]
+
+  if each(true, false) { table.exit(line[3], 0) } else { table.set_volunteer(line[3], false) }
+  table.exit(line[5], 0)
+  expect table.parent(line[6]) == line[1]
+}

@@ -44,6 +44,10 @@ pub data Slot {
   queue_owner: Index = nobody,
   status: i32 = 0,
   is_volunteer: Bool = false,
+  // Who would adopt this process's children. It's only valid if `adopter_epoch` is the table's
+  // epoch.
+  adopter: Index = nobody,
+  adopter_epoch: Int = 0,
   // The first member of each Ring that this slot owns.
   heads: [Index; 5] = [nobody; 5],
   // Its neighbors in the rings that it's in. A free slot's family link has the next free one.

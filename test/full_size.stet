@@ -70,6 +70,17 @@ fn shuffled(edit table: Table) {
   }
 }
 
+// Each exit leaves an orphan whose adopter is at the far end of the chain.
+fn deep_chain(edit table: Table) {
+  var line: List<Process> = [table.first_process()]
+  for i in 1..table.capacity() { line.push(table.spawn(line[i - 1])) }
+  table.set_volunteer(line[1], true)
+  for process in reverse line[2..] { table.exit(process, status_of(process)) }
+  collect_all(edit table, line[1], line.size - 2)
+  table.exit(line[1], status_of(line[1]))
+  collect_all(edit table, line[0], 1)
+}
+
 fn time<E>(name: Str, capacity: Capacity, work: fn(edit Table) fails E) fails E {
   var table = Table.new(capacity)
   start = Clock.monotonic()
@@ -103,5 +114,6 @@ fn main() -> u8 {
     capacity,
     (edit table) => shuffled(edit table),
   )
+  time("end a chain from the bottom up", capacity, (edit table) => deep_chain(edit table))
   0
 }

@@ -187,3 +187,22 @@ test "they agree through long, busy runs, in which numbers are reused often" {
   for _ in 0..600 { accepted += Int(pair.run(pair.likely_step(edit rng))) }
   expect accepted > 100 and pair.processes.size > 2 * pair.model.capacity
 }
+
+// Remembered adopters matter most in a deep tree, which the runs above seldom build.
+test "they agree on every five exits and changes of volunteer in a chain" {
+  set_time_limit(120s)
+  var pair = Pair.new(7)
+  for parent in 0..6 { _ = pair.run(:spawn(Pick(parent))) }
+  explore(pair, 5)
+}
+
+fn explore(pair: Pair, steps_left: Int) {
+  if steps_left == 0 { return }
+  for id in 1..pair.processes.size - 1 {
+    toggle: Step = :set_volunteer(Pick(id), not pair.model.is_living_volunteer(id))
+    for step in [toggle, :exit(Pick(id))] {
+      var next = copy pair
+      if next.run(step) { explore(next, steps_left - 1) }
+    }
+  }
+}
