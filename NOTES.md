@@ -1,7 +1,7 @@
 # Notes
 
 ## Open questions about the spec
-- **What does it mean to block?** The processes are simulated, so the table parks the simulated thread, and tells the caller's scheduler when to run it again.
+- **What does it mean to block?** The processes are simulated, so the table parks the simulated thread, and tells the caller's scheduler when to run it again. For callers that want a real wait, `shared_table` blocks the calling task.
 - **May the first process exit?** No. Later orphans would have nowhere to go, so that's refused.
 - **Who counts as an ancestor?** Only the chain of current parents, as on Linux. Once a process has been adopted, the ancestors that it skipped can't get its orphans, even if they volunteer later.
 - **Does a thread leave a zombie?** No. Only a process has an exit status and children, and any of its threads may wait for them.
