@@ -72,6 +72,8 @@ pub type Table {
   // How many entries are in use, counting zombies and every thread but the main ones.
   pub readonly size: Size,
 }
+  // The array keeps its size, and a handle that has expired stays expired.
+  claim every pub method { only_aged((old self).slots, @slots) }
 
 // Returns a table that holds only the first process. All of its memory is allocated here.
 pub fn Table.new(capacity: Capacity) -> Table {
@@ -88,12 +90,18 @@ pub fn Table.first_process(self) -> Process { @process_at(first_number) }
 
 // Creates a child of a living process.
 pub fn Table.spawn(edit self, parent: Process) -> Process fails Refusal {
+  claim if fails { identical(self, old self) }
+  claim never allocates
+
   @check_living(parent)
   @process_at(@allocate(:living, parent.number, :children))
 }
 
 // Adds a thread to a living process. It takes an entry and a number, as a process does.
 pub fn Table.spawn_thread(edit self, process: Process) -> Thread fails Refusal {
+  claim if fails { identical(self, old self) }
+  claim never allocates
+
   @check_living(process)
   @thread_at(@allocate(:extra_thread, process.number, :extra_threads))
 }
@@ -101,11 +109,16 @@ pub fn Table.spawn_thread(edit self, process: Process) -> Thread fails Refusal {
 // Ends a process and all of its threads, and makes it a zombie. Its children, both living and
 // zombies, go to its nearest ancestor that's a volunteer, or else to the first process.
 pub fn Table.exit(edit self, process: Process, status: Status) fails Refusal {
+  claim if fails { identical(self, old self) }
+  claim never allocates
+
   @check_living(process)
   number = process.number
   if number == first_number { fail :first_process }
 
   while rings.first(@slots, number, :extra_threads) != nobody {
+    invariant only_aged((old self).slots, @slots)
+
     @end_thread(rings.first(@slots, number, :extra_threads))
   }
 
@@ -131,6 +144,9 @@ pub fn Table.exit(edit self, process: Process, status: Status) fails Refusal {
 // Ends one thread, which leaves no zombie. If it's the last in its process, that exits with this
 // status. Otherwise the status isn't kept.
 pub fn Table.exit_thread(edit self, thread: Thread, status: Status) fails Refusal {
+  claim if fails { identical(self, old self) }
+  claim never allocates
+
   process = @process_of(thread) else fail :no_such_thread
   if @has_one_thread(process.number) { @exit(process, status) } else { @end_thread(thread.number) }
 }
@@ -138,6 +154,9 @@ pub fn Table.exit_thread(edit self, thread: Thread, status: Status) fails Refusa
 // Offers to adopt the orphans among a process's descendants, or withdraws the offer. Children don't
 // inherit it, and those that have already been adopted stay.
 pub fn Table.set_volunteer(edit self, process: Process, is_volunteer: Bool) fails Refusal {
+  claim if fails { identical(self, old self) }
+  claim never allocates
+
   @check_living(process)
   if @slots[process.number].is_volunteer != is_volunteer { @forget_adopters_below(process.number) }
   @slots[process.number].is_volunteer = is_volunteer
@@ -146,6 +165,9 @@ pub fn Table.set_volunteer(edit self, process: Process, is_volunteer: Bool) fail
 // Collects a child that has exited, and frees its entry. Returns none if the target is still
 // living. Of several zombies, :any_child takes the one that has been this parent's for longest.
 pub fn Table.try_wait(edit self, parent: Process, target: Target) -> Exit? fails Refusal {
+  claim if fails { identical(self, old self) }
+  claim never allocates
+
   @check_living(parent)
   number = try @find_zombie(parent.number, target)
   exit = Exit { child: @process_at(number), status: @slots[number].status }
@@ -159,6 +181,9 @@ pub fn Table.try_wait(edit self, parent: Process, target: Target) -> Exit? fails
 // status is lost if the thread ends first, but another thread of the process may get there before
 // it.
 pub fn Table.wait(edit self, thread: Thread, target: Target) -> Waited fails Refusal {
+  claim if fails { identical(self, old self) }
+  claim never allocates
+
   process = @process_of(thread) else fail :no_such_thread
   if @is_blocked(thread) { fail :already_blocked }
   if @try_wait(process, target) is some(exit) { return :collected(exit) }
@@ -174,6 +199,8 @@ pub fn Table.wait(edit self, thread: Thread, target: Target) -> Waited fails Ref
 // Unblocks and returns the next thread that should repeat its wait, in the order that they were
 // woken.
 pub fn Table.next_woken(edit self) -> Thread? {
+  claim never allocates
+
   number = try rings.pop_front(edit @slots, nobody, :woken)
   @slots[number].activity = :running
   @thread_at(number)
@@ -182,6 +209,8 @@ pub fn Table.next_woken(edit self) -> Thread? {
 // Unblocks a thread without an answer, as a signal or a timeout would. Returns whether it was
 // blocked.
 pub fn Table.cancel_wait(edit self, thread: Thread) -> Bool {
+  claim never allocates
+
   if not @is_blocked(thread) { return false }
   @dequeue(thread.number)
   @slots[thread.number].activity = :running
@@ -323,6 +352,8 @@ fn Table.dequeue(edit self, thread: Index) {
 // Waking only one waiter would strand the rest if that one ended, or didn't repeat its wait.
 inline fn Table.wake_all(edit self, owner: Index, ring: rings.Ring) {
   while rings.pop_front(edit @slots, owner, ring) is some(thread) {
+    invariant only_aged((old self).slots, @slots)
+
     @enqueue(thread, :woken, nobody, :woken)
   }
 }
@@ -370,6 +401,8 @@ fn Table.forget_adopters_below(edit self, process: Index) {
 // Moves one ring of orphans to the back of their adopter's.
 inline fn Table.hand_over(edit self, from: Index, adopter: Index, ring: rings.Ring) {
   while rings.pop_front(edit @slots, from, ring) is some(orphan) {
+    invariant only_aged((old self).slots, @slots)
+
     @slots[orphan].parent = adopter
     rings.push_back(edit @slots, adopter, ring, orphan)
   }
@@ -399,4 +432,11 @@ fn Table.release(edit self, number: Index) {
 fn Table.add_free(edit self, number: Index) {
   @slots[number].links[family].next = @first_free
   @first_free = number
+}
+
+// The claims are written in terms of these definitions, which are never compiled.
+
+spec fn only_aged(before: [Slot], after: [Slot]) -> Bool {
+  after.size == before.size
+    and every i in 0..before.size { after[i].generation >= before[i].generation }
 }
