@@ -90,6 +90,7 @@ pub fn Table.first_process(self) -> Process { @process_at(first_number) }
 
 // Creates a child of a living process.
 pub fn Table.spawn(edit self, parent: Process) -> Process fails Refusal {
+  claim fails == ((old self).state(parent) is not :living or old @first_free == nobody)
   claim if fails { identical(self, old self) }
   claim never allocates
 
@@ -99,6 +100,7 @@ pub fn Table.spawn(edit self, parent: Process) -> Process fails Refusal {
 
 // Adds a thread to a living process. It takes an entry and a number, as a process does.
 pub fn Table.spawn_thread(edit self, process: Process) -> Thread fails Refusal {
+  claim fails == ((old self).state(process) is not :living or old @first_free == nobody)
   claim if fails { identical(self, old self) }
   claim never allocates
 
@@ -109,6 +111,7 @@ pub fn Table.spawn_thread(edit self, process: Process) -> Thread fails Refusal {
 // Ends a process and all of its threads, and makes it a zombie. Its children, both living and
 // zombies, go to its nearest ancestor that's a volunteer, or else to the first process.
 pub fn Table.exit(edit self, process: Process, status: Status) fails Refusal {
+  claim fails == ((old self).state(process) is not :living or process.number == 1)
   claim if fails { identical(self, old self) }
   claim never allocates
 
@@ -144,6 +147,7 @@ pub fn Table.exit(edit self, process: Process, status: Status) fails Refusal {
 // Ends one thread, which leaves no zombie. If it's the last in its process, that exits with this
 // status. Otherwise the status isn't kept.
 pub fn Table.exit_thread(edit self, thread: Thread, status: Status) fails Refusal {
+  claim if (old self).process_of(thread) is none { fails }
   claim if fails { identical(self, old self) }
   claim never allocates
 
@@ -154,6 +158,7 @@ pub fn Table.exit_thread(edit self, thread: Thread, status: Status) fails Refusa
 // Offers to adopt the orphans among a process's descendants, or withdraws the offer. Children don't
 // inherit it, and those that have already been adopted stay.
 pub fn Table.set_volunteer(edit self, process: Process, is_volunteer: Bool) fails Refusal {
+  claim fails == ((old self).state(process) is not :living)
   claim if fails { identical(self, old self) }
   claim never allocates
 
@@ -165,6 +170,20 @@ pub fn Table.set_volunteer(edit self, process: Process, is_volunteer: Bool) fail
 // Collects a child that has exited, and frees its entry. Returns none if the target is still
 // living. Of several zombies, :any_child takes the one that has been this parent's for longest.
 pub fn Table.try_wait(edit self, parent: Process, target: Target) -> Exit? fails Refusal {
+  claim if (old self).state(parent) is not :living { fails }
+  claim if succeeds and result is some(exit) { @has_just_collected(old self, exit) }
+
+  // A named child can be collected exactly when it's a zombie, and only by its current parent.
+  claim if target is :child(child) { fails == not (old self).is_child(child, parent) }
+
+  claim if succeeds and target is :child(child) {
+    if (old self).state(child) is :zombie {
+      result is some(exit) and exit.child == child
+    } else {
+      result is none
+    }
+  }
+
   claim if fails { identical(self, old self) }
   claim never allocates
 
@@ -181,6 +200,12 @@ pub fn Table.try_wait(edit self, parent: Process, target: Target) -> Exit? fails
 // status is lost if the thread ends first, but another thread of the process may get there before
 // it.
 pub fn Table.wait(edit self, thread: Thread, target: Target) -> Waited fails Refusal {
+  claim if (old self).process_of(thread) is none { fails }
+  claim if succeeds and result is :collected(exit) { @has_just_collected(old self, exit) }
+  claim if succeeds and target is :child(child) {
+    (old self).process_of(thread) is some(process) and (old self).is_child(child, process)
+  }
+
   claim if fails { identical(self, old self) }
   claim never allocates
 
@@ -435,6 +460,23 @@ fn Table.add_free(edit self, number: Index) {
 }
 
 // The claims are written in terms of these definitions, which are never compiled.
+
+// Whether a handle's slot has moved on to a later generation.
+pub spec fn Table.has_expired(self, process: Process) -> Bool {
+  process.number < @slots.size and process.generation < @slots[process.number].generation
+}
+
+// Whether a handle was current before a call and has expired since, so that no later call can
+// collect it again.
+spec fn Table.has_just_collected(self, before: Table, exit: Exit) -> Bool {
+  not before.has_expired(exit.child) and @has_expired(exit.child)
+}
+
+spec fn Table.is_child(self, child: Process, parent: Process) -> Bool {
+  @state(parent) is :living
+    and @state(child) is not none
+    and @slots[child.number].parent == parent.number
+}
 
 spec fn only_aged(before: [Slot], after: [Slot]) -> Bool {
   after.size == before.size

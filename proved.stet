@@ -1,0 +1,51 @@
+// Laws about several calls. This file is only here for its proofs, and users can't import it.
+import ./proctable { Exit, Process, Refusal, Status, Table, Target, Thread }
+
+// Every call that can change a table.
+pub type Call =
+  | spawn(Process)
+  | spawn_thread(Process)
+  | exit(Process, Status)
+  | exit_thread(Thread, Status)
+  | set_volunteer(Process, Bool)
+  | try_wait(Process, Target)
+  | wait(Thread, Target)
+  | next_woken
+  | cancel_wait(Thread)
+
+// Once a child has been collected, no later call collects it again, and its handles find nothing.
+pub fn collected_is_gone_for_good(
+  edit table: Table,
+  first_call: Call,
+  later_calls: [Call],
+) -> Bool {
+  claim result
+
+  exit = make_call(edit table, first_call) else return true
+  for call in later_calls {
+    invariant table.has_expired(exit.child)
+
+    if make_call(edit table, call) is some(again) and again.child == exit.child { return false }
+  }
+
+  table.state(exit.child) is none and table.process_of(exit.child.main_thread()) is none
+}
+
+// Returns what the call collected, if anything.
+fn make_call(edit table: Table, call: Call) -> Exit? {
+  {
+    match call {
+      :spawn(parent) => _ = table.spawn(parent)
+      :spawn_thread(process) => _ = table.spawn_thread(process)
+      :exit(process, status) => table.exit(process, status)
+      :exit_thread(thread, status) => table.exit_thread(thread, status)
+      :set_volunteer(process, is_volunteer) => table.set_volunteer(process, is_volunteer)
+      :try_wait(parent, target) => return table.try_wait(parent, target)
+      :wait(thread, target) => if table.wait(thread, target) is :collected(exit) { return exit }
+      :next_woken => _ = table.next_woken()
+      :cancel_wait(thread) => _ = table.cancel_wait(thread)
+    }
+  } catch _ {}
+
+  none
+}
