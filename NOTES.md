@@ -14,3 +14,14 @@
 5. No thread is left asleep once its wait has an answer.
 6. The table never grows and never leaks an entry, and collecting a child never scans it.
 7. A call that's refused changes nothing.
+
+## Other rules that a user would notice
+- The first process has the number 1. Processes and threads share one range of numbers, up to the capacity, and the number that was freed last is reused first.
+- A status is any signed 32-bit number.
+- A wait for any child takes the zombie that has been that parent's for longest. Adopted zombies join the back of the line.
+- A wait with nothing to wait for fails with `:no_such_child`, and doesn't block in the hope of an adoption.
+- Any caller that holds a process's handle may end it, which is how to simulate a kill.
+- An exit wakes every thread whose wait it answers: first those that named the child, then those that would take any. Nothing is reserved for them, so one may find that another has collected the child.
+- A blocked thread can't start a second wait. If it's ended, `next_woken` doesn't return it.
+- A child doesn't inherit its parent's offer to adopt. A volunteer that withdraws keeps the children that it has adopted.
+- In `shared_table`, a canceled wait collects nothing and unblocks its thread. If a task is stopped outright, as by a panic, its thread stays blocked until the wait has an answer or the thread is ended.
