@@ -45,6 +45,18 @@ test "a blocked task is released when its thread or its process is ended" with P
   )
 }
 
+test "a thread whose wait was canceled can wait again" with Processes = new(2) {
+  first = Processes.first_process()
+  _ = Processes.spawn(first)
+  for _ in 0..2 {
+    expect tasks.limit_waits(
+      1s,
+      () => wait(Processes, first.main_thread(), :any_child),
+    ) fails Canceled {}
+    expect not Processes.is_blocked(first.main_thread())
+  }
+}
+
 test "a wait that meets its deadline either collects the child or leaves it" {
   exits_after = each(999ms, 1s, 1001ms, 5s)
   simulate(only: [], () => with Processes = new(2) {
