@@ -1,4 +1,5 @@
 import cores
+import random
 import sim
 
 shared port Processes = SharedTable
@@ -124,4 +125,135 @@ test "competing cores collect each status exactly once" {
     cores.each(6, player => Collected.add(play(LockedProcesses, family, reapers, player)))
     expect Collected.sorted() == [2, 3, 4, 5] and LockedProcesses.size() == 2
   })
+}
+
+test "a wait for one child passes over the other zombies" with Processes = new(4) {
+  first = Processes.first_process()
+  (early, named, late) = (Processes.spawn(first), Processes.spawn(first), Processes.spawn(first))
+  Processes.exit(early, 1)
+  expect Processes.try_wait(first, :child(named)) is none
+  (exit, _) = tasks.all(
+    () => wait(Processes, first.main_thread(), :child(named)),
+    () => {
+      _ = tasks.sleep(1s)
+      Processes.exit(late, 3)
+      _ = tasks.sleep(1s)
+      expect Processes.is_blocked(first.main_thread())
+      Processes.exit(named, 2)
+    },
+  )
+
+  expect exit == Exit { child: named, status: 2 }
+  expect Processes.try_wait(first, :child(late)) == Exit { child: late, status: 3 }
+  expect Processes.try_wait(first, :any_child) == Exit { child: early, status: 1 }
+}
+
+test "an exit releases the task of every one of its threads" {
+  simulate(only: [], () => with Processes = new(5) {
+    process = Processes.spawn(Processes.first_process())
+    child = Processes.spawn(process)
+    helpers = [Processes.spawn_thread(process), Processes.spawn_thread(process)]
+    threads = [process.main_thread(), helpers[0], helpers[1]]
+    _ = tasks.all(
+      () => tasks.map_index(threads.size, at => {
+        target: Target = if at == 1 { :child(child) } else { :any_child }
+        expect wait(Processes, threads[at], target) fails :no_such_thread
+      }),
+      () => {
+        while not threads.all(thread => Processes.is_blocked(thread)) { _ = tasks.sleep(1s) }
+        Processes.exit(process, 0)
+      },
+    )
+  })
+}
+
+test "a volunteer's task is woken for a zombie that it adopts" with Processes = new(5) {
+  volunteer = Processes.spawn(Processes.first_process())
+  Processes.set_volunteer(volunteer, true)
+  child = Processes.spawn(volunteer)
+  parent = Processes.spawn(child)
+  orphan = Processes.spawn(parent)
+  Processes.exit(orphan, 4)
+  (exit, _) = tasks.all(
+    () => wait(Processes, volunteer.main_thread(), :any_child),
+    () => {
+      _ = tasks.sleep(1s)
+      Processes.exit(parent, 3)
+    },
+  )
+
+  expect exit == Exit { child: orphan, status: 4 } and Processes.children(volunteer) == [child]
+}
+
+// A call is refused in the same way by both tables, or else gets the same answer.
+fn expect_same<T: Equal + Owned>(real: fn() -> T fails Refusal, plain: fn() -> T fails Refusal) {
+  expected = plain() catch refusal {
+    expect real() fails found and found == refusal
+    return
+  }
+
+  expect real() == expected
+}
+
+// Gives up after a second, as `wait_briefly` does at once.
+fn wait_a_second(table: port SharedTable, thread: Thread, target: Target) -> Exit? fails Refusal {
+  tasks.limit_waits(1s, () => some(wait(table, thread, target)) catch Canceled(_) { none })
+}
+
+fn wait_briefly(edit table: Table, thread: Thread, target: Target) -> Exit? fails Refusal {
+  if table.wait(thread, target) is :collected(exit) { return exit }
+  _ = table.cancel_wait(thread)
+  none
+}
+
+test "each call does what the plain table's does" with Processes = new(8) {
+  var rng = random.new(each(0..10)), plain = Table.new(8)
+  var processes: List<Process> = [plain.first_process()]
+  var threads: List<Thread> = [plain.first_process().main_thread()]
+  for step in 0..300 {
+    // Most picks are of whatever has a number now, and the rest may be stale.
+    number = rng.below(9)
+    process = plain.find(number) else processes[rng.below(processes.size)]
+    thread = plain.find_thread(number) else threads[rng.below(threads.size)]
+    parent = plain.parent(process) else process
+    target: Target = if rng.below(3) == 0 { :any_child } else { :child(process) }
+    status = Status(step)
+    is_volunteer = rng.below(3) > 0
+    match rng.below(10) {
+      0..=2 => expect_same(() => Processes.spawn(process), () => plain.spawn(process))
+      3 => expect_same(() => Processes.spawn_thread(process), () => plain.spawn_thread(process))
+      4 => expect_same(() => Processes.exit(process, status), () => plain.exit(process, status))
+      5 => expect_same(
+        () => Processes.exit_thread(thread, status),
+        () => plain.exit_thread(thread, status),
+      )
+      6 => expect_same(
+        () => Processes.try_wait(parent, target),
+        () => plain.try_wait(parent, target),
+      )
+      7 => expect_same(
+        () => wait_a_second(Processes, parent.main_thread(), target),
+        () => wait_briefly(edit plain, parent.main_thread(), target),
+      )
+      else => expect_same(
+        () => Processes.set_volunteer(process, is_volunteer),
+        () => plain.set_volunteer(process, is_volunteer),
+      )
+    }
+
+    expect Processes.size() == plain.size
+    for each_number in 0..=9 {
+      expect Processes.find(each_number) == plain.find(each_number)
+      if plain.find(each_number) is some(found) { processes.push_unique(found) }
+      if plain.find_thread(each_number) is some(found) { threads.push_unique(found) }
+    }
+
+    for known in processes {
+      expect Processes.state(known) == plain.state(known)
+      expect Processes.parent(known) == plain.parent(known)
+      expect Processes.children(known) == plain.children(known)
+    }
+  }
+
+  expect processes.size > plain.capacity()
 }
