@@ -5,7 +5,9 @@
 
 pub module
 
-import ./rings { Index, Slot, family, nobody }
+import ./adopters
+import ./entries { Entries, first_number }
+import ./rings { Index, Slot, nobody }
 
 // How many entries a table has. The upper limit is the largest 32-bit number.
 pub type Capacity = Int where 1 <= it <= 0xffff_ffff
@@ -61,51 +63,46 @@ Refusal is Shown {
   }
 }
 
-const first_number: Index = 1
-
 pub type Table {
-  slots: List<Slot>,
-  // The free slots form a stack, so a new process gets memory that's likely to be in the cache.
-  first_free: Index,
+  entries: Entries,
   // Advancing this makes every slot forget its adopter. It starts above a new slot's epoch.
   epoch: Int = 1,
   // How many entries are in use, counting zombies and every thread but the main ones.
   pub readonly size: Size,
 }
   // The array keeps its size, and a handle that has expired stays expired.
-  claim every pub method { only_aged((old self).slots, @slots) }
+  claim every pub method { only_aged((old self).entries.slots, @entries.slots) }
 
 // Returns a table that holds only the first process. All of its memory is allocated here.
-pub fn Table.new(capacity: Capacity) -> Table {
-  var table = Table { slots: List.filled(capacity + 1, Slot {}), first_free: nobody, size: 1 }
-  table.slots[first_number] = Slot { kind: :living, activity: :running }
-  for number in reverse first_number + 1..=capacity { table.add_free(u32(number)) }
-  table
-}
+pub fn Table.new(capacity: Capacity) -> Table { Table { entries: Entries.new(capacity), size: 1 } }
 
-pub fn Table.capacity(self) -> Int { @slots.size - 1 }
+pub fn Table.capacity(self) -> Int { @entries.slots.size - 1 }
 
 // The process that the table starts with. It has the number 1, and never exits.
 pub fn Table.first_process(self) -> Process { @process_at(first_number) }
 
 // Creates a child of a living process.
 pub fn Table.spawn(edit self, parent: Process) -> Process fails Refusal {
-  claim fails == ((old self).state(parent) is not :living or old @first_free == nobody)
+  claim fails == ((old self).state(parent) is not :living or (old self).entries.is_full())
   claim if fails { identical(self, old self) }
   claim never allocates
 
   @check_living(parent)
-  @process_at(@allocate(:living, parent.number, :children))
+  number = @entries.allocate(:living, parent.number, :children) else fail :full
+  @size += 1
+  @process_at(number)
 }
 
 // Adds a thread to a living process. It takes an entry and a number, as a process does.
 pub fn Table.spawn_thread(edit self, process: Process) -> Thread fails Refusal {
-  claim fails == ((old self).state(process) is not :living or old @first_free == nobody)
+  claim fails == ((old self).state(process) is not :living or (old self).entries.is_full())
   claim if fails { identical(self, old self) }
   claim never allocates
 
   @check_living(process)
-  @thread_at(@allocate(:extra_thread, process.number, :extra_threads))
+  number = @entries.allocate(:extra_thread, process.number, :extra_threads) else fail :full
+  @size += 1
+  @thread_at(number)
 }
 
 // Ends a process and all of its threads, and makes it a zombie. Its children, both living and
@@ -119,28 +116,25 @@ pub fn Table.exit(edit self, process: Process, status: Status) fails Refusal {
   number = process.number
   if number == first_number { fail :first_process }
 
-  while rings.first(@slots, number, :extra_threads) != nobody {
-    invariant only_aged((old self).slots, @slots)
+  while @entries.first(number, :extra_threads) != nobody {
+    invariant only_aged((old self).entries.slots, @entries.slots)
 
-    @end_thread(rings.first(@slots, number, :extra_threads))
+    @end_thread(@entries.first(number, :extra_threads))
   }
 
   @end_thread(number)
-  parent = @slots[number].parent
-  @slots[number].kind = :zombie
-  @slots[number].status = status
-  rings.remove(edit @slots, parent, :children, number)
-  rings.push_back(edit @slots, parent, :zombies, number)
+  parent = @entries.slots[number].parent
+  @entries.make_zombie(number, status)
 
   // Threads that asked for this very child get to run before those that would take any.
-  @wake_all(number, :exit_waiters)
-  @wake_all(parent, :any_waiters)
-  if @has_children(number) {
-    adopter = @find_adopter(number)
-    if @slots[number].is_volunteer { @forget_adopters_below(number) }
-    if rings.first(@slots, number, :zombies) != nobody { @wake_all(adopter, :any_waiters) }
-    @hand_over(number, adopter, :children)
-    @hand_over(number, adopter, :zombies)
+  @entries.wake_all(number, :exit_waiters)
+  @entries.wake_all(parent, :any_waiters)
+  if @entries.has_children(number) {
+    adopter = adopters.find(edit @entries, @epoch, number)
+    if @entries.slots[number].is_volunteer { adopters.forget_below(@entries, edit @epoch, number) }
+    if @entries.first(number, :zombies) != nobody { @entries.wake_all(adopter, :any_waiters) }
+    @entries.hand_over(number, adopter, :children)
+    @entries.hand_over(number, adopter, :zombies)
   }
 }
 
@@ -152,7 +146,11 @@ pub fn Table.exit_thread(edit self, thread: Thread, status: Status) fails Refusa
   claim never allocates
 
   process = @process_of(thread) else fail :no_such_thread
-  if @has_one_thread(process.number) { @exit(process, status) } else { @end_thread(thread.number) }
+  if @entries.has_one_thread(process.number) {
+    @exit(process, status)
+  } else {
+    @end_thread(thread.number)
+  }
 }
 
 // Offers to adopt the orphans among a process's descendants, or withdraws the offer. Children don't
@@ -163,8 +161,11 @@ pub fn Table.set_volunteer(edit self, process: Process, is_volunteer: Bool) fail
   claim never allocates
 
   @check_living(process)
-  if @slots[process.number].is_volunteer != is_volunteer { @forget_adopters_below(process.number) }
-  @slots[process.number].is_volunteer = is_volunteer
+  if @entries.slots[process.number].is_volunteer != is_volunteer {
+    adopters.forget_below(@entries, edit @epoch, process.number)
+  }
+
+  @entries.set_volunteer(process.number, is_volunteer)
 }
 
 // Collects a child that has exited, and frees its entry. Returns none if the target is still
@@ -189,9 +190,9 @@ pub fn Table.try_wait(edit self, parent: Process, target: Target) -> Exit? fails
 
   @check_living(parent)
   number = try @find_zombie(parent.number, target)
-  exit = Exit { child: @process_at(number), status: @slots[number].status }
-  rings.remove(edit @slots, parent.number, :zombies, number)
-  @release(number)
+  exit = Exit { child: @process_at(number), status: @entries.slots[number].status }
+  @entries.release(number, :zombies)
+  @size -= 1
   exit
 }
 
@@ -214,8 +215,8 @@ pub fn Table.wait(edit self, thread: Thread, target: Target) -> Waited fails Ref
   if @try_wait(process, target) is some(exit) { return :collected(exit) }
 
   match target {
-    :any_child => @enqueue(thread.number, :awaiting_any, process.number, :any_waiters)
-    :child(child) => @enqueue(thread.number, :awaiting_one, child.number, :exit_waiters)
+    :any_child => @entries.enqueue(thread.number, :awaiting_any, process.number, :any_waiters)
+    :child(child) => @entries.enqueue(thread.number, :awaiting_one, child.number, :exit_waiters)
   }
 
   :blocked
@@ -226,8 +227,9 @@ pub fn Table.wait(edit self, thread: Thread, target: Target) -> Waited fails Ref
 pub fn Table.next_woken(edit self) -> Thread? {
   claim never allocates
 
-  number = try rings.pop_front(edit @slots, nobody, :woken)
-  @slots[number].activity = :running
+  number = @entries.first(nobody, :woken)
+  if number == nobody { return none }
+  @entries.dequeue(number, :running)
   @thread_at(number)
 }
 
@@ -237,19 +239,18 @@ pub fn Table.cancel_wait(edit self, thread: Thread) -> Bool {
   claim never allocates
 
   if not @is_blocked(thread) { return false }
-  @dequeue(thread.number)
-  @slots[thread.number].activity = :running
+  @entries.dequeue(thread.number, :running)
   true
 }
 
 // A thread is blocked until next_woken returns it, its wait is canceled or it ends.
 pub fn Table.is_blocked(self, thread: Thread) -> Bool {
-  @process_of(thread) is not none and @slots[thread.number].activity is not :running
+  @process_of(thread) is not none and @entries.slots[thread.number].activity is not :running
 }
 
 // Returns none once the process has been collected.
 pub fn Table.state(self, process: Process) -> State? {
-  slot = try @slots.get(process.number)
+  slot = try @entries.slots.get(process.number)
   if slot.generation != process.generation { return none }
   match slot.kind {
     :living => :living
@@ -260,18 +261,18 @@ pub fn Table.state(self, process: Process) -> State? {
 
 // Returns the process that has this number now, which may be a zombie.
 pub fn Table.find(self, number: Int) -> Process? {
-  slot = try @slots.get(number)
+  slot = try @entries.slots.get(number)
   if slot.kind is :living | :zombie { @process_at(u32(number)) } else { none }
 }
 
 // Returns none for the first process, and for one that has been collected.
 pub fn Table.parent(self, process: Process) -> Process? {
   if @state(process) is none or process.number == first_number { return none }
-  @process_at(@slots[process.number].parent)
+  @process_at(@entries.slots[process.number].parent)
 }
 
 pub fn Table.is_volunteer(self, process: Process) -> Bool {
-  @state(process) is :living and @slots[process.number].is_volunteer
+  @state(process) is :living and @entries.slots[process.number].is_volunteer
 }
 
 // Returns a process's living children, in the order that they became its children.
@@ -282,13 +283,13 @@ pub fn Table.zombies(self, parent: Process) -> List<Process> { @processes_in(par
 
 // Returns the thread that has this number now.
 pub fn Table.find_thread(self, number: Int) -> Thread? {
-  slot = try @slots.get(number)
+  slot = try @entries.slots.get(number)
   if slot.activity is :absent { none } else { @thread_at(u32(number)) }
 }
 
 // Returns none once the thread has ended.
 pub fn Table.process_of(self, thread: Thread) -> Process? {
-  slot = try @slots.get(thread.number)
+  slot = try @entries.slots.get(thread.number)
   if slot.generation != thread.generation or slot.activity is :absent { return none }
   @process_at(if slot.kind is :extra_thread { slot.parent } else { thread.number })
 }
@@ -296,21 +297,21 @@ pub fn Table.process_of(self, thread: Thread) -> Process? {
 // Returns a process's threads, oldest first.
 pub fn Table.threads(self, process: Process) -> List<Thread> {
   if @state(process) is not :living { return [] }
-  numbers = [process.number] + rings.members(@slots, process.number, :extra_threads)
+  numbers = [process.number] + @entries.members(process.number, :extra_threads)
   numbers.filter_map(number => @find_thread(number))
 }
 
 fn Table.processes_in(self, parent: Process, ring: rings.Ring) -> List<Process> {
   if @state(parent) is not :living { return [] }
-  rings.members(@slots, parent.number, ring).map(number => @process_at(number))
+  @entries.members(parent.number, ring).map(number => @process_at(number))
 }
 
 fn Table.process_at(self, number: Index) -> Process {
-  Process { number, generation: @slots[number].generation }
+  Process { number, generation: @entries.slots[number].generation }
 }
 
 fn Table.thread_at(self, number: Index) -> Thread {
-  Thread { number, generation: @slots[number].generation }
+  Thread { number, generation: @entries.slots[number].generation }
 }
 
 fn Table.check_living(self, process: Process) fails Refusal {
@@ -322,148 +323,34 @@ fn Table.check_living(self, process: Process) fails Refusal {
 fn Table.find_zombie(self, parent: Index, target: Target) -> Index? fails Refusal {
   match target {
     :any_child => {
-      oldest = rings.first(@slots, parent, :zombies)
+      oldest = @entries.first(parent, :zombies)
       if oldest != nobody { return oldest }
-      if not @has_children(parent) { fail :no_such_child }
+      if not @entries.has_children(parent) { fail :no_such_child }
       none
     }
     :child(child) => {
       state = @state(child) else fail :no_such_child
-      if @slots[child.number].parent != parent { fail :no_such_child }
+      if @entries.slots[child.number].parent != parent { fail :no_such_child }
       if state == :zombie { child.number } else { none }
     }
   }
 }
 
-fn Table.has_one_thread(self, process: Index) -> Bool {
-  extra = rings.first(@slots, process, :extra_threads)
-  extra == nobody
-    or (@slots[process].activity is :absent and @slots[extra].links[family].next == extra)
-}
-
 // Ends the thread in a slot, if there is one, and leaves its process living.
 fn Table.end_thread(edit self, number: Index) {
-  @dequeue(number)
-  @slots[number].activity = :absent
-  if @slots[number].kind is :extra_thread {
-    rings.remove(edit @slots, @slots[number].parent, :extra_threads, number)
-    @release(number)
+  @entries.dequeue(number, :absent)
+  if @entries.slots[number].kind is :extra_thread {
+    @entries.release(number, :extra_threads)
+    @size -= 1
   }
-}
-
-inline fn Table.enqueue(
-  edit self,
-  thread: Index,
-  activity: rings.Activity,
-  owner: Index,
-  ring: rings.Ring,
-) {
-  @slots[thread].activity = activity
-  @slots[thread].queue_owner = owner
-  rings.push_back(edit @slots, owner, ring, thread)
-}
-
-// Takes a thread out of the ring that it's blocked in, if there is one.
-fn Table.dequeue(edit self, thread: Index) {
-  owner = @slots[thread].queue_owner
-  match @slots[thread].activity {
-    :absent | :running => {}
-    :awaiting_any => rings.remove(edit @slots, owner, :any_waiters, thread)
-    :awaiting_one => rings.remove(edit @slots, owner, :exit_waiters, thread)
-    :woken => rings.remove(edit @slots, owner, :woken, thread)
-  }
-}
-
-// Waking only one waiter would strand the rest if that one ended, or didn't repeat its wait.
-inline fn Table.wake_all(edit self, owner: Index, ring: rings.Ring) {
-  while rings.pop_front(edit @slots, owner, ring) is some(thread) {
-    invariant only_aged((old self).slots, @slots)
-
-    @enqueue(thread, :woken, nobody, :woken)
-  }
-}
-
-fn Table.has_children(self, parent: Index) -> Bool {
-  rings.first(@slots, parent, :children) != nobody
-    or rings.first(@slots, parent, :zombies) != nobody
-}
-
-// Returns the nearest volunteer above a process, or else the first process. Every ancestor is
-// living, since a process gives up its children as it exits. Those that the search passes remember
-// the answer, or else ending a deep chain from the bottom up would take quadratic time.
-fn Table.find_adopter(edit self, process: Index) -> Index {
-  var top = process
-  while @slots[top].adopter_epoch != @epoch {
-    parent = @slots[top].parent
-    if parent == first_number or @slots[parent].is_volunteer {
-      @remember_adopter(top, parent)
-    } else {
-      top = parent
-    }
-  }
-
-  adopter = @slots[top].adopter
-  var passed = process
-  while passed != top {
-    @remember_adopter(passed, adopter)
-    passed = @slots[passed].parent
-  }
-
-  adopter
-}
-
-fn Table.remember_adopter(edit self, process: Index, adopter: Index) {
-  @slots[process].adopter = adopter
-  @slots[process].adopter_epoch = @epoch
-}
-
-// Call this when a process starts or stops being a living volunteer. Nothing else changes anyone's
-// adopter, since any other exit moves the orphans to the one that they already had.
-fn Table.forget_adopters_below(edit self, process: Index) {
-  if rings.first(@slots, process, :children) != nobody { @epoch += 1 }
-}
-
-// Moves one ring of orphans to the back of their adopter's.
-inline fn Table.hand_over(edit self, from: Index, adopter: Index, ring: rings.Ring) {
-  while rings.pop_front(edit @slots, from, ring) is some(orphan) {
-    invariant only_aged((old self).slots, @slots)
-
-    @slots[orphan].parent = adopter
-    rings.push_back(edit @slots, adopter, ring, orphan)
-  }
-}
-
-// Takes a free slot, starts a thread in it, and adds it to one of its parent's rings.
-inline fn Table.allocate(edit self, kind: rings.Kind, parent: Index, ring: rings.Ring) -> Index
-    fails Refusal {
-  number = @first_free
-  if number == nobody { fail :full }
-  @first_free = @slots[number].links[family].next
-  @size += 1
-  @slots[number].kind = kind
-  @slots[number].activity = :running
-  @slots[number].parent = parent
-  rings.push_back(edit @slots, parent, ring, number)
-  number
-}
-
-// Frees a slot that's in no ring. The new generation is what makes its handles stale.
-fn Table.release(edit self, number: Index) {
-  @slots[number] = Slot { generation: @slots[number].generation + 1 }
-  @add_free(number)
-  @size -= 1
-}
-
-fn Table.add_free(edit self, number: Index) {
-  @slots[number].links[family].next = @first_free
-  @first_free = number
 }
 
 // The claims are written in terms of these definitions, which are never compiled.
 
 // Whether a handle's slot has moved on to a later generation.
 pub spec fn Table.has_expired(self, process: Process) -> Bool {
-  process.number < @slots.size and process.generation < @slots[process.number].generation
+  process.number < @entries.slots.size
+    and process.generation < @entries.slots[process.number].generation
 }
 
 // Whether a handle was current before a call and has expired since, so that no later call can
@@ -475,7 +362,7 @@ spec fn Table.has_just_collected(self, before: Table, exit: Exit) -> Bool {
 spec fn Table.is_child(self, child: Process, parent: Process) -> Bool {
   @state(parent) is :living
     and @state(child) is not none
-    and @slots[child.number].parent == parent.number
+    and @entries.slots[child.number].parent == parent.number
 }
 
 spec fn only_aged(before: [Slot], after: [Slot]) -> Bool {
