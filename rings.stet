@@ -1,6 +1,8 @@
 // The table's one array, and the lists that are threaded through it by index. Nothing here knows
 // the rules about processes.
 
+part proofs/rings
+
 // A position in the array, which is also the number of the process or thread that's there.
 pub type Index = u32
 
@@ -31,7 +33,24 @@ pub table Ring  | head: Int | link: Int {
   woken         | 0         | queue
 }
 
-pub data Link { previous: Index = nobody, next: Index = nobody }
+// Names one ring in the array.
+pub spec data Place { owner: Index, ring: Ring }
+
+// A number that only proofs have, so it can't overflow.
+pub spec data Level { value: Int = 0 }
+
+pub type Link {
+  previous: Index = nobody,
+  pub next: Index = nobody,
+  // The ring that this links its slot into, if any. Like the rank, it takes no space.
+  pub readonly place: ProofOnly<Place?> = proof_only(none),
+  // Ranks rise from a ring's front to its back, so a ring can't split into two cycles.
+  rank: ProofOnly<Level> = proof_only(Level {}),
+}
+
+Link is Equal {
+  fn equals(self, other: Link) -> Bool { @previous == other.previous and @next == other.next }
+}
 
 pub data Slot {
   // How often this slot has been released. With 63 bits, it can't run out in centuries.
@@ -59,30 +78,55 @@ pub inline fn first(slots: [Slot], owner: Index, ring: Ring) -> Index {
 }
 
 pub inline fn push_back(edit slots: [Slot], owner: Index, ring: Ring, member: Index) {
+  proved require are_linked(slots), can_own(slots, owner, ring)
+  proved require nobody < member < slots.size and slots[member].links[ring.link].place is none
+  claim only_moved(old slots, slots, member, ring.link, Place { owner, ring })
+  claim are_linked(slots)
+  claim never panics
+
   head = first(slots, owner, ring)
+  place: ProofOnly<Place?> = proof_only(some(Place { owner, ring }))
   if head == nobody {
-    slots[member].links[ring.link] = Link { previous: member, next: member }
+    slots[member].links[ring.link] = Link { previous: member, next: member, place }
     slots[owner].heads[ring.head] = member
     return
   }
 
   last = slots[head].links[ring.link].previous
-  slots[member].links[ring.link] = Link { previous: last, next: head }
+  rank: ProofOnly<Level> = proof_only(Level { value: slots[last].links[ring.link].rank.value + 1 })
+  slots[member].links[ring.link] = Link { previous: last, next: head, place, rank }
   slots[last].links[ring.link].next = member
   slots[head].links[ring.link].previous = member
 }
 
-// The member has to be in this ring.
 pub inline fn remove(edit slots: [Slot], owner: Index, ring: Ring, member: Index) {
-  Link { previous, next } = slots[member].links[ring.link]
+  proved require are_linked(slots), is_in(slots, member, owner, ring)
+  claim only_moved(old slots, slots, member, ring.link, none)
+  claim are_linked(slots)
+  claim never panics
+
+  Link { previous, next, .. } = slots[member].links[ring.link]
   slots[previous].links[ring.link].next = next
   slots[next].links[ring.link].previous = previous
+  slots[member].links[ring.link].place = proof_only(none)
   if first(slots, owner, ring) == member {
     slots[owner].heads[ring.head] = if next == member { nobody } else { next }
   }
+
+  proof stay_linked_without(old slots, slots, owner, ring, member)
 }
 
 pub inline fn pop_front(edit slots: [Slot], owner: Index, ring: Ring) -> Index? {
+  proved require are_linked(slots), can_own(slots, owner, ring)
+  claim if result is some(member) {
+    is_in(old slots, member, owner, ring) and only_moved(old slots, slots, member, ring.link, none)
+  } else {
+    identical(slots, old slots) and every i in 0..slots.size { not is_in(slots, i, owner, ring) }
+  }
+
+  claim are_linked(slots)
+  claim never panics
+
   head = first(slots, owner, ring)
   if head == nobody { return none }
   remove(edit slots, owner, ring, head)
@@ -91,13 +135,108 @@ pub inline fn pop_front(edit slots: [Slot], owner: Index, ring: Ring) -> Index? 
 
 // Returns a ring's members, from front to back.
 pub fn members(slots: [Slot], owner: Index, ring: Ring) -> List<Index> {
+  proved require are_linked(slots), can_own(slots, owner, ring), slots.size <= 1 << 32
+  claim every i: Index { result.has(i) == is_in(slots, i, owner, ring) }
+  claim result.size <= slots.size
+  claim never panics
+  claim terminates
+
   head = first(slots, owner, ring)
   var found = List<Index>(), member = head
   while member != nobody {
+    invariant if head == nobody { member == nobody } else { is_in(slots, member, owner, ring) }
+    invariant every at, i in found {
+      is_in(slots, i, owner, ring)
+        and slots[i].links[ring.link].next
+          == (if at + 1 < found.size { found[at + 1] } else { member })
+    }
+
+    invariant head == if found.is_empty() { member } else { found[0] }
+    invariant every i in found { rank_of(slots, i, ring) < rank_of(slots, member, ring) }
+    invariant every j in 0..found.size {
+      every i in 0..j { found[i] != found[j] }
+    }
+
+    invariant found.size <= slots.size
+    decreases slots.size - found.size
+
     found.push(member)
+    proof pigeonhole_in_range(found, i => Int(i), 0, slots.size)
     member = slots[member].links[ring.link].next
     if member == head { break }
   }
 
+  prove every i: Index {
+    if is_in(slots, i, owner, ring) { found.has(i) }
+  } by {
+    if is_in(slots, i, owner, ring) { is_reached(slots, owner, ring, found, i) }
+  }
+
   found
+}
+
+// Every ring is one cycle, which starts at its owner's head and has just the slots that name it.
+pub spec fn are_linked(slots: [Slot]) -> Bool {
+  every i in 0..slots.size {
+    (every link in 0..2 { is_linked(slots, i, link) })
+      and every ring: Ring { has_head(slots, i, ring) }
+  }
+}
+
+spec fn is_linked(slots: [Slot], member: Int, link: Int) -> Bool {
+  require 0 <= member < slots.size and 0 <= link < 2
+
+  Link { previous, next, place, rank } = slots[member].links[link]
+  some(Place { owner, ring }) = place else return true
+  member != nobody
+    and ring.link == link
+    and can_own(slots, owner, ring)
+    and is_in(slots, next, owner, ring)
+    and slots[next].links[link].previous == member
+    and is_in(slots, previous, owner, ring)
+    and slots[previous].links[link].next == member
+    and slots[owner].heads[ring.head] != nobody
+    and rank.value >= 0
+    and (next == slots[owner].heads[ring.head] or rank.value < slots[next].links[link].rank.value)
+}
+
+spec fn has_head(slots: [Slot], owner: Int, ring: Ring) -> Bool {
+  if not can_own(slots, owner, ring) { return true }
+  head = slots[owner].heads[ring.head]
+  head == nobody or is_in(slots, head, owner, ring)
+}
+
+pub spec fn can_own(slots: [Slot], owner: Int, ring: Ring) -> Bool {
+  0 <= owner < slots.size and (owner == nobody) == (ring == :woken)
+}
+
+pub spec fn is_in(slots: [Slot], member: Int, owner: Int, ring: Ring) -> Bool {
+  0 <= member < slots.size
+    and slots[member].links[ring.link].place is some(place)
+    and place.owner == owner
+    and place.ring == ring
+}
+
+spec fn rank_of(slots: [Slot], member: Int, ring: Ring) -> Int {
+  if 0 <= member < slots.size { slots[member].links[ring.link].rank.value } else { 0 }
+}
+
+// Whether two slots differ in nothing but their heads and links.
+pub spec fn Slot.is_like(self, other: Slot) -> Bool {
+  identical(self, Slot { ..other, heads: @heads, links: @links })
+}
+
+// One link has a new place. The other rings keep their members, and no link outside a ring changes.
+pub spec fn only_moved(before: [Slot], after: [Slot], member: Int, link: Int, to: Place?) -> Bool {
+  after.size == before.size and every i in 0..before.size {
+    after[i].is_like(before[i]) and every each in 0..2 {
+      if i == member and each == link {
+        after[i].links[each].place == to
+      } else {
+        after[i].links[each].place == before[i].links[each].place
+          and (before[i].links[each].place is not none
+            or after[i].links[each].next == before[i].links[each].next)
+      }
+    }
+  }
 }

@@ -1,0 +1,90 @@
+part of rings
+
+// A list that has a ring's head, and whatever follows each of its items, has every member.
+proof fn is_reached(slots: [Slot], owner: Index, ring: Ring, found: [Index], member: Index) {
+  require are_linked(slots), is_in(slots, member, owner, ring)
+  require found.has(slots[owner].heads[ring.head])
+  require every i in found { i < slots.size and found.has(slots[i].links[ring.link].next) }
+  decreases rank_of(slots, member, ring)
+  claim found.has(member)
+
+  if member != slots[owner].heads[ring.head] {
+    is_reached(slots, owner, ring, found, slots[member].links[ring.link].previous)
+  }
+}
+
+// A member is its own neighbor exactly when the ring has no other.
+pub proof fn is_alone(slots: [Slot], owner: Index, ring: Ring, member: Index) {
+  require are_linked(slots), is_in(slots, member, owner, ring)
+  claim (slots[member].links[ring.link].next == member) == every i in 0..slots.size {
+    if is_in(slots, i, owner, ring) { i == member }
+  }
+
+  if slots[member].links[ring.link].next == member {
+    prove every i: Index {
+      if is_in(slots, i, owner, ring) { i == member }
+    } by {
+      if is_in(slots, i, owner, ring) { is_reached(slots, owner, ring, [member], i) }
+    }
+  } else {
+    prove is_in(slots, slots[member].links[ring.link].next, owner, ring)
+  }
+}
+
+// Joining a member's two neighbors leaves every ring whole.
+proof fn stay_linked_without(
+  before: [Slot],
+  after: [Slot],
+  owner: Index,
+  ring: Ring,
+  member: Index,
+) {
+  require are_linked(before), is_in(before, member, owner, ring), after.size == before.size
+
+  spec gone = before[member].links[ring.link]
+
+  require every i in 0..before.size {
+    every link in 0..2 {
+      was = before[i].links[link]
+      now = after[i].links[link]
+      now.rank == was.rank
+        and now.place == (if link == ring.link and i == member { none } else { was.place })
+        and now.next
+          == (if link == ring.link and i == gone.previous { gone.next } else { was.next })
+        and now.previous
+          == (if link == ring.link and i == gone.next { gone.previous } else { was.previous })
+    }
+  }
+
+  require every i in 0..before.size {
+    every head in 0..5 {
+      after[i].heads[head]
+        == if i == owner and head == ring.head and before[i].heads[head] == member {
+          if gone.next == member { nobody } else { gone.next }
+        } else {
+          before[i].heads[head]
+        }
+    }
+  }
+
+  claim are_linked(after)
+
+  is_alone(before, owner, ring, member)
+  prove is_linked(before, member, ring.link)
+  prove every i in 0..after.size {
+    every link in 0..2 { is_linked(after, i, link) }
+  } by {
+    prove is_linked(before, i, link)
+    if before[i].links[link].place is some(place) {
+      prove if place.owner == owner and place.ring.head == ring.head { place.ring == ring }
+      cases place.owner == owner and place.ring == ring
+    }
+  }
+
+  prove every i in 0..after.size {
+    every r: Ring { has_head(after, i, r) }
+  } by {
+    prove has_head(before, i, r)
+    cases r
+  }
+}
