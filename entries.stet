@@ -1,7 +1,9 @@
 // The table's entries, each of which is filed in the rings that its fields name, or else is free.
 // An exit takes several of these changes, so the rules about families are left to the table.
 
-import ./rings { Activity, Index, Kind, Ring, Slot, family, nobody }
+part proofs/entries
+
+import ./rings { Activity, Index, Kind, Place, Ring, Slot, family, nobody, queue }
 
 pub const first_number: Index = 1
 
@@ -9,73 +11,313 @@ pub type Entries {
   pub readonly slots: List<Slot>,
   // The free slots form a stack, so a new process gets memory that's likely to be in the cache.
   first_free: Index,
+  // That stack from the bottom up, which only proofs have.
+  pub readonly free: ProofOnly<List<Index>>,
+}
+  claim 2 <= @slots.size <= 1 << 32
+  claim @slots[nobody].kind is :free and @slots[nobody].activity is :absent
+  claim @slots[first_number].kind is :living and @slots[first_number].parent == nobody
+  claim rings.are_linked(@slots)
+  claim are_filed(@slots)
+  claim is_free_stack(@slots, @first_free, @free)
+  claim @free.size + used_count(@slots) == @slots.size - 1
+  claim every pub method except [allocate, release, end_thread, end_threads] { @free == old @free }
+
+Entries is Equal {
+  fn equals(self, other: Entries) -> Bool {
+    @slots == other.slots and @first_free == other.first_free
+  }
 }
 
 // Only the first process's entry is in use.
 pub fn Entries.new(capacity: Int) -> Entries {
   require 1 <= capacity <= 0xffff_ffff
+  claim result.slots.size == capacity + 1 and result.free.size == capacity - 1
+  claim are_new(result.slots)
+  claim never panics
 
-  var slots = List.filled(capacity + 1, Slot {})
+  var slots = List.filled(capacity + 1, Slot {}), first_free = nobody
+  var free: ProofOnly<List<Index>> = proof_only([])
   slots[first_number] = Slot { kind: :living, activity: :running }
-  for number in first_number + 1..capacity { slots[number].links[family].next = u32(number + 1) }
-  Entries { slots, first_free: if capacity == 1 { nobody } else { first_number + 1 } }
+  for number in reverse first_number + 1..capacity + 1 {
+    invariant slots.size == capacity + 1 and free.size == capacity + 1 - number
+    invariant are_new(slots)
+    invariant every slot in slots {
+      slot.heads == [nobody; 5] and slot.links[0].place is none and slot.links[1].place is none
+    }
+
+    invariant every at, i in free { i == capacity - at }
+    invariant first_free == if number > capacity { 0 } else { number }
+    invariant every i in number..capacity + 1 {
+      slots[i].links[family].next == if i == capacity { 0 } else { i + 1 }
+    }
+
+    slots[number].links[family].next = first_free
+    first_free = u32(number)
+    free = proof_only(free + [first_free])
+  }
+
+  proof rings.start_linked(slots)
+  prove every n in 0..slots.size + 1 {
+    used_count(slots[..n]) == if n > 1 { 1 } else { 0 }
+  }
+
+  prove every i in 2..slots.size { free[capacity - i] == i }
+  Entries { slots, first_free, free }
 }
 
-pub spec fn Entries.is_full(self) -> Bool { @first_free == nobody }
-
 pub inline fn Entries.first(self, owner: Index, ring: Ring) -> Index {
+  proved require rings.can_own(@slots, owner, ring)
+  claim result == nobody or (result < @slots.size and belongs(@slots[result], owner, ring))
+  claim if result == nobody {
+    every slot in @slots { not belongs(slot, owner, ring) }
+  }
+
+  claim never panics
+
+  proof {
+    rings.head_is_member(@slots, owner, ring)
+    fields_name_members(@slots, owner, ring)
+  }
+
   rings.first(@slots, owner, ring)
 }
 
 pub fn Entries.members(self, owner: Index, ring: Ring) -> List<Index> {
+  proved require rings.can_own(@slots, owner, ring)
+  claim every i: Index {
+    result.has(i) == (i < @slots.size and belongs(@slots[i], owner, ring))
+  }
+
+  claim result.size <= @slots.size
+  claim never panics
+  claim terminates
+
+  proof fields_name_members(@slots, owner, ring)
   rings.members(@slots, owner, ring)
 }
 
 pub fn Entries.has_children(self, parent: Index) -> Bool {
+  proved require nobody < parent < @slots.size
+  claim result == any slot in @slots { slot.parent == parent and slot.kind is :living | :zombie }
+  claim never panics
+
   @first(parent, :children) != nobody or @first(parent, :zombies) != nobody
 }
 
 pub fn Entries.has_one_thread(self, process: Index) -> Bool {
+  proved require nobody < process < @slots.size and @slots[process].kind is :living
+  claim every thread in 0..@slots.size {
+    if is_thread_of(@slots[thread], thread, process) {
+      result == every i, slot in @slots { i == thread or not is_thread_of(slot, i, process) }
+    }
+  }
+
+  claim never panics
+
   extra = @first(process, :extra_threads)
+  proof if extra != nobody {
+    fields_name_members(@slots, process, :extra_threads)
+    rings.is_alone(@slots, process, :extra_threads, extra)
+  }
+
+  prove is_filed(@slots[process], process)
   extra == nobody
     or (@slots[process].activity is :absent and @slots[extra].links[family].next == extra)
 }
 
 // Takes a free slot, starts a thread in it, and adds it to one of its parent's rings.
 pub inline fn Entries.allocate(edit self, kind: Kind, parent: Index, ring: Ring) -> Index? {
+  proved require nobody < parent < @slots.size
+  proved require (kind, ring) is (:living, :children) | (:extra_thread, :extra_threads)
+  spec before = old @slots
+  claim (result is none) == (old @free).is_empty()
+  claim if result is some(number) {
+    nobody < number < before.size
+      and before[number].kind is :free
+      and @free.size == old @free.size - 1
+      and only_changed(before, @slots, number, Slot {
+        generation: before[number].generation,
+        kind,
+        activity: :running,
+        parent,
+      })
+  } else {
+    identical(self, old self) and every i in 1..before.size { before[i].kind is not :free }
+  }
+
+  claim never panics
+
+  proof top_is_free(@slots, @first_free, @free)
   number = @first_free
   if number == nobody { return none }
+  prove is_filed(@slots[number], number)
   @first_free = @slots[number].links[family].next
+  @free = proof_only(@free[..@free.size - 1])
   rings.push_back(edit @slots, parent, ring, number)
+  spec linked = @slots
   @slots[number].kind = kind
   @slots[number].activity = :running
   @slots[number].parent = parent
+  proof {
+    rings.stay_linked(linked, @slots)
+    stay_filed(before, @slots, number)
+    pop_free(before, @slots, number, old @free)
+  }
+
   number
 }
 
 // Takes a slot out of its parent's ring, and frees it. The new generation makes its handles stale.
 pub inline fn Entries.release(edit self, number: Index, ring: Ring) {
+  proved require number < @slots.size and ring is :zombies | :extra_threads
+  proved require belongs(@slots[number], @slots[number].parent, ring)
+  proved require @slots[number].activity is :absent
+  proved require every slot in @slots { not is_owned_by(slot, number) }
+  spec before = old @slots
+  claim only_changed(before, @slots, number, @slots[number])
+  claim is_released(before[number], @slots[number])
+  claim @free.size == old @free.size + 1
+  claim never panics except [advance]
+
+  prove is_filed(@slots[number], number)
   rings.remove(edit @slots, @slots[number].parent, ring, number)
-  @slots[number] = Slot { generation: @slots[number].generation + 1 }
+  spec linked = @slots
+  proof owns_nothing(before, linked, number)
+  @slots[number] = Slot { generation: advance(@slots[number].generation) }
   @slots[number].links[family].next = @first_free
   @first_free = number
+  @free = proof_only(@free + [number])
+  proof {
+    rings.stay_linked(linked, @slots)
+    stay_filed(before, @slots, number)
+    push_free(before, @slots, number, old @first_free, old @free)
+  }
+}
+
+// This overflows after 2^63 calls, which take centuries. It's the only panic that the proofs allow.
+pub fn advance(count: Int) -> Int { count + 1 }
+
+// Ends the thread in a slot, if there is one. Returns how many entries that frees.
+pub inline fn Entries.end_thread(edit self, number: Index) -> Int {
+  proved require number < @slots.size and @slots[number].kind is not :free
+  proved require threads_own_nothing(@slots)
+  spec before = old @slots
+  claim only_changed(before, @slots, number, @slots[number])
+  claim if before[number].kind is :extra_thread {
+    is_released(before[number], @slots[number])
+  } else {
+    @slots[number].is_like(Slot { ..before[number], activity: :absent })
+  }
+
+  claim result == if before[number].kind is :extra_thread { 1 } else { 0 }
+  claim @free.size == old @free.size + result
+  claim never panics except [advance]
+
+  @dequeue(number, :absent)
+  if @slots[number].kind is not :extra_thread { return 0 }
+  @release(number, :extra_threads)
+  1
+}
+
+// Ends all of a process's threads, and leaves it living. Returns how many entries that frees.
+pub inline fn Entries.end_threads(edit self, process: Index) -> Int {
+  proved require nobody < process < @slots.size and @slots[process].kind is :living
+  proved require threads_own_nothing(@slots)
+  spec before = old @slots
+  claim @slots.size == before.size and every i, slot in before {
+    if belongs(slot, process, :extra_threads) {
+      is_released(slot, @slots[i])
+    } else {
+      @slots[i].is_like(if i == process { Slot { ..slot, activity: :absent } } else { slot })
+    }
+  }
+
+  claim @free.size == old @free.size + result and result >= 0
+  claim never panics except [advance]
+  claim terminates
+
+  var freed = 0
+  while @first(process, :extra_threads) != nobody {
+    invariant @free.size == old @free.size + freed and freed >= 0
+    invariant @slots.size == before.size and every i, slot in before {
+      @slots[i].is_like(slot)
+        or (belongs(slot, process, :extra_threads) and is_released(slot, @slots[i]))
+    }
+
+    decreases used_count(@slots)
+
+    freed += @end_thread(@first(process, :extra_threads))
+  }
+
+  freed + @end_thread(process)
 }
 
 // Moves a living process to the back of its parent's zombies.
 pub inline fn Entries.make_zombie(edit self, process: Index, status: i32) {
+  proved require first_number < process < @slots.size and @slots[process].kind is :living
+  spec before = old @slots
+  claim only_changed(before, @slots, process, Slot { ..before[process], kind: :zombie, status })
+  claim never panics
+
+  prove is_filed(@slots[process], process)
   parent = @slots[process].parent
+  proof rings.has_owner(@slots, process, parent, :children)
   rings.remove(edit @slots, parent, :children, process)
   rings.push_back(edit @slots, parent, :zombies, process)
+  spec linked = @slots
   @slots[process].kind = :zombie
   @slots[process].status = status
+  proof stay_whole(before, linked, @slots, process, @first_free, @free)
 }
 
 // Moves one ring of orphans to the back of their adopter's.
 pub inline fn Entries.hand_over(edit self, from: Index, adopter: Index, ring: Ring) {
-  while rings.pop_front(edit @slots, from, ring) is some(orphan) {
-    rings.push_back(edit @slots, adopter, ring, orphan)
-    @slots[orphan].parent = adopter
+  proved require nobody < from < @slots.size and nobody < adopter < @slots.size and from != adopter
+  proved require ring is :children | :zombies
+  spec before = old @slots
+  claim @slots.size == before.size and every i, slot in before {
+    @slots[i].is_like(
+      if belongs(slot, from, ring) { Slot { ..slot, parent: adopter } } else { slot }
+    )
   }
+
+  claim never panics
+  claim terminates
+
+  while @first(from, ring) != nobody {
+    invariant @free == old @free
+    invariant @slots.size == before.size and every i, slot in before {
+      @slots[i].is_like(slot)
+        or (belongs(slot, from, ring) and @slots[i].is_like(Slot { ..slot, parent: adopter }))
+    }
+
+    decreases ring_size(@slots, from, ring)
+
+    spec earlier = @slots
+    orphan = @first(from, ring)
+    @adopt(orphan, adopter, ring)
+    proof ring_shrinks(earlier, @slots, from, ring, orphan)
+  }
+}
+
+inline fn Entries.adopt(edit self, orphan: Index, adopter: Index, ring: Ring) {
+  proved require orphan < @slots.size
+    and nobody < adopter < @slots.size
+    and ring is :children | :zombies
+  proved require @slots[orphan].parent != nobody
+    and belongs(@slots[orphan], @slots[orphan].parent, ring)
+  spec before = old @slots
+  claim only_changed(before, @slots, orphan, Slot { ..before[orphan], parent: adopter })
+  claim @free == old @free
+  claim never panics
+
+  prove is_filed(@slots[orphan], orphan)
+  rings.remove(edit @slots, @slots[orphan].parent, ring, orphan)
+  rings.push_back(edit @slots, adopter, ring, orphan)
+  spec linked = @slots
+  @slots[orphan].parent = adopter
+  proof stay_whole(before, linked, @slots, orphan, @first_free, @free)
 }
 
 // Blocks a running thread in a ring.
@@ -86,13 +328,37 @@ pub inline fn Entries.enqueue(
   owner: Index,
   ring: Ring,
 ) {
+  proved require thread < @slots.size and @slots[thread].activity is :running
+  proved require rings.can_own(@slots, owner, ring)
+  proved require (activity, ring) is (:awaiting_any, :any_waiters)
+    | (:awaiting_one, :exit_waiters)
+    | (:woken, :woken)
+  spec before = old @slots
+  claim only_changed(before, @slots, thread, Slot {
+    ..before[thread],
+    activity,
+    queue_owner: owner,
+  })
+
+  claim never panics
+
+  prove is_filed(@slots[thread], thread)
   rings.push_back(edit @slots, owner, ring, thread)
+  spec linked = @slots
   @slots[thread].activity = activity
   @slots[thread].queue_owner = owner
+  proof stay_whole(before, linked, @slots, thread, @first_free, @free)
 }
 
 // Takes a thread out of the ring that it's blocked in, if there is one, to run or to end.
 pub inline fn Entries.dequeue(edit self, thread: Index, activity: Activity) {
+  proved require thread < @slots.size and @slots[thread].kind is not :free
+  proved require activity is :running | :absent
+  spec before = old @slots
+  claim only_changed(before, @slots, thread, Slot { ..before[thread], activity })
+  claim never panics
+
+  prove is_filed(@slots[thread], thread)
   owner = @slots[thread].queue_owner
   match @slots[thread].activity {
     :absent | :running => {}
@@ -101,22 +367,169 @@ pub inline fn Entries.dequeue(edit self, thread: Index, activity: Activity) {
     :woken => rings.remove(edit @slots, owner, :woken, thread)
   }
 
+  prove rings.are_linked(@slots) and rings.only_moved(before, @slots, thread, queue, none)
+  spec linked = @slots
   @slots[thread].activity = activity
+  proof stay_whole(before, linked, @slots, thread, @first_free, @free)
 }
 
 // Waking only one waiter would strand the rest if that one ended, or didn't repeat its wait.
 pub inline fn Entries.wake_all(edit self, owner: Index, ring: Ring) {
-  while rings.pop_front(edit @slots, owner, ring) is some(thread) {
-    @slots[thread].activity = :running
+  proved require nobody < owner < @slots.size and ring is :any_waiters | :exit_waiters
+  spec before = old @slots
+  claim @slots.size == before.size and every i, slot in before {
+    @slots[i].is_like(if belongs(slot, owner, ring) { woken(slot) } else { slot })
+  }
+
+  claim never panics
+  claim terminates
+
+  while @first(owner, ring) != nobody {
+    invariant @free == old @free
+    invariant @slots.size == before.size and every i, slot in before {
+      @slots[i].is_like(slot) or (belongs(slot, owner, ring) and @slots[i].is_like(woken(slot)))
+    }
+
+    decreases ring_size(@slots, owner, ring)
+
+    spec earlier = @slots
+    thread = @first(owner, ring)
+    prove is_filed(@slots[thread], thread)
+    @dequeue(thread, :running)
     @enqueue(thread, :woken, nobody, :woken)
+    proof ring_shrinks(earlier, @slots, owner, ring, thread)
   }
 }
 
 pub fn Entries.set_volunteer(edit self, process: Index, is_volunteer: Bool) {
+  proved require process < @slots.size and @slots[process].kind is :living
+  spec before = old @slots
+  claim only_changed(before, @slots, process, Slot { ..before[process], is_volunteer })
+  claim never panics
+
+  prove is_filed(@slots[process], process)
   @slots[process].is_volunteer = is_volunteer
+  proof stay_whole(before, before, @slots, process, @first_free, @free)
 }
 
 pub fn Entries.remember_adopter(edit self, process: Index, adopter: Index, epoch: Int) {
+  proved require process < @slots.size and @slots[process].kind is not :free
+  spec before = old @slots
+  claim only_changed(before, @slots, process, Slot {
+    ..before[process],
+    adopter,
+    adopter_epoch: epoch,
+  })
+
+  claim never panics
+
+  prove is_filed(@slots[process], process)
   @slots[process].adopter = adopter
   @slots[process].adopter_epoch = epoch
+  proof stay_whole(before, before, @slots, process, @first_free, @free)
+}
+
+pub spec fn Entries.is_full(self) -> Bool { @free.is_empty() }
+
+// Whether a slot's fields put it in this ring.
+pub spec fn belongs(slot: Slot, owner: Int, ring: Ring) -> Bool {
+  match ring {
+    :children => slot.kind is :living and slot.parent == owner
+    :zombies => slot.kind is :zombie and slot.parent == owner
+    :extra_threads => slot.kind is :extra_thread and slot.parent == owner
+    :any_waiters => slot.activity is :awaiting_any and slot.queue_owner == owner
+    :exit_waiters => slot.activity is :awaiting_one and slot.queue_owner == owner
+    :woken => slot.activity is :woken and owner == nobody
+  }
+}
+
+// Apart from the heads and links, one slot has a new value and the others are as they were.
+pub spec fn only_changed(before: [Slot], after: [Slot], number: Int, to: Slot) -> Bool {
+  after.size == before.size and every i in 0..before.size {
+    after[i].is_like(if i == number { to } else { before[i] })
+  }
+}
+
+pub spec fn is_thread_of(slot: Slot, number: Int, process: Int) -> Bool {
+  belongs(slot, process, :extra_threads) or (number == process and slot.activity is not :absent)
+}
+
+pub spec fn threads_own_nothing(slots: [Slot]) -> Bool {
+  every owner in 0..slots.size {
+    if slots[owner].kind is :extra_thread {
+      every slot in slots { not is_owned_by(slot, owner) }
+    }
+  }
+}
+
+pub spec fn is_owned_by(slot: Slot, owner: Int) -> Bool {
+  (slot.kind is not :free and slot.parent == owner)
+    or (slot.activity is :awaiting_any | :awaiting_one and slot.queue_owner == owner)
+}
+
+pub spec fn is_released(before: Slot, after: Slot) -> Bool {
+  after.generation == before.generation + 1 and after.is_like(Slot { generation: after.generation })
+}
+
+pub spec fn used_count(slots: [Slot]) -> Int { slots.count(slot => slot.kind is not :free) }
+
+pub spec fn woken(slot: Slot) -> Slot { Slot { ..slot, activity: :woken, queue_owner: nobody } }
+
+pub spec fn are_new(slots: [Slot]) -> Bool {
+  every i, slot in slots {
+    slot.is_like(
+      if i == first_number { Slot { kind: :living, activity: :running } } else { Slot {} }
+    )
+  }
+}
+
+// Each slot is in the rings that its fields name, and in no other.
+spec fn are_filed(slots: [Slot]) -> Bool {
+  opaque
+  every i in 0..slots.size { is_filed(slots[i], i) }
+}
+
+spec fn is_filed(slot: Slot, number: Int) -> Bool {
+  parent = slot.parent
+  owner = slot.queue_owner
+  family_place: Place? = match slot.kind {
+    :free => none
+    :living => if number == first_number { none } else { Place { owner: parent, ring: :children } }
+    :zombie => Place { owner: parent, ring: :zombies }
+    :extra_thread => Place { owner: parent, ring: :extra_threads }
+  }
+
+  queue_place: Place? = match slot.activity {
+    :absent | :running => none
+    :awaiting_any => Place { owner, ring: :any_waiters }
+    :awaiting_one => Place { owner, ring: :exit_waiters }
+    :woken => Place { owner: nobody, ring: :woken }
+  }
+
+  slot.links[family].place == family_place
+    and slot.links[queue].place == queue_place
+    and (slot.activity is not :woken or owner == nobody)
+    and (number != first_number or parent == nobody)
+    and (slot.kind is not :free or slot.is_like(Slot { generation: slot.generation }))
+}
+
+// The links from the top go through every free slot but slot 0, once each.
+spec fn is_free_stack(slots: [Slot], top: Index, free: [Index]) -> Bool {
+  opaque
+  top == (free.last() else nobody)
+    and (every at, i in free {
+      nobody < i < slots.size
+        and slots[i].kind is :free
+        and slots[i].links[family].next == if at == 0 { nobody } else { free[at - 1] }
+    })
+    and (every later in 0..free.size {
+      every at in 0..later { free[at] != free[later] }
+    })
+    and every i in 1..slots.size {
+      slots[i].kind is not :free or any each in free { each == i }
+    }
+}
+
+spec fn ring_size(slots: [Slot], owner: Index, ring: Ring) -> Int {
+  slots.count(slot => belongs(slot, owner, ring))
 }

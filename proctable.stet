@@ -116,13 +116,7 @@ pub fn Table.exit(edit self, process: Process, status: Status) fails Refusal {
   number = process.number
   if number == first_number { fail :first_process }
 
-  while @entries.first(number, :extra_threads) != nobody {
-    invariant only_aged((old self).entries.slots, @entries.slots)
-
-    @end_thread(@entries.first(number, :extra_threads))
-  }
-
-  @end_thread(number)
+  @size -= @entries.end_threads(number)
   parent = @entries.slots[number].parent
   @entries.make_zombie(number, status)
 
@@ -149,7 +143,7 @@ pub fn Table.exit_thread(edit self, thread: Thread, status: Status) fails Refusa
   if @entries.has_one_thread(process.number) {
     @exit(process, status)
   } else {
-    @end_thread(thread.number)
+    @size -= @entries.end_thread(thread.number)
   }
 }
 
@@ -333,15 +327,6 @@ fn Table.find_zombie(self, parent: Index, target: Target) -> Index? fails Refusa
       if @entries.slots[child.number].parent != parent { fail :no_such_child }
       if state == :zombie { child.number } else { none }
     }
-  }
-}
-
-// Ends the thread in a slot, if there is one, and leaves its process living.
-fn Table.end_thread(edit self, number: Index) {
-  @entries.dequeue(number, :absent)
-  if @entries.slots[number].kind is :extra_thread {
-    @entries.release(number, :extra_threads)
-    @size -= 1
   }
 }
 

@@ -11,7 +11,7 @@ pub const nobody: Index = 0
 
 // A slot can be in two rings at once: one of its parent's, and one that its thread is blocked in.
 pub const family = 0
-const queue = 1
+pub const queue = 1
 
 // A process's main thread shares its slot. Each of its other threads has a slot of its own.
 pub type Kind = free | living | zombie | extra_thread
@@ -177,6 +177,7 @@ pub fn members(slots: [Slot], owner: Index, ring: Ring) -> List<Index> {
 
 // Every ring is one cycle, which starts at its owner's head and has just the slots that name it.
 pub spec fn are_linked(slots: [Slot]) -> Bool {
+  opaque
   every i in 0..slots.size {
     (every link in 0..2 { is_linked(slots, i, link) })
       and every ring: Ring { has_head(slots, i, ring) }

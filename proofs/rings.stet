@@ -88,3 +88,56 @@ proof fn stay_linked_without(
     cases r
   }
 }
+
+// A head is a member, and is nobody only if there are none.
+pub proof fn head_is_member(slots: [Slot], owner: Index, ring: Ring) {
+  require are_linked(slots), can_own(slots, owner, ring)
+
+  spec head = slots[owner].heads[ring.head]
+  claim head == nobody or is_in(slots, head, owner, ring)
+  claim if head == nobody {
+    every i in 0..slots.size { not is_in(slots, i, owner, ring) }
+  }
+}
+
+// The rings don't depend on a slot's other fields, or on a link that isn't in one.
+pub proof fn stay_linked(before: [Slot], after: [Slot]) {
+  require are_linked(before), after.size == before.size
+  require every i in 0..before.size {
+    after[i].heads == before[i].heads and every link in 0..2 {
+      was = before[i].links[link]
+      if was.place is none {
+        after[i].links[link].place is none
+      } else {
+        identical(after[i].links[link], was)
+      }
+    }
+  }
+
+  claim are_linked(after)
+
+  prove every i in 0..after.size {
+    every link in 0..2 { is_linked(after, i, link) }
+  } by {
+    prove is_linked(before, i, link)
+  }
+
+  prove every i in 0..after.size {
+    every ring: Ring { has_head(after, i, ring) }
+  } by {
+    prove has_head(before, i, ring)
+  }
+}
+
+pub proof fn start_linked(slots: [Slot]) {
+  require every slot in slots {
+    slot.heads == [nobody; 5] and slot.links[0].place is none and slot.links[1].place is none
+  }
+
+  claim are_linked(slots)
+}
+
+pub proof fn has_owner(slots: [Slot], member: Index, owner: Index, ring: Ring) {
+  require are_linked(slots), is_in(slots, member, owner, ring)
+  claim can_own(slots, owner, ring)
+}
