@@ -1,14 +1,35 @@
 // Finds who would adopt a process's children, and remembers the answer until the epoch advances.
 
-import ./entries { Entries, first_number }
-import ./rings { Index, nobody }
+part proofs/adopters
+
+import ./entries { Entries, advance, first_number }
+import ./rings { Index, Slot, nobody }
 
 // Returns the nearest volunteer above a process, or else the first process. Every ancestor is
 // living, since a process gives up its children as it exits. Those that the search passes remember
 // the answer, or else ending a deep chain from the bottom up would take quadratic time.
 pub fn find(edit entries: Entries, epoch: Int, process: Index) -> Index {
+  proved require is_tree(entries.slots), is_descendant(entries.slots, process)
+  proved require are_remembered(entries.slots, epoch)
+  spec before = (old entries).slots
+  claim result == nearest(before, process)
+  claim only_remembered(before, entries.slots) and entries.free == (old entries).free
+  claim are_remembered(entries.slots, epoch)
+  claim entries.slots[process].adopter_epoch == epoch and entries.slots[process].adopter == result
+  claim never panics
+  claim terminates
+
+  proof all_remembered_are_nearest(before, epoch)
   var top = process
   while entries.slots[top].adopter_epoch != epoch {
+    invariant only_remembered(before, entries.slots) and entries.free == (old entries).free
+    invariant is_descendant(before, top) and nearest(before, top) == nearest(before, process)
+    invariant search_end(before, epoch, top) == search_end(before, epoch, process)
+    invariant are_right_so_far(before, entries.slots, epoch, nobody)
+    invariant entries.slots[top].adopter_epoch != epoch or search_end(before, epoch, top) == top
+    invariant entries.slots[top].adopter_epoch == epoch or identical(entries.slots, before)
+    decreases (before[top].depth.value(), Int(entries.slots[top].adopter_epoch != epoch))
+
     parent = entries.slots[top].parent
     if parent == first_number or entries.slots[parent].is_volunteer {
       entries.remember_adopter(top, parent, epoch)
@@ -20,15 +41,83 @@ pub fn find(edit entries: Entries, epoch: Int, process: Index) -> Index {
   adopter = entries.slots[top].adopter
   var passed = process
   while passed != top {
+    invariant only_remembered(before, entries.slots) and entries.free == (old entries).free
+    invariant is_descendant(before, passed) and nearest(before, passed) == adopter
+    invariant search_end(before, epoch, passed) == top
+    invariant are_right_so_far(before, entries.slots, epoch, passed)
+    invariant entries.slots[top].adopter_epoch == epoch
+    invariant passed == process or entries.slots[process].adopter_epoch == epoch
+    decreases before[passed].depth.value()
+
     entries.remember_adopter(passed, adopter, epoch)
     passed = entries.slots[passed].parent
   }
 
+  proof right_is_remembered(before, entries.slots, epoch, top)
   adopter
 }
 
 // Call this when a process starts or stops being a living volunteer. Nothing else changes anyone's
 // adopter, since any other exit moves the orphans to the one that they already had.
 pub fn forget_below(entries: Entries, edit epoch: Int, process: Index) {
-  if entries.first(process, :children) != nobody { epoch += 1 }
+  proved require nobody < process < entries.slots.size
+  claim epoch >= old epoch
+  claim epoch > old epoch
+    or every slot in entries.slots { slot.kind is not :living or slot.parent != process }
+  claim never panics except [advance]
+
+  if entries.first(process, :children) != nobody { epoch = advance(epoch) }
+}
+
+// Whatever is in use has a living parent that's less deep, apart from the first process.
+pub spec fn is_tree(slots: [Slot]) -> Bool {
+  first_number < slots.size <= 1 << 32 and every i in first_number + 1..slots.size {
+    slot = slots[i]
+    slot.kind is :free
+      or (nobody < slot.parent < slots.size
+        and slots[slot.parent].kind is :living
+        and 0 <= slots[slot.parent].depth.value() < slot.depth.value())
+  }
+}
+
+// Whether this is a living process other than the first.
+pub spec fn is_descendant(slots: [Slot], number: Int) -> Bool {
+  first_number < number < slots.size and slots[number].kind is :living
+}
+
+pub spec fn adopts(slots: [Slot], number: Int) -> Bool {
+  number == first_number or (0 <= number < slots.size and slots[number].is_volunteer)
+}
+
+// What `find` would return if nothing were remembered.
+pub spec fn nearest(slots: [Slot], process: Index) -> Index {
+  require is_tree(slots), is_descendant(slots, process)
+  decreases slots[process].depth.value()
+  claim nobody < result < slots.size and slots[result].kind is :living and adopts(slots, result)
+  claim 0 <= slots[result].depth.value() < slots[process].depth.value()
+
+  parent = slots[process].parent
+  if adopts(slots, parent) { parent } else { nearest(slots, parent) }
+}
+
+// A remembered adopter is the process's parent, if that adopts, or else what the parent remembers.
+pub spec fn are_remembered(slots: [Slot], epoch: Int) -> Bool {
+  every i, slot in slots {
+    slot.adopter_epoch <= epoch
+      and if is_descendant(slots, i) and slot.adopter_epoch == epoch {
+        if adopts(slots, slot.parent) {
+          slot.adopter == slot.parent
+        } else {
+          slot.parent < slots.size
+            and slots[slot.parent].adopter_epoch == epoch
+            and slots[slot.parent].adopter == slot.adopter
+        }
+      }
+  }
+}
+
+pub spec fn only_remembered(before: [Slot], after: [Slot]) -> Bool {
+  after.size == before.size and every i, slot in after {
+    slot.is_like(Slot { ..before[i], adopter: slot.adopter, adopter_epoch: slot.adopter_epoch })
+  }
 }
