@@ -198,7 +198,9 @@ pub inline fn Entries.release(edit self, number: Index, ring: Ring) {
 }
 
 // This overflows after 2^63 calls, which take centuries. It's the only panic that the proofs allow.
-pub fn advance(count: Int) -> Int { count + 1 }
+pub fn advance(count: Int) -> Int {
+  count.checked_add(1) else panic("a 63-bit count has run out")
+}
 
 // Ends the thread in a slot, if there is one. Returns how many entries that frees.
 pub inline fn Entries.end_thread(edit self, number: Index) -> Int {

@@ -5,8 +5,13 @@
 
 pub module
 
+part proofs/proctable
+
+// This makes a method that's added later prove its indexes too.
+must only panic explicitly
+
 import ./adopters
-import ./entries { Entries, first_number }
+import ./entries { Entries, advance, belongs, first_number }
 import ./rings { Index, Slot, nobody }
 
 // How many entries a table has. The upper limit is the largest 32-bit number.
@@ -70,26 +75,49 @@ pub type Table {
   // How many entries are in use, counting zombies and every thread but the main ones.
   pub readonly size: Size,
 }
+  // No entry leaks: the size counts just the ones that hold a process or a thread.
+  claim @size == entries.used_count(@entries.slots)
+  // Every process but the first has a living parent, and a remembered adopter is never stale.
+  claim adopters.is_tree(@entries.slots) and @entries.slots[first_number].depth.value() == 0
+  claim @epoch > 0 and adopters.are_remembered(@entries.slots, @epoch)
+  // A process has a thread exactly while it's living, and no thread sleeps through its answer.
+  claim are_threads_sound(@entries.slots)
   // The array keeps its size, and a handle that has expired stays expired.
   claim every pub method { only_aged((old self).entries.slots, @entries.slots) }
 
 // Returns a table that holds only the first process. All of its memory is allocated here.
-pub fn Table.new(capacity: Capacity) -> Table { Table { entries: Entries.new(capacity), size: 1 } }
+pub fn Table.new(capacity: Capacity) -> Table {
+  claim never panics
+  claim terminates
 
-pub fn Table.capacity(self) -> Int { @entries.slots.size - 1 }
+  Table { entries: Entries.new(capacity), size: 1 }
+}
+
+pub fn Table.capacity(self) -> Int {
+  claim never panics
+
+  @entries.slots.size - 1
+}
 
 // The process that the table starts with. It has the number 1, and never exits.
-pub fn Table.first_process(self) -> Process { @process_at(first_number) }
+pub fn Table.first_process(self) -> Process {
+  claim never panics
+
+  @process_at(first_number)
+}
 
 // Creates a child of a living process.
 pub fn Table.spawn(edit self, parent: Process) -> Process fails Refusal {
   claim fails == ((old self).state(parent) is not :living or (old self).entries.is_full())
   claim if fails { identical(self, old self) }
+  claim never panics
+  claim terminates
   claim never allocates
 
   @check_living(parent)
   number = @entries.allocate(:living, parent.number, :children) else fail :full
   @size += 1
+  proof spawn_keeps_rules((old self).entries.slots, @entries.slots, number, @epoch)
   @process_at(number)
 }
 
@@ -97,11 +125,14 @@ pub fn Table.spawn(edit self, parent: Process) -> Process fails Refusal {
 pub fn Table.spawn_thread(edit self, process: Process) -> Thread fails Refusal {
   claim fails == ((old self).state(process) is not :living or (old self).entries.is_full())
   claim if fails { identical(self, old self) }
+  claim never panics
+  claim terminates
   claim never allocates
 
   @check_living(process)
   number = @entries.allocate(:extra_thread, process.number, :extra_threads) else fail :full
   @size += 1
+  proof spawn_keeps_rules((old self).entries.slots, @entries.slots, number, @epoch)
   @thread_at(number)
 }
 
@@ -110,26 +141,21 @@ pub fn Table.spawn_thread(edit self, process: Process) -> Thread fails Refusal {
 pub fn Table.exit(edit self, process: Process, status: Status) fails Refusal {
   claim fails == ((old self).state(process) is not :living or process.number == 1)
   claim if fails { identical(self, old self) }
+  claim never panics except [advance]
+  claim terminates
   claim never allocates
 
   @check_living(process)
   number = process.number
   if number == first_number { fail :first_process }
 
-  @size -= @entries.end_threads(number)
-  parent = @entries.slots[number].parent
-  @entries.make_zombie(number, status)
-
-  // Threads that asked for this very child get to run before those that would take any.
-  @entries.wake_all(number, :exit_waiters)
-  @entries.wake_all(parent, :any_waiters)
-  if @entries.has_children(number) {
-    adopter = adopters.find(edit @entries, @epoch, number)
-    if @entries.slots[number].is_volunteer { adopters.forget_below(@entries, edit @epoch, number) }
-    if @entries.first(number, :zombies) != nobody { @entries.wake_all(adopter, :any_waiters) }
-    @entries.hand_over(number, adopter, :children)
-    @entries.hand_over(number, adopter, :zombies)
-  }
+  has_orphans = @entries.has_children(number)
+  adopter = if has_orphans { adopters.find(edit @entries, @epoch, number) } else { nobody }
+  proof remembering_keeps_rules((old self).entries.slots, @entries.slots)
+  spec before = @entries.slots
+  if @entries.slots[number].is_volunteer { adopters.forget_below(@entries, edit @epoch, number) }
+  @size -= bury(edit @entries, number, status, adopter)
+  proof exit_keeps_rules(before, @entries.slots, number, status, adopter, old @epoch, @epoch)
 }
 
 // Ends one thread, which leaves no zombie. If it's the last in its process, that exits with this
@@ -137,6 +163,8 @@ pub fn Table.exit(edit self, process: Process, status: Status) fails Refusal {
 pub fn Table.exit_thread(edit self, thread: Thread, status: Status) fails Refusal {
   claim if (old self).process_of(thread) is none { fails }
   claim if fails { identical(self, old self) }
+  claim never panics except [advance]
+  claim terminates
   claim never allocates
 
   process = @process_of(thread) else fail :no_such_thread
@@ -152,6 +180,8 @@ pub fn Table.exit_thread(edit self, thread: Thread, status: Status) fails Refusa
 pub fn Table.set_volunteer(edit self, process: Process, is_volunteer: Bool) fails Refusal {
   claim fails == ((old self).state(process) is not :living)
   claim if fails { identical(self, old self) }
+  claim never panics except [advance]
+  claim terminates
   claim never allocates
 
   @check_living(process)
@@ -180,6 +210,8 @@ pub fn Table.try_wait(edit self, parent: Process, target: Target) -> Exit? fails
   }
 
   claim if fails { identical(self, old self) }
+  claim never panics except [advance]
+  claim terminates
   claim never allocates
 
   @check_living(parent)
@@ -202,23 +234,29 @@ pub fn Table.wait(edit self, thread: Thread, target: Target) -> Waited fails Ref
   }
 
   claim if fails { identical(self, old self) }
+  claim never panics except [advance]
+  claim terminates
   claim never allocates
 
   process = @process_of(thread) else fail :no_such_thread
   if @is_blocked(thread) { fail :already_blocked }
   if @try_wait(process, target) is some(exit) { return :collected(exit) }
 
+  prove identical(self, old self)
   match target {
     :any_child => @entries.enqueue(thread.number, :awaiting_any, process.number, :any_waiters)
     :child(child) => @entries.enqueue(thread.number, :awaiting_one, child.number, :exit_waiters)
   }
 
+  proof thread_change_keeps_rules((old self).entries.slots, @entries.slots, thread.number, @epoch)
   :blocked
 }
 
 // Unblocks and returns the next thread that should repeat its wait, in the order that they were
 // woken.
 pub fn Table.next_woken(edit self) -> Thread? {
+  claim never panics
+  claim terminates
   claim never allocates
 
   number = @entries.first(nobody, :woken)
@@ -230,6 +268,8 @@ pub fn Table.next_woken(edit self) -> Thread? {
 // Unblocks a thread without an answer, as a signal or a timeout would. Returns whether it was
 // blocked.
 pub fn Table.cancel_wait(edit self, thread: Thread) -> Bool {
+  claim never panics
+  claim terminates
   claim never allocates
 
   if not @is_blocked(thread) { return false }
@@ -239,11 +279,15 @@ pub fn Table.cancel_wait(edit self, thread: Thread) -> Bool {
 
 // A thread is blocked until next_woken returns it, its wait is canceled or it ends.
 pub fn Table.is_blocked(self, thread: Thread) -> Bool {
+  claim never panics
+
   @process_of(thread) is not none and @entries.slots[thread.number].activity is not :running
 }
 
 // Returns none once the process has been collected.
 pub fn Table.state(self, process: Process) -> State? {
+  claim never panics
+
   slot = try @entries.slots.get(process.number)
   if slot.generation != process.generation { return none }
   match slot.kind {
@@ -255,34 +299,54 @@ pub fn Table.state(self, process: Process) -> State? {
 
 // Returns the process that has this number now, which may be a zombie.
 pub fn Table.find(self, number: Int) -> Process? {
+  claim never panics
+
   slot = try @entries.slots.get(number)
   if slot.kind is :living | :zombie { @process_at(u32(number)) } else { none }
 }
 
 // Returns none for the first process, and for one that has been collected.
 pub fn Table.parent(self, process: Process) -> Process? {
+  claim never panics
+
   if @state(process) is none or process.number == first_number { return none }
   @process_at(@entries.slots[process.number].parent)
 }
 
 pub fn Table.is_volunteer(self, process: Process) -> Bool {
+  claim never panics
+
   @state(process) is :living and @entries.slots[process.number].is_volunteer
 }
 
 // Returns a process's living children, in the order that they became its children.
-pub fn Table.children(self, parent: Process) -> List<Process> { @processes_in(parent, :children) }
+pub fn Table.children(self, parent: Process) -> List<Process> {
+  claim never panics
+  claim terminates
+
+  @processes_in(parent, :children)
+}
 
 // Returns a process's zombie children, in the order that :any_child would collect them.
-pub fn Table.zombies(self, parent: Process) -> List<Process> { @processes_in(parent, :zombies) }
+pub fn Table.zombies(self, parent: Process) -> List<Process> {
+  claim never panics
+  claim terminates
+
+  @processes_in(parent, :zombies)
+}
 
 // Returns the thread that has this number now.
 pub fn Table.find_thread(self, number: Int) -> Thread? {
+  claim never panics
+
   slot = try @entries.slots.get(number)
   if slot.activity is :absent { none } else { @thread_at(u32(number)) }
 }
 
 // Returns none once the thread has ended.
 pub fn Table.process_of(self, thread: Thread) -> Process? {
+  claim never panics
+
   slot = try @entries.slots.get(thread.number)
   if slot.generation != thread.generation or slot.activity is :absent { return none }
   @process_at(if slot.kind is :extra_thread { slot.parent } else { thread.number })
@@ -290,21 +354,30 @@ pub fn Table.process_of(self, thread: Thread) -> Process? {
 
 // Returns a process's threads, oldest first.
 pub fn Table.threads(self, process: Process) -> List<Thread> {
+  claim never panics
+  claim terminates
+
   if @state(process) is not :living { return [] }
   numbers = [process.number] + @entries.members(process.number, :extra_threads)
   numbers.filter_map(number => @find_thread(number))
 }
 
 fn Table.processes_in(self, parent: Process, ring: rings.Ring) -> List<Process> {
+  proved require ring is :children | :zombies
+
   if @state(parent) is not :living { return [] }
   @entries.members(parent.number, ring).map(number => @process_at(number))
 }
 
 fn Table.process_at(self, number: Index) -> Process {
+  proved require number < @entries.slots.size
+
   Process { number, generation: @entries.slots[number].generation }
 }
 
 fn Table.thread_at(self, number: Index) -> Thread {
+  proved require number < @entries.slots.size
+
   Thread { number, generation: @entries.slots[number].generation }
 }
 
@@ -315,6 +388,9 @@ fn Table.check_living(self, process: Process) fails Refusal {
 
 // Returns the zombie that a wait would collect, and fails if there's nothing to wait for.
 fn Table.find_zombie(self, parent: Index, target: Target) -> Index? fails Refusal {
+  proved require nobody < parent < @entries.slots.size
+  claim never panics
+
   match target {
     :any_child => {
       oldest = @entries.first(parent, :zombies)
@@ -328,6 +404,36 @@ fn Table.find_zombie(self, parent: Index, target: Target) -> Index? fails Refusa
       if state == :zombie { child.number } else { none }
     }
   }
+}
+
+// Does the rest of an exit, and returns how many entries that frees. The adopter is nobody if there
+// are no orphans.
+inline fn bury(edit all: Entries, process: Index, status: Status, adopter: Index) -> Int {
+  proved require adopters.is_descendant(all.slots, process), entries.threads_own_nothing(all.slots)
+  proved require nobody < all.slots[process].parent < all.slots.size
+    and all.slots[process].parent != process
+  proved require adopter < all.slots.size and adopter != process
+  proved require adopter != nobody or every slot in all.slots { not is_child_of(slot, process) }
+  claim is_buried((old all).slots, all.slots, process, status, adopter)
+  claim all.free.size == (old all).free.size + result and result >= 0
+  claim never panics except [advance]
+  claim terminates
+
+  parent = all.slots[process].parent
+  has_zombies = all.first(process, :zombies) != nobody
+  freed = all.end_threads(process)
+  all.make_zombie(process, status)
+
+  // Threads that asked for this very child get to run before those that would take any.
+  all.wake_all(process, :exit_waiters)
+  all.wake_all(parent, :any_waiters)
+  if adopter != nobody {
+    if has_zombies { all.wake_all(adopter, :any_waiters) }
+    all.hand_over(process, adopter, :children)
+    all.hand_over(process, adopter, :zombies)
+  }
+
+  freed
 }
 
 // The claims are written in terms of these definitions, which are never compiled.

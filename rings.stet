@@ -88,6 +88,8 @@ pub data Slot {
 }
 
 pub inline fn first(slots: [Slot], owner: Index, ring: Ring) -> Index {
+  proved require owner < slots.size
+
   slots[owner].heads[ring.head]
 }
 
@@ -103,6 +105,7 @@ pub inline fn push_back(edit slots: [Slot], owner: Index, ring: Ring, member: In
   if head == nobody {
     slots[member].links[ring.link] = Link { previous: member, next: member, place }
     slots[owner].heads[ring.head] = member
+    proof stay_linked_with(old slots, slots, owner, ring, member)
     return
   }
 
@@ -111,6 +114,7 @@ pub inline fn push_back(edit slots: [Slot], owner: Index, ring: Ring, member: In
   slots[member].links[ring.link] = Link { previous: last, next: head, place, rank }
   slots[last].links[ring.link].next = member
   slots[head].links[ring.link].previous = member
+  proof stay_linked_with(old slots, slots, owner, ring, member)
 }
 
 pub inline fn remove(edit slots: [Slot], owner: Index, ring: Ring, member: Index) {

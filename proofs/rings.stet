@@ -31,6 +31,62 @@ pub proof fn is_alone(slots: [Slot], owner: Index, ring: Ring, member: Index) {
   }
 }
 
+// Putting a member between a ring's last and its head leaves every ring whole.
+proof fn stay_linked_with(before: [Slot], after: [Slot], owner: Index, ring: Ring, member: Index) {
+  require are_linked(before), can_own(before, owner, ring), after.size == before.size
+  require nobody < member < before.size and before[member].links[ring.link].place is none
+
+  spec head = before[owner].heads[ring.head]
+  spec added = after[member].links[ring.link]
+
+  require is_in(after, member, owner, ring) and head < before.size and added.previous < before.size
+  require if head == nobody {
+    added.previous == member and added.next == member and added.rank.value == 0
+  } else {
+    added.previous == before[head].links[ring.link].previous
+      and added.next == head
+      and added.rank.value == before[added.previous].links[ring.link].rank.value + 1
+  }
+
+  require every i in 0..before.size {
+    every link in 0..2 {
+      was = before[i].links[link]
+      now = after[i].links[link]
+      is_here = link == ring.link
+      (is_here and i == member)
+        or (now.rank == was.rank
+          and now.place == was.place
+          and now.next == (if is_here and i == added.previous { member } else { was.next })
+          and now.previous == (if is_here and i == added.next { member } else { was.previous }))
+    }
+  }
+
+  require every i in 0..before.size {
+    every at in 0..5 {
+      is_started = i == owner and at == ring.head and head == nobody
+      after[i].heads[at] == if is_started { member } else { before[i].heads[at] }
+    }
+  }
+
+  claim are_linked(after)
+
+  head_is_member(before, owner, ring)
+  prove is_linked(before, head, ring.link) and is_linked(before, added.previous, ring.link)
+  prove every i in 0..after.size {
+    every link in 0..2 { is_linked(after, i, link) }
+  } by {
+    prove is_linked(before, i, link)
+    cases i == member and link == ring.link, head == nobody
+  }
+
+  prove every i in 0..after.size {
+    every each: Ring { has_head(after, i, each) }
+  } by {
+    prove has_head(before, i, each)
+    cases each
+  }
+}
+
 // Joining a member's two neighbors leaves every ring whole.
 proof fn stay_linked_without(
   before: [Slot],
@@ -82,10 +138,10 @@ proof fn stay_linked_without(
   }
 
   prove every i in 0..after.size {
-    every r: Ring { has_head(after, i, r) }
+    every each: Ring { has_head(after, i, each) }
   } by {
-    prove has_head(before, i, r)
-    cases r
+    prove has_head(before, i, each)
+    cases each
   }
 }
 
