@@ -82,6 +82,10 @@ pub type Table {
   claim @epoch > 0 and adopters.are_remembered(@entries.slots, @epoch)
   // A process has a thread exactly while it's living, and no thread sleeps through its answer.
   claim are_threads_sound(@entries.slots)
+  // No other call changes a process. Each of these says just what it does.
+  claim every pub method except [spawn, exit, exit_thread, set_volunteer, try_wait, wait] {
+    @keeps_all_but(old self, none)
+  }
   // The array keeps its size, and a handle that has expired stays expired.
   claim every pub method { only_aged((old self).entries.slots, @entries.slots) }
 
@@ -108,6 +112,13 @@ pub fn Table.first_process(self) -> Process {
 
 // Creates a child of a living process.
 pub fn Table.spawn(edit self, parent: Process) -> Process fails Refusal {
+  claim if succeeds {
+    @state(result) is :living
+      and @parent(result) == parent
+      and not @is_volunteer(result)
+      and @keeps_all_but(old self, result)
+  }
+
   claim fails == ((old self).state(parent) is not :living or (old self).entries.is_full())
   claim if fails { identical(self, old self) }
   claim never panics
@@ -139,6 +150,7 @@ pub fn Table.spawn_thread(edit self, process: Process) -> Thread fails Refusal {
 // Ends a process and all of its threads, and makes it a zombie. Its children, both living and
 // zombies, go to its nearest ancestor that's a volunteer, or else to the first process.
 pub fn Table.exit(edit self, process: Process, status: Status) fails Refusal {
+  claim if succeeds { @has_just_exited(old self, process, status) }
   claim fails == ((old self).state(process) is not :living or process.number == 1)
   claim if fails { identical(self, old self) }
   claim never panics except [advance]
@@ -152,6 +164,7 @@ pub fn Table.exit(edit self, process: Process, status: Status) fails Refusal {
   has_orphans = @entries.has_children(number)
   adopter = if has_orphans { adopters.find(edit @entries, @epoch, number) } else { nobody }
   proof remembering_keeps_rules((old self).entries.slots, @entries.slots)
+  proof adopter_is_nearest(old self, process)
   spec before = @entries.slots
   if @entries.slots[number].is_volunteer { adopters.forget_below(@entries, edit @epoch, number) }
   @size -= bury(edit @entries, number, status, adopter)
@@ -161,6 +174,18 @@ pub fn Table.exit(edit self, process: Process, status: Status) fails Refusal {
 // Ends one thread, which leaves no zombie. If it's the last in its process, that exits with this
 // status. Otherwise the status isn't kept.
 pub fn Table.exit_thread(edit self, thread: Thread, status: Status) fails Refusal {
+  claim if (old self).process_of(thread) is some(process) {
+    if (old self).is_last_thread(thread) {
+      if process.number == 1 {
+        fails
+      } else {
+        succeeds and @has_just_exited(old self, process, status)
+      }
+    } else {
+      succeeds and @keeps_all_but(old self, none)
+    }
+  }
+
   claim if (old self).process_of(thread) is none { fails }
   claim if fails { identical(self, old self) }
   claim never panics except [advance]
@@ -168,6 +193,7 @@ pub fn Table.exit_thread(edit self, thread: Thread, status: Status) fails Refusa
   claim never allocates
 
   process = @process_of(thread) else fail :no_such_thread
+  proof last_thread_is_only_one(self, thread, process)
   if @entries.has_one_thread(process.number) {
     @exit(process, status)
   } else {
@@ -178,6 +204,13 @@ pub fn Table.exit_thread(edit self, thread: Thread, status: Status) fails Refusa
 // Offers to adopt the orphans among a process's descendants, or withdraws the offer. Children don't
 // inherit it, and those that have already been adopted stay.
 pub fn Table.set_volunteer(edit self, process: Process, is_volunteer: Bool) fails Refusal {
+  claim if succeeds {
+    @is_volunteer(process) == is_volunteer
+      and @state(process) is :living
+      and @parent(process) == (old self).parent(process)
+      and @keeps_all_but(old self, process)
+  }
+
   claim fails == ((old self).state(process) is not :living)
   claim if fails { identical(self, old self) }
   claim never panics except [advance]
@@ -437,6 +470,53 @@ inline fn bury(edit all: Entries, process: Index, status: Status, adopter: Index
 }
 
 // The claims are written in terms of these definitions, which are never compiled.
+
+// The status that a zombie is waiting to have collected.
+pub spec fn Table.status(self, process: Process) -> Status? {
+  if @state(process) is :zombie { @entries.slots[process.number].status } else { none }
+}
+
+// A process's nearest ancestor that's a living volunteer, or else the first process.
+pub spec fn Table.adopter(self, process: Process) -> Process {
+  decreases @depth(process)
+
+  parent = @parent(process) else return @first_process()
+  if @is_volunteer(parent) { parent } else { @adopter(parent) }
+}
+
+spec fn Table.depth(self, process: Process) -> Int {
+  if @state(process) is none { 0 } else { @entries.slots[process.number].depth.value() }
+}
+
+// The process is now a zombie with this status, and its adopter has every child that it had. No
+// other process has changed.
+spec fn Table.has_just_exited(self, before: Table, process: Process, status: Status) -> Bool {
+  @status(process) == status
+    and @parent(process) == before.parent(process)
+    and every other: Process {
+      is_orphan = before.parent(other) == process
+      other == process
+        or (@keeps_state(before, other)
+          and @parent(other)
+            == if is_orphan { some(before.adopter(process)) } else { before.parent(other) })
+    }
+}
+
+spec fn Table.keeps_all_but(self, before: Table, changed: Process?) -> Bool {
+  every other: Process {
+    changed == other or (@keeps_state(before, other) and @parent(other) == before.parent(other))
+  }
+}
+
+spec fn Table.keeps_state(self, before: Table, process: Process) -> Bool {
+  @state(process) == before.state(process)
+    and @status(process) == before.status(process)
+    and @is_volunteer(process) == before.is_volunteer(process)
+}
+
+spec fn Table.is_last_thread(self, thread: Thread) -> Bool {
+  every other: Thread { other == thread or @process_of(other) != @process_of(thread) }
+}
 
 // Whether a handle's slot has moved on to a later generation.
 pub spec fn Table.has_expired(self, process: Process) -> Bool {

@@ -137,3 +137,27 @@ proof fn thread_change_keeps_rules(before: [Slot], after: [Slot], thread: Index,
 
   claim adopters.is_tree(after), adopters.are_remembered(after, epoch), are_threads_sound(after)
 }
+
+proof fn adopter_is_nearest(table: Table, process: Process) {
+  require table.state(process) is :living and process.number != first_number
+  decreases table.depth(process)
+  claim table.adopter(process)
+    == table.process_at(adopters.nearest(table.entries.slots, process.number))
+
+  parent = table.process_at(table.entries.slots[process.number].parent)
+  if not adopters.adopts(table.entries.slots, parent.number) { adopter_is_nearest(table, parent) }
+}
+
+proof fn last_thread_is_only_one(table: Table, thread: Thread, process: Process) {
+  require table.process_of(thread) == process
+
+  spec slots = table.entries.slots
+  claim table.is_last_thread(thread) == every i, slot in slots {
+    i == thread.number or not entries.is_thread_of(slot, i, process.number)
+  }
+
+  prove every i in 0..slots.size {
+    entries.is_thread_of(slots[i], i, process.number)
+      == (table.process_of(table.thread_at(u32(i))) == process)
+  }
+}
