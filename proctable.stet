@@ -10,6 +10,7 @@ part proofs/proctable
 // This makes a method that's added later prove its indexes too.
 must only panic explicitly
 
+import cost
 import ./adopters
 import ./entries { Entries, advance, belongs, first_number }
 import ./rings { Index, Slot, nobody }
@@ -85,6 +86,12 @@ pub type Table {
   // No other call changes a process. Each of these says just what it does.
   claim every pub method except [spawn, exit, exit_thread, set_volunteer, try_wait, wait] {
     @keeps_all_but(old self, none)
+  }
+  // Only a wait takes a zombie away.
+  claim every pub method except [try_wait, wait] {
+    every zombie: Process {
+      (old self).status(zombie) is none or @status(zombie) == (old self).status(zombie)
+    }
   }
   // The array keeps its size, and a handle that has expired stays expired.
   claim every pub method { only_aged((old self).entries.slots, @entries.slots) }
@@ -229,7 +236,10 @@ pub fn Table.set_volunteer(edit self, process: Process, is_volunteer: Bool) fail
 // living. Of several zombies, :any_child takes the one that has been this parent's for longest.
 pub fn Table.try_wait(edit self, parent: Process, target: Target) -> Exit? fails Refusal {
   claim if (old self).state(parent) is not :living { fails }
-  claim if succeeds and result is some(exit) { @has_just_collected(old self, exit) }
+  claim fails == not (old self).has_match(parent, target)
+  claim if succeeds { (result is none) == (old self).has_to_wait(parent, target) }
+  claim if succeeds and result is some(exit) { @has_just_collected(old self, parent, target, exit) }
+  claim if succeeds and result is none { identical(self, old self) }
 
   // A named child can be collected exactly when it's a zombie, and only by its current parent.
   claim if target is :child(child) { fails == not (old self).is_child(child, parent) }
@@ -244,9 +254,11 @@ pub fn Table.try_wait(edit self, parent: Process, target: Target) -> Exit? fails
 
   claim if fails { identical(self, old self) }
   claim never panics except [advance]
+  claim cost.steps() <= 0
   claim terminates
   claim never allocates
 
+  proof matches_are_in_slots(self, parent)
   @check_living(parent)
   number = try @find_zombie(parent.number, target)
   exit = Exit { child: @process_at(number), status: @entries.slots[number].status }
@@ -261,13 +273,24 @@ pub fn Table.try_wait(edit self, parent: Process, target: Target) -> Exit? fails
 // it.
 pub fn Table.wait(edit self, thread: Thread, target: Target) -> Waited fails Refusal {
   claim if (old self).process_of(thread) is none { fails }
-  claim if succeeds and result is :collected(exit) { @has_just_collected(old self, exit) }
+  claim if (old self).process_of(thread) is some(process) {
+    fails == ((old self).is_blocked(thread) or not (old self).has_match(process, target))
+  }
+
+  claim if succeeds and (old self).process_of(thread) is some(process) {
+    (result is :blocked) == (old self).has_to_wait(process, target) and match result {
+      :collected(exit) => @has_just_collected(old self, process, target, exit)
+      :blocked => @keeps_all_but(old self, none)
+    }
+  }
+
   claim if succeeds and target is :child(child) {
     (old self).process_of(thread) is some(process) and (old self).is_child(child, process)
   }
 
   claim if fails { identical(self, old self) }
   claim never panics except [advance]
+  claim cost.steps() <= 0
   claim terminates
   claim never allocates
 
@@ -524,10 +547,37 @@ pub spec fn Table.has_expired(self, process: Process) -> Bool {
     and process.generation < @entries.slots[process.number].generation
 }
 
-// Whether a handle was current before a call and has expired since, so that no later call can
-// collect it again.
-spec fn Table.has_just_collected(self, before: Table, exit: Exit) -> Bool {
-  not before.has_expired(exit.child) and @has_expired(exit.child)
+// The child was this parent's zombie, with this status, and is one that the wait was for. Its
+// handle was current and has expired, so no later call can collect it again. No other process has
+// changed.
+spec fn Table.has_just_collected(
+  self,
+  before: Table,
+  parent: Process,
+  target: Target,
+  exit: Exit,
+) -> Bool {
+  before.is_match(parent, target, exit.child)
+    and before.status(exit.child) == exit.status
+    and not before.has_expired(exit.child)
+    and @has_expired(exit.child)
+    and @keeps_all_but(before, exit.child)
+}
+
+// Whether a wait by this parent is for this child.
+pub spec fn Table.is_match(self, parent: Process, target: Target, child: Process) -> Bool {
+  @parent(child) == parent and (target is :any_child or target == :child(child))
+}
+
+pub spec fn Table.has_match(self, parent: Process, target: Target) -> Bool {
+  any child: Process { @is_match(parent, target, child) }
+}
+
+// Whether a wait has no answer yet, since there are children that it's for and they're all living.
+pub spec fn Table.has_to_wait(self, parent: Process, target: Target) -> Bool {
+  @has_match(parent, target) and every child: Process {
+    not @is_match(parent, target, child) or @state(child) is :living
+  }
 }
 
 spec fn Table.is_child(self, child: Process, parent: Process) -> Bool {

@@ -31,8 +31,43 @@ pub fn collected_is_gone_for_good(
   table.state(exit.child) is none and table.process_of(exit.child.main_thread()) is none
 }
 
+// Whatever calls follow an exit, the process stays a zombie until one of them collects it, and that
+// one gets the status that it exited with.
+pub fn status_is_kept_until_collected(
+  edit table: Table,
+  process: Process,
+  status: Status,
+  later_calls: [Call],
+) -> Bool {
+  claim result
+
+  table.exit(process, status) catch _ { return true }
+  for call in later_calls {
+    invariant table.status(process) == status
+
+    if make_call(edit table, call) is some(exit) and exit.child == process {
+      return exit.status == status
+    }
+  }
+
+  parent = table.parent(process) else return false
+  (table.try_wait(parent, :child(process)) catch _ { none }) == Exit { child: process, status }
+}
+
 // Returns what the call collected, if anything.
 fn make_call(edit table: Table, call: Call) -> Exit? {
+  claim every zombie: Process {
+    if (old table).status(zombie) is some(status) {
+      if result is some(exit) and exit.child == zombie {
+        exit.status == status
+      } else {
+        table.status(zombie) == status
+      }
+    }
+  } by {
+    cases call
+  }
+
   {
     match call {
       :spawn(parent) => _ = table.spawn(parent)

@@ -161,3 +161,13 @@ proof fn last_thread_is_only_one(table: Table, thread: Thread, process: Process)
       == (table.process_of(table.thread_at(u32(i))) == process)
   }
 }
+
+proof fn matches_are_in_slots(table: Table, parent: Process) {
+  spec slots = table.entries.slots
+  claim if table.state(parent) is :living {
+    every i in 0..slots.size {
+      is_child_of(slots[i], parent.number)
+        == table.is_match(parent, :any_child, table.process_at(u32(i)))
+    }
+  }
+}
