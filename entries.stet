@@ -433,8 +433,6 @@ pub fn Entries.remember_adopter(edit self, process: Index, adopter: Index, epoch
   proof stay_whole(before, before, @slots, process, @first_free, @free)
 }
 
-pub spec fn Entries.is_full(self) -> Bool { @free.is_empty() }
-
 // Whether a slot's fields put it in this ring.
 pub spec fn belongs(slot: Slot, owner: Int, ring: Ring) -> Bool {
   match ring {

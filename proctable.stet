@@ -93,6 +93,12 @@ pub type Table {
       (old self).status(zombie) is none or @status(zombie) == (old self).status(zombie)
     }
   }
+  // Only these start or end a thread.
+  claim every pub method except [spawn, spawn_thread, exit, exit_thread] {
+    @keeps_threads_but(old self, none)
+  }
+  // A handle that has been issued never comes to reach anything else.
+  claim every pub method { @keeps_handles(old self) }
   // The array keeps its size, and a handle that has expired stays expired.
   claim every pub method { only_aged((old self).entries.slots, @entries.slots) }
 
@@ -126,7 +132,8 @@ pub fn Table.spawn(edit self, parent: Process) -> Process fails Refusal {
       and @keeps_all_but(old self, result)
   }
 
-  claim fails == ((old self).state(parent) is not :living or (old self).entries.is_full())
+  claim if succeeds { @has_just_started(old self, result.main_thread(), result) }
+  claim fails == ((old self).state(parent) is not :living or old @size == @capacity())
   claim if fails { identical(self, old self) }
   claim never panics
   claim terminates
@@ -141,7 +148,8 @@ pub fn Table.spawn(edit self, parent: Process) -> Process fails Refusal {
 
 // Adds a thread to a living process. It takes an entry and a number, as a process does.
 pub fn Table.spawn_thread(edit self, process: Process) -> Thread fails Refusal {
-  claim fails == ((old self).state(process) is not :living or (old self).entries.is_full())
+  claim if succeeds { @has_just_started(old self, result, process) }
+  claim fails == ((old self).state(process) is not :living or old @size == @capacity())
   claim if fails { identical(self, old self) }
   claim never panics
   claim terminates
@@ -158,6 +166,17 @@ pub fn Table.spawn_thread(edit self, process: Process) -> Thread fails Refusal {
 // zombies, go to its nearest ancestor that's a volunteer, or else to the first process.
 pub fn Table.exit(edit self, process: Process, status: Status) fails Refusal {
   claim if succeeds { @has_just_exited(old self, process, status) }
+  claim if succeeds {
+    every thread: Thread {
+      @process_of(thread)
+        == if (old self).process_of(thread) == process {
+          none
+        } else {
+          (old self).process_of(thread)
+        }
+    }
+  }
+
   claim fails == ((old self).state(process) is not :living or process.number == 1)
   claim if fails { identical(self, old self) }
   claim never panics except [advance]
@@ -191,6 +210,10 @@ pub fn Table.exit_thread(edit self, thread: Thread, status: Status) fails Refusa
     } else {
       succeeds and @keeps_all_but(old self, none)
     }
+  }
+
+  claim if succeeds {
+    @process_of(thread) is none and @keeps_threads_but(old self, thread)
   }
 
   claim if (old self).process_of(thread) is none { fails }
@@ -541,6 +564,46 @@ spec fn Table.is_last_thread(self, thread: Thread) -> Bool {
   every other: Thread { other == thread or @process_of(other) != @process_of(thread) }
 }
 
+// Whether a handle reaches a thread or a zombie's entry now, or may have done so before. A
+// process's handle is issued along with that of its main thread.
+pub spec fn Table.has_issued(self, thread: Thread) -> Bool {
+  slot = @entries.slots.get(thread.number) else return false
+  thread.generation < slot.generation
+    or (thread.generation == slot.generation and slot.kind is not :free)
+}
+
+// The thread took an entry that was free, and has a handle that had never been issued.
+spec fn Table.has_just_started(self, before: Table, thread: Thread, process: Process) -> Bool {
+  before.find(thread.number) is none
+    and before.find_thread(thread.number) is none
+    and not before.has_issued(thread)
+    and @has_issued(thread)
+    and @process_of(thread) == process
+    and not @is_blocked(thread)
+    and @size == before.size + 1
+    and @keeps_threads_but(before, thread)
+}
+
+spec fn Table.keeps_threads_but(self, before: Table, changed: Thread?) -> Bool {
+  every other: Thread {
+    changed == other or @process_of(other) == before.process_of(other)
+  }
+}
+
+pub spec fn Table.keeps_handles(self, before: Table) -> Bool {
+  (every thread: Thread {
+    if before.has_issued(thread) {
+      @has_issued(thread)
+        and (@process_of(thread) is none or @process_of(thread) == before.process_of(thread))
+    }
+  })
+    and every process: Process {
+      if before.has_issued(process.main_thread()) and before.state(process) is none {
+        @state(process) is none
+      }
+    }
+}
+
 // Whether a handle's slot has moved on to a later generation.
 pub spec fn Table.has_expired(self, process: Process) -> Bool {
   process.number < @entries.slots.size
@@ -561,6 +624,7 @@ spec fn Table.has_just_collected(
     and before.status(exit.child) == exit.status
     and not before.has_expired(exit.child)
     and @has_expired(exit.child)
+    and @size == before.size - 1
     and @keeps_all_but(before, exit.child)
 }
 

@@ -54,8 +54,51 @@ pub fn status_is_kept_until_collected(
   (table.try_wait(parent, :child(process)) catch _ { none }) == Exit { child: process, status }
 }
 
+// Once a thread has ended, in whatever way, its handle finds nothing.
+pub fn ended_thread_is_gone_for_good(edit table: Table, thread: Thread, calls: [Call]) -> Bool {
+  claim result
+
+  if table.process_of(thread) is none { return true }
+  var has_ended = false
+  for call in calls {
+    invariant table.has_issued(thread) and has_ended == (table.process_of(thread) is none)
+
+    _ = make_call(edit table, call)
+    if table.process_of(thread) is none { has_ended = true } else if has_ended { return false }
+  }
+
+  true
+}
+
+// A handle that has ever reached a process or a thread is never returned by a later spawn.
+pub fn spawn_returns_a_new_handle(
+  edit table: Table,
+  process: Process,
+  thread: Thread,
+  calls: [Call],
+  parent: Process,
+) -> Bool {
+  claim result
+
+  if table.state(process) is none or table.process_of(thread) is none { return true }
+  for call in calls {
+    invariant table.has_issued(process.main_thread()) and table.has_issued(thread)
+
+    _ = make_call(edit table, call)
+  }
+
+  var other = copy table
+  child = table.spawn(parent) catch _ { return true }
+  helper = other.spawn_thread(parent) catch _ { return true }
+  child != process
+    and child.main_thread() != thread
+    and helper != thread
+    and helper != process.main_thread()
+}
+
 // Returns what the call collected, if anything.
 fn make_call(edit table: Table, call: Call) -> Exit? {
+  claim table.keeps_handles(old table) by { cases call }
   claim every zombie: Process {
     if (old table).status(zombie) is some(status) {
       if result is some(exit) and exit.child == zombie {
