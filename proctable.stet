@@ -97,6 +97,8 @@ pub type Table {
   claim every pub method except [spawn, spawn_thread, exit, exit_thread] {
     @keeps_threads_but(old self, none)
   }
+  // Only these block or unblock a thread that goes on living.
+  claim every pub method except [wait, next_woken, cancel_wait] { @keeps_waits_but(old self, none) }
   // A handle that has been issued never comes to reach anything else.
   claim every pub method { @keeps_handles(old self) }
   // The array keeps its size, and a handle that has expired stays expired.
@@ -307,6 +309,11 @@ pub fn Table.wait(edit self, thread: Thread, target: Target) -> Waited fails Ref
     }
   }
 
+  claim if succeeds {
+    if result is :blocked { @awaited(thread) == target } else { not @is_blocked(thread) }
+  }
+
+  claim @keeps_waits_but(old self, thread)
   claim if succeeds and target is :child(child) {
     (old self).process_of(thread) is some(process) and (old self).is_child(child, process)
   }
@@ -334,6 +341,13 @@ pub fn Table.wait(edit self, thread: Thread, target: Target) -> Waited fails Ref
 // Unblocks and returns the next thread that should repeat its wait, in the order that they were
 // woken.
 pub fn Table.next_woken(edit self) -> Thread? {
+  claim if result is some(thread) {
+    (old self).is_woken(thread) and not @is_blocked(thread)
+  } else {
+    every thread: Thread { not @is_woken(thread) }
+  }
+
+  claim @keeps_waits_but(old self, result)
   claim never panics
   claim terminates
   claim never allocates
@@ -347,6 +361,8 @@ pub fn Table.next_woken(edit self) -> Thread? {
 // Unblocks a thread without an answer, as a signal or a timeout would. Returns whether it was
 // blocked.
 pub fn Table.cancel_wait(edit self, thread: Thread) -> Bool {
+  claim result == (old self).is_blocked(thread) and not @is_blocked(thread)
+  claim @keeps_waits_but(old self, thread)
   claim never panics
   claim terminates
   claim never allocates
@@ -602,6 +618,40 @@ pub spec fn Table.keeps_handles(self, before: Table) -> Bool {
         @state(process) is none
       }
     }
+}
+
+// What a thread is asleep for. This is none if it isn't blocked, or has been woken.
+pub spec fn Table.awaited(self, thread: Thread) -> Target? {
+  if @process_of(thread) is none { return none }
+  slot = @entries.slots[thread.number]
+  match slot.activity {
+    :absent | :running | :woken => none
+    :awaiting_any => :any_child
+    :awaiting_one => :child(@process_at(slot.queue_owner))
+  }
+}
+
+pub spec fn Table.is_woken(self, thread: Thread) -> Bool {
+  @is_blocked(thread) and @awaited(thread) is none
+}
+
+// Every other thread has ended, has been woken, or is as it was.
+spec fn Table.keeps_waits_but(self, before: Table, changed: Thread?) -> Bool {
+  every other: Thread {
+    changed == other
+      or @process_of(other) is none
+      or (@is_blocked(other) == before.is_blocked(other)
+        and (@is_woken(other) or @awaited(other) == before.awaited(other)))
+  }
+}
+
+// No thread is left asleep once its wait has an answer.
+pub proof fn sleeper_has_to_wait(table: Table, thread: Thread) {
+  claim if table.awaited(thread) is some(target) {
+    table.process_of(thread) is some(process) and table.has_to_wait(process, target)
+  }
+
+  if table.process_of(thread) is some(process) { matches_are_in_slots(table, process) }
 }
 
 // Whether a handle's slot has moved on to a later generation.
