@@ -106,6 +106,12 @@ pub type Table {
 
 // Returns a table that holds only the first process. All of its memory is allocated here.
 pub fn Table.new(capacity: Capacity) -> Table {
+  claim result.capacity() == capacity and result.size == 1
+  claim every process: Process {
+    result.state(process)
+      == if process == result.first_process() { some(State.living) } else { none }
+  }
+
   claim never panics
   claim terminates
 
@@ -120,6 +126,7 @@ pub fn Table.capacity(self) -> Int {
 
 // The process that the table starts with. It has the number 1, and never exits.
 pub fn Table.first_process(self) -> Process {
+  claim result.number == 1 and @state(result) is :living
   claim never panics
 
   @process_at(first_number)
@@ -394,6 +401,10 @@ pub fn Table.state(self, process: Process) -> State? {
 
 // Returns the process that has this number now, which may be a zombie.
 pub fn Table.find(self, number: Int) -> Process? {
+  claim every process: Process {
+    (result == process) == (process.number == number and @state(process) is not none)
+  }
+
   claim never panics
 
   slot = try @entries.slots.get(number)
@@ -402,6 +413,12 @@ pub fn Table.find(self, number: Int) -> Process? {
 
 // Returns none for the first process, and for one that has been collected.
 pub fn Table.parent(self, process: Process) -> Process? {
+  claim if result is some(parent) {
+    @state(parent) is :living
+  } else {
+    @state(process) is none or process == @first_process()
+  }
+
   claim never panics
 
   if @state(process) is none or process.number == first_number { return none }
@@ -416,6 +433,10 @@ pub fn Table.is_volunteer(self, process: Process) -> Bool {
 
 // Returns a process's living children, in the order that they became its children.
 pub fn Table.children(self, parent: Process) -> List<Process> {
+  claim every child: Process {
+    result.has(child) == (@parent(child) == parent and @state(child) is :living)
+  }
+
   claim never panics
   claim terminates
 
@@ -424,6 +445,10 @@ pub fn Table.children(self, parent: Process) -> List<Process> {
 
 // Returns a process's zombie children, in the order that :any_child would collect them.
 pub fn Table.zombies(self, parent: Process) -> List<Process> {
+  claim every child: Process {
+    result.has(child) == (@parent(child) == parent and @state(child) is :zombie)
+  }
+
   claim never panics
   claim terminates
 
@@ -432,6 +457,10 @@ pub fn Table.zombies(self, parent: Process) -> List<Process> {
 
 // Returns the thread that has this number now.
 pub fn Table.find_thread(self, number: Int) -> Thread? {
+  claim every thread: Thread {
+    (result == thread) == (thread.number == number and @process_of(thread) is not none)
+  }
+
   claim never panics
 
   slot = try @entries.slots.get(number)
@@ -440,6 +469,7 @@ pub fn Table.find_thread(self, number: Int) -> Thread? {
 
 // Returns none once the thread has ended.
 pub fn Table.process_of(self, thread: Thread) -> Process? {
+  claim if result is some(process) { @state(process) is :living }
   claim never panics
 
   slot = try @entries.slots.get(thread.number)
@@ -449,6 +479,7 @@ pub fn Table.process_of(self, thread: Thread) -> Process? {
 
 // Returns a process's threads, oldest first.
 pub fn Table.threads(self, process: Process) -> List<Thread> {
+  claim every thread: Thread { result.has(thread) == (@process_of(thread) == process) }
   claim never panics
   claim terminates
 
