@@ -22,7 +22,6 @@ pub fn find(edit entries: Entries, epoch: Int, process: Index) -> Index {
   proof all_remembered_are_nearest(before, epoch)
   var top = process
   while entries.slots[top].adopter_epoch != epoch {
-    invariant only_remembered(before, entries.slots) and entries.free == (old entries).free
     invariant is_descendant(before, top) and nearest(before, top) == nearest(before, process)
     invariant search_end(before, epoch, top) == search_end(before, epoch, process)
     invariant are_right_so_far(before, entries.slots, epoch, nobody)
@@ -39,13 +38,13 @@ pub fn find(edit entries: Entries, epoch: Int, process: Index) -> Index {
   }
 
   adopter = entries.slots[top].adopter
+
+  // This retraces the search's steps, so it meets `top` before any ancestor that adopts.
   var passed = process
   while passed != top {
-    invariant only_remembered(before, entries.slots) and entries.free == (old entries).free
     invariant is_descendant(before, passed) and nearest(before, passed) == adopter
     invariant search_end(before, epoch, passed) == top
     invariant are_right_so_far(before, entries.slots, epoch, passed)
-    invariant entries.slots[top].adopter_epoch == epoch
     invariant passed == process or entries.slots[process].adopter_epoch == epoch
     decreases before[passed].depth.value()
 

@@ -41,25 +41,15 @@ pub fn Entries.new(capacity: Int) -> Entries {
   slots[first_number] = Slot { kind: :living, activity: :running }
   for number in reverse first_number + 1..capacity + 1 {
     invariant slots.size == capacity + 1 and free.size == capacity + 1 - number
-    invariant are_new(slots)
-    invariant every slot in slots {
-      slot.heads == [nobody; 5] and slot.links[0].place is none and slot.links[1].place is none
-    }
 
-    invariant every at, i in free { i == capacity - at }
     invariant first_free == if number > capacity { 0 } else { number }
-    invariant every i in number..capacity + 1 {
-      slots[i].links[family].next == if i == capacity { 0 } else { i + 1 }
-    }
+
+    // The highest number is at the bottom of the stack, so the lowest is used first.
+    invariant every at, i in free { i == capacity - at }
 
     slots[number].links[family].next = first_free
     first_free = u32(number)
     free = proof_only(free + [first_free])
-  }
-
-  proof rings.start_linked(slots)
-  prove every n in 0..slots.size + 1 {
-    used_count(slots[..n]) == if n > 1 { 1 } else { 0 }
   }
 
   prove every i in 2..slots.size { free[capacity - i] == i }
@@ -93,7 +83,6 @@ pub fn Entries.members(self, owner: Index, ring: Ring) -> List<Index> {
   claim never panics
   claim terminates
 
-  proof fields_name_members(@slots, owner, ring)
   rings.members(@slots, owner, ring)
 }
 
@@ -116,12 +105,8 @@ pub fn Entries.has_one_thread(self, process: Index) -> Bool {
   claim never panics
 
   extra = @first(process, :extra_threads)
-  proof if extra != nobody {
-    fields_name_members(@slots, process, :extra_threads)
-    rings.is_alone(@slots, process, :extra_threads, extra)
-  }
+  proof if extra != nobody { rings.is_alone(@slots, process, :extra_threads, extra) }
 
-  prove is_filed(@slots[process], process)
   extra == nobody
     or (@slots[process].activity is :absent and @slots[extra].links[family].next == extra)
 }
@@ -149,7 +134,6 @@ pub inline fn Entries.allocate(edit self, kind: Kind, parent: Index, ring: Ring)
 
   claim never panics
 
-  proof top_is_free(@slots, @first_free, @free)
   number = @first_free
   if number == nobody { return none }
   prove is_filed(@slots[number], number)
@@ -182,7 +166,6 @@ pub inline fn Entries.release(edit self, number: Index, ring: Ring) {
   claim @free.size == old @free.size + 1
   claim never panics except [advance]
 
-  prove is_filed(@slots[number], number)
   rings.remove(edit @slots, @slots[number].parent, ring, number)
   spec linked = @slots
   proof owns_nothing(before, linked, number)
@@ -264,9 +247,7 @@ pub inline fn Entries.make_zombie(edit self, process: Index, status: i32) {
   claim only_changed(before, @slots, process, Slot { ..before[process], kind: :zombie, status })
   claim never panics
 
-  prove is_filed(@slots[process], process)
   parent = @slots[process].parent
-  proof rings.has_owner(@slots, process, parent, :children)
   rings.remove(edit @slots, parent, :children, process)
   rings.push_back(edit @slots, parent, :zombies, process)
   spec linked = @slots
@@ -290,7 +271,6 @@ pub inline fn Entries.hand_over(edit self, from: Index, adopter: Index, ring: Ri
   claim terminates
 
   while @first(from, ring) != nobody {
-    invariant @free == old @free
     invariant @slots.size == before.size and every i, slot in before {
       @slots[i].is_like(slot)
         or (belongs(slot, from, ring) and @slots[i].is_like(Slot { ..slot, parent: adopter }))
@@ -316,7 +296,6 @@ inline fn Entries.adopt(edit self, orphan: Index, adopter: Index, ring: Ring) {
   claim @free == old @free
   claim never panics
 
-  prove is_filed(@slots[orphan], orphan)
   rings.remove(edit @slots, @slots[orphan].parent, ring, orphan)
   rings.push_back(edit @slots, adopter, ring, orphan)
   spec linked = @slots
@@ -346,7 +325,6 @@ pub inline fn Entries.enqueue(
 
   claim never panics
 
-  prove is_filed(@slots[thread], thread)
   rings.push_back(edit @slots, owner, ring, thread)
   spec linked = @slots
   @slots[thread].activity = activity
@@ -362,7 +340,6 @@ pub inline fn Entries.dequeue(edit self, thread: Index, activity: Activity) {
   claim only_changed(before, @slots, thread, Slot { ..before[thread], activity })
   claim never panics
 
-  prove is_filed(@slots[thread], thread)
   owner = @slots[thread].queue_owner
   match @slots[thread].activity {
     :absent | :running => {}
@@ -371,7 +348,6 @@ pub inline fn Entries.dequeue(edit self, thread: Index, activity: Activity) {
     :woken => rings.remove(edit @slots, owner, :woken, thread)
   }
 
-  prove rings.are_linked(@slots) and rings.only_moved(before, @slots, thread, queue, none)
   spec linked = @slots
   @slots[thread].activity = activity
   proof stay_whole(before, linked, @slots, thread, @first_free, @free)
@@ -389,7 +365,6 @@ pub inline fn Entries.wake_all(edit self, owner: Index, ring: Ring) {
   claim terminates
 
   while @first(owner, ring) != nobody {
-    invariant @free == old @free
     invariant @slots.size == before.size and every i, slot in before {
       @slots[i].is_like(slot) or (belongs(slot, owner, ring) and @slots[i].is_like(woken(slot)))
     }
@@ -411,7 +386,6 @@ pub fn Entries.set_volunteer(edit self, process: Index, is_volunteer: Bool) {
   claim only_changed(before, @slots, process, Slot { ..before[process], is_volunteer })
   claim never panics
 
-  prove is_filed(@slots[process], process)
   @slots[process].is_volunteer = is_volunteer
   proof stay_whole(before, before, @slots, process, @first_free, @free)
 }
@@ -427,7 +401,6 @@ pub fn Entries.remember_adopter(edit self, process: Index, adopter: Index, epoch
 
   claim never panics
 
-  prove is_filed(@slots[process], process)
   @slots[process].adopter = adopter
   @slots[process].adopter_epoch = epoch
   proof stay_whole(before, before, @slots, process, @first_free, @free)

@@ -98,7 +98,7 @@ pub fn spawn_returns_a_new_handle(
 
 // Returns what the call collected, if anything.
 fn make_call(edit table: Table, call: Call) -> Exit? {
-  claim table.keeps_handles(old table) by { cases call }
+  claim table.keeps_handles(old table)
   claim every zombie: Process {
     if (old table).status(zombie) is some(status) {
       if result is some(exit) and exit.child == zombie {
@@ -107,8 +107,6 @@ fn make_call(edit table: Table, call: Call) -> Exit? {
         table.status(zombie) == status
       }
     }
-  } by {
-    cases call
   }
 
   {

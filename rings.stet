@@ -171,11 +171,12 @@ pub fn members(slots: [Slot], owner: Index, ring: Ring) -> List<Index> {
 
     invariant head == if found.is_empty() { member } else { found[0] }
     invariant every i in found { rank_of(slots, i, ring) < rank_of(slots, member, ring) }
+
+    // Since the ranks rise, no member is found twice, and so the walk ends.
     invariant every j in 0..found.size {
       every i in 0..j { found[i] != found[j] }
     }
 
-    invariant found.size <= slots.size
     decreases slots.size - found.size
 
     found.push(member)

@@ -4,9 +4,6 @@ proof fn fields_name_members(slots: [Slot], owner: Index, ring: Ring) {
   require are_filed(slots), rings.can_own(slots, owner, ring)
   claim every i in 0..slots.size {
     rings.is_in(slots, i, owner, ring) == belongs(slots[i], owner, ring)
-  } by {
-    prove is_filed(slots[i], i)
-    cases ring
   }
 }
 
@@ -29,13 +26,6 @@ proof fn stay_filed(before: [Slot], after: [Slot], number: Index) {
   claim are_filed(after)
   claim used_count(after)
     == used_count(before) + Int(before[number].kind is :free) - Int(after[number].kind is :free)
-
-  prove every i in 0..after.size { is_filed(after[i], i) } by { prove is_filed(before[i], i) }
-
-  spec change = Int(before[number].kind is :free) - Int(after[number].kind is :free)
-  prove every n in 0..before.size + 1 {
-    used_count(after[..n]) == used_count(before[..n]) + if number < n { change } else { 0 }
-  }
 }
 
 // Covers a change that moves a slot between rings, to get `linked`, and then sets its fields.
@@ -60,25 +50,12 @@ proof fn stay_whole(
 
   rings.stay_linked(linked, after)
   stay_filed(before, after, number)
-  prove every i in free { i < before.size and is_filed(before[i], i) }
-}
-
-proof fn top_is_free(slots: [Slot], top: Index, free: [Index]) {
-  require is_free_stack(slots, top, free)
-  claim (top == nobody) == free.is_empty()
-  claim if top == nobody {
-    every i in 1..slots.size { slots[i].kind is not :free }
-  } else {
-    top < slots.size and slots[top].kind is :free
-  }
 }
 
 proof fn pop_free(before: [Slot], after: [Slot], top: Index, free: [Index]) {
   require are_filed(before), is_free_stack(before, top, free), leaves_others(before, after, top)
   require nobody < top < before.size and free.size > 0 and after[top].kind is not :free
   claim is_free_stack(after, before[top].links[family].next, free[..free.size - 1])
-
-  prove every i in free { i < before.size and is_filed(before[i], i) }
 }
 
 proof fn push_free(before: [Slot], after: [Slot], number: Index, top: Index, free: [Index]) {
@@ -86,8 +63,6 @@ proof fn push_free(before: [Slot], after: [Slot], number: Index, top: Index, fre
   require nobody < number < before.size and before[number].kind is not :free
   require after[number].kind is :free and after[number].links[family].next == top
   claim is_free_stack(after, number, free + [number])
-
-  prove every i in free { i < before.size and is_filed(before[i], i) }
 }
 
 // A slot that no other names as an owner has no heads.
@@ -96,19 +71,6 @@ proof fn owns_nothing(before: [Slot], after: [Slot], number: Index) {
   require rings.only_moved(before, after, number, family, none)
   require every slot in before { not is_owned_by(slot, number) }
   claim after[number].heads == [nobody; 5]
-
-  prove every ring: Ring { ring is :woken or after[number].heads[ring.head] == nobody } by {
-    if ring is not :woken {
-      fields_name_members(before, number, ring)
-      rings.head_is_member(after, number, ring)
-    }
-  }
-
-  prove after[number].heads[Ring.children.head] == nobody
-  prove after[number].heads[Ring.zombies.head] == nobody
-  prove after[number].heads[Ring.extra_threads.head] == nobody
-  prove after[number].heads[Ring.any_waiters.head] == nobody
-  prove after[number].heads[Ring.exit_waiters.head] == nobody
 }
 
 proof fn ring_shrinks(before: [Slot], after: [Slot], owner: Index, ring: Ring, number: Index) {
@@ -116,9 +78,4 @@ proof fn ring_shrinks(before: [Slot], after: [Slot], owner: Index, ring: Ring, n
   require every i in 0..before.size { i == number or after[i].is_like(before[i]) }
   require belongs(before[number], owner, ring) and not belongs(after[number], owner, ring)
   claim 0 <= ring_size(after, owner, ring) < ring_size(before, owner, ring)
-
-  prove every n in 0..before.size + 1 {
-    ring_size(before[..n], owner, ring)
-      == ring_size(after[..n], owner, ring) + if number < n { 1 } else { 0 }
-  }
 }

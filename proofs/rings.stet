@@ -26,8 +26,6 @@ pub proof fn is_alone(slots: [Slot], owner: Index, ring: Ring, member: Index) {
     } by {
       if is_in(slots, i, owner, ring) { is_reached(slots, owner, ring, [member], i) }
     }
-  } else {
-    prove is_in(slots, slots[member].links[ring.link].next, owner, ring)
   }
 }
 
@@ -77,13 +75,6 @@ proof fn stay_linked_with(before: [Slot], after: [Slot], owner: Index, ring: Rin
   } by {
     prove is_linked(before, i, link)
     cases i == member and link == ring.link, head == nobody
-  }
-
-  prove every i in 0..after.size {
-    every each: Ring { has_head(after, i, each) }
-  } by {
-    prove has_head(before, i, each)
-    cases each
   }
 }
 
@@ -171,29 +162,4 @@ pub proof fn stay_linked(before: [Slot], after: [Slot]) {
   }
 
   claim are_linked(after)
-
-  prove every i in 0..after.size {
-    every link in 0..2 { is_linked(after, i, link) }
-  } by {
-    prove is_linked(before, i, link)
-  }
-
-  prove every i in 0..after.size {
-    every ring: Ring { has_head(after, i, ring) }
-  } by {
-    prove has_head(before, i, ring)
-  }
-}
-
-pub proof fn start_linked(slots: [Slot]) {
-  require every slot in slots {
-    slot.heads == [nobody; 5] and slot.links[0].place is none and slot.links[1].place is none
-  }
-
-  claim are_linked(slots)
-}
-
-pub proof fn has_owner(slots: [Slot], member: Index, owner: Index, ring: Ring) {
-  require are_linked(slots), is_in(slots, member, owner, ring)
-  claim can_own(slots, owner, ring)
 }
