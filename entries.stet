@@ -353,6 +353,28 @@ pub inline fn Entries.dequeue(edit self, thread: Index, activity: Activity) {
   proof stay_whole(before, linked, @slots, thread, @first_free, @free)
 }
 
+// Lets the thread at the front of a ring run, and returns it.
+pub inline fn Entries.dequeue_first(edit self, owner: Index, ring: Ring) -> Index? {
+  proved require rings.can_own(@slots, owner, ring) and ring.link == queue
+  spec before = old @slots
+  claim if result is some(thread) {
+    thread < before.size
+      and belongs(before[thread], owner, ring)
+      and only_changed(before, @slots, thread, Slot { ..before[thread], activity: :running })
+  } else {
+    identical(self, old self) and every slot in before { not belongs(slot, owner, ring) }
+  }
+
+  claim never panics
+
+  proof fields_name_members(@slots, owner, ring)
+  thread = try rings.pop_front(edit @slots, owner, ring)
+  spec linked = @slots
+  @slots[thread].activity = :running
+  proof stay_whole(before, linked, @slots, thread, @first_free, @free)
+  thread
+}
+
 // Waking only one waiter would strand the rest if that one ended, or didn't repeat its wait.
 pub inline fn Entries.wake_all(edit self, owner: Index, ring: Ring) {
   proved require nobody < owner < @slots.size and ring is :any_waiters | :exit_waiters
@@ -364,7 +386,7 @@ pub inline fn Entries.wake_all(edit self, owner: Index, ring: Ring) {
   claim never panics
   claim terminates
 
-  while @first(owner, ring) != nobody {
+  loop {
     invariant @slots.size == before.size and every i, slot in before {
       @slots[i].is_like(slot) or (belongs(slot, owner, ring) and @slots[i].is_like(woken(slot)))
     }
@@ -372,9 +394,7 @@ pub inline fn Entries.wake_all(edit self, owner: Index, ring: Ring) {
     decreases ring_size(@slots, owner, ring)
 
     spec earlier = @slots
-    thread = @first(owner, ring)
-    prove is_filed(@slots[thread], thread)
-    @dequeue(thread, :running)
+    thread = @dequeue_first(owner, ring) else return
     @enqueue(thread, :woken, nobody, :woken)
     proof ring_shrinks(earlier, @slots, owner, ring, thread)
   }

@@ -359,9 +359,7 @@ pub fn Table.next_woken(edit self) -> Thread? {
   claim terminates
   claim never allocates
 
-  number = @entries.first(nobody, :woken)
-  if number == nobody { return none }
-  @entries.dequeue(number, :running)
+  number = try @entries.dequeue_first(nobody, :woken)
   @thread_at(number)
 }
 
