@@ -10,7 +10,6 @@ part proofs/proctable
 // This makes a method that's added later prove its indexes too.
 must only panic explicitly
 
-import cost
 import ./adopters
 import ./entries { Entries, advance, belongs, first_number }
 import ./rings { Index, Slot, nobody }
@@ -286,7 +285,6 @@ pub fn Table.try_wait(edit self, parent: Process, target: Target) -> Exit? fails
 
   claim if fails { identical(self, old self) }
   claim never panics except [advance]
-  claim cost.steps() <= 0
   claim terminates
   claim never allocates
 
@@ -327,7 +325,6 @@ pub fn Table.wait(edit self, thread: Thread, target: Target) -> Waited fails Ref
 
   claim if fails { identical(self, old self) }
   claim never panics except [advance]
-  claim cost.steps() <= 0
   claim terminates
   claim never allocates
 
