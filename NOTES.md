@@ -14,6 +14,7 @@
 5. No thread is left asleep once its wait has an answer.
 6. The table never grows and never leaks an entry, and collecting a child never scans it.
 7. A call that's refused changes nothing.
+8. No call on a `Table` panics or hangs, whatever handles it's given.
 
 ## Other rules that a user would notice
 - The first process has the number 1. Processes and threads share one range of numbers, up to the capacity, and the number that was freed last is reused first.

@@ -73,17 +73,40 @@ Spawning, waiting and collecting take constant time. An exit also takes a step f
 A whole life (spawn, block, exit, wake and collect) takes about 30 ns. Spawning 4 million children, and then ending and collecting them in random order, takes about 300 ns each. test/full_size.stet measures these.
 
 ## What's proved
-These hold for a `Table`, in every call that returns or is refused.
-- Once a child has been collected, no later call collects it again, and its handle finds nothing and is refused, whoever gets its number (proved.stet).
-- `try_wait` collects a child that it names exactly when that's a zombie and the caller is its current, living parent. `wait` refuses any other caller too.
-- A call that's refused changes nothing.
-- The table never grows, and no call that changes it allocates memory.
+These hold for a `Table` of any capacity, after any calls. The claims are in proctable.stet, and those about a series of calls are in proved.stet.
+
+**Collecting**
+- `try_wait` and `wait` collect only a zombie whose current parent is the caller, and if they name a child, only that one. They're refused if the caller has no such child, or if the thread that calls `wait` has ended or is already blocked. Otherwise they collect one exactly when one is a zombie.
+- A process that exits stays a zombie until it's collected, and the status collected is the one that it exited with.
+- Once a child has been collected, no later call collects it again, and its handle finds nothing and is refused, whoever gets its number.
+
+**Adoption**
+- When a process exits, by `exit` or by losing its last thread, each of its children goes to its nearest living volunteer ancestor, or else to the first process. That covers zombies, and adopters that were remembered.
+- Nothing else changes a process's parent. A new process isn't a volunteer, and only `set_volunteer` changes whether a living one is.
+- Every process but the first has a living parent, and no chain of parents is a cycle.
+
+**Handles and entries**
+- A spawn takes a number that's free, and returns a handle that has never reached anything before. Under a living process, it's refused only if `size` has reached the capacity.
+- A thread ends only by `exit_thread` or its process's exit, and its handle then finds nothing for good.
+- The table never grows, and `size` counts just the entries that hold a process, a zombie or a thread of a living process.
+- `children`, `zombies` and `threads` list all that they should and nothing else, and `find` and `find_thread` return what has the number now.
+
+**Blocking**
+- A thread is only asleep while there are children that its wait is for, and they're all living.
+- It stays blocked until `next_woken` returns it, its wait is canceled or it ends. `next_woken` returns none only if no woken thread is left.
+
+**Every call**
+- A call that's refused changes nothing, and no call that changes the table allocates memory.
+- No call hangs, and none panics, even for a handle from another table. The one exception is a count that's checked at run time: it panics once one entry has been freed 2^63 times, or the volunteers have changed that often. Running out of memory isn't covered, in `Table.new` or in a call that returns a list.
+
+The proofs rest on three invariants. Each ring is one cycle (rings.stet), each entry is free or in just the rings that its fields name (entries.stet), and the processes form a tree whose remembered adopters are right (adopters.stet). Their lemmas are in proofs/. `stet check` still says that three loops in entries.stet may not end, since it leaves their `claim terminates` to `stet prove`.
 
 ## What's only tested
-The rest is compared with a plain model, after every step of generated and long random runs (tests/).
-- `:any_child` collects only the caller's own zombies, and each status is the one that the child exited with.
-- An orphan goes to its nearest living volunteer ancestor, or else to the first process.
-- The handle of a thread that has ended never reaches a newer one.
-- No thread is left asleep once its wait has an answer, and no entry leaks.
+A `Table` is compared with a plain model, after every step of generated and long random runs (tests/). That's the only check on these:
+- Order: which zombie `:any_child` takes, which woken thread comes next, and the order of the lists, which have no repeats.
+- Which `Refusal` a refused call fails with.
+- That no thread is woken before its wait has an answer.
 
-`shared_table` is tested by simulating competing tasks and cores. That collecting never scans the table is tested by running 4 million entries. Indexes and counters are checked at run time, and the loops that follow links aren't proved to end.
+That collecting never scans the table is tested by running 4 million entries. Which free number a spawn takes is only tested by examples.
+
+Nothing is proved about `shared_table` itself. Its calls are compared with a `Table`'s in random runs, and its blocking is tested by simulating competing tasks and cores. Its index into the list of wakeups is checked at run time.
