@@ -58,6 +58,37 @@ test "a thread whose wait was canceled can wait again" with Processes = new(2) {
   }
 }
 
+test "a wait that's canceled as its child exits leaves the status" with Processes = new(2) {
+  first = Processes.first_process()
+  child = Processes.spawn(first)
+
+  // A supervisor kills its child, and then stops its reaper, whose result nobody reads.
+  tasks.cancel_when(
+    () => {
+      _ = tasks.sleep(1s)
+      Processes.exit(child, 7)
+    },
+    () => {
+      _ = wait(Processes, first.main_thread(), :any_child) catch _ {}
+    },
+  )
+
+  expect not Processes.is_blocked(first.main_thread())
+  expect Processes.try_wait(first, :any_child) == Exit { child, status: 7 }
+}
+
+test "a task that's past its deadline doesn't collect a zombie" with Processes = new(2) {
+  first = Processes.first_process()
+  child = Processes.spawn(first)
+  Processes.exit(child, 7)
+  tasks.limit_waits(1s, () => {
+    _ = tasks.sleep(2s)
+    expect wait(Processes, first.main_thread(), :any_child) fails Canceled {}
+  })
+
+  expect Processes.state(child) == :zombie
+}
+
 test "a wait that meets its deadline either collects the child or leaves it" {
   exits_after = each(999ms, 1s, 1001ms, 5s)
   simulate(only: [], () => with Processes = new(2) {
