@@ -1,0 +1,92 @@
+// Plays generated scenes, in which tasks wait on a shared table while its children exit, and each
+// task is interrupted in the end. Events of the same second happen in any order.
+import proctable { Exit, Process, Status, Target, Thread }
+import sim
+import tasks
+import ../shared_table { Canceled, SharedTable }
+
+shared port Processes = SharedTable
+
+const last_second = 3
+
+type Second = Int where 0 <= it <= last_second
+type Pick = Int where 0 <= it <= 1
+type Interruption = cancel | deadline
+
+// One task's wait. A child of none means any child.
+data Wait { child: Pick?, starts_at: Second, ends_at: Second, interruption: Interruption }
+
+// Each child exits with its position as its status.
+data Scene { waits: [Wait; 2], exits_at: [Second; 2] }
+
+// What the tasks know, apart from what the table tells them.
+type Stage { threads: List<Thread>, children: List<Process>, collected: List<Exit> = [] }
+
+shared port Cast = Stage { thread, child, add_collected, all_collected }
+
+fn Stage.thread(self, pick: Int) -> Thread { @threads[pick] }
+
+fn Stage.child(self, pick: Int) -> Process { @children[pick] }
+
+fn Stage.add_collected(edit self, exit: Exit) { @collected.push(exit) }
+
+fn Stage.all_collected(self) -> List<Exit> { @collected }
+
+fn set_stage() -> Stage {
+  first = Processes.first_process()
+  Stage {
+    threads: [first.main_thread(), Processes.spawn_thread(first)],
+    children: [Processes.spawn(first), Processes.spawn(first)],
+  }
+}
+
+fn seconds(second: Second) -> Duration { 1s * second }
+
+fn make_wait(id: Int, wait: Wait) {
+  _ = tasks.sleep(seconds(wait.starts_at))
+  target: Target = if wait.child is some(pick) { :child(Cast.child(pick)) } else { :any_child }
+  exit = shared_table.wait(Processes, Cast.thread(id), target) catch Canceled(_) {
+    expect tasks.is_canceled()
+    return
+  }
+
+  // Whoever cancels a task may drop its result, and the status would be lost with it.
+  expect not tasks.is_canceled()
+  Cast.add_collected(exit)
+}
+
+fn play_wait(id: Int, wait: Wait) {
+  time = seconds(wait.ends_at)
+  match wait.interruption {
+    :cancel => tasks.cancel_when(() => make_wait(id, wait), () => { _ = tasks.sleep(time) })
+    :deadline => tasks.limit_waits(time, () => make_wait(id, wait))
+  }
+}
+
+fn play_exit(pick: Int, at: Second) {
+  _ = tasks.sleep(seconds(at))
+  Processes.exit(Cast.child(pick), Status(pick))
+}
+
+fn play(scene: Scene) {
+  _ = tasks.all(
+    () => tasks.each_index(scene.waits.size, id => {
+      play_wait(id, scene.waits[id]) catch :no_such_child {}
+    }),
+    () => tasks.each_index(2, pick => play_exit(pick, scene.exits_at[pick])),
+  )
+
+  // Each status went to one task, or is still there.
+  for pick in 0..2 {
+    exit = Exit { child: Cast.child(pick), status: Status(pick) }
+    left = Processes.try_wait(Processes.first_process(), :child(exit.child)) catch _ { none }
+    expect Cast.all_collected().count(each => each == exit) + Int(left == exit) == 1
+  }
+}
+
+test "however waits are interrupted, each does what it should" (scene: Scene) {
+  sim.set_max_delay(0ms)
+  simulate(only: [], () => with Processes = shared_table.new(4) {
+    with Cast = set_stage() { play(scene) }
+  })
+}
