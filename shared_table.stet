@@ -11,7 +11,7 @@ import ./proctable {
 // A blocked task waits on the Notify for its thread's number.
 pub port type SharedTable { table: Table, wakeups: List<tasks.Notify> }
 
-// The task was canceled, or passed its deadline, before its wait had an answer.
+// The task was canceled, or passed its deadline, before its wait had collected a child.
 pub data Canceled {}
 
 Canceled is Shown {
@@ -28,13 +28,16 @@ pub fn new(capacity: Capacity) -> SharedTable uses tasks {
 // collected nothing.
 pub fn wait(table: port SharedTable, thread: Thread, target: Target) -> Exit
     fails Refusal | Canceled uses tasks {
-  loop {
+  // A canceled task's result may be dropped, so it mustn't collect, even if it was woken first.
+  while not tasks.is_canceled() {
     if table.collect_or_block(thread, target) is :collected(exit) { return exit }
     if not table.wakeup(thread).wait_until(forever, () => not table.is_blocked(thread)) {
       table.cancel_wait(thread)
-      fail Canceled {}
+      break
     }
   }
+
+  fail Canceled {}
 }
 
 pub fn SharedTable.first_process(self) -> Process { @table.first_process() }
