@@ -89,6 +89,28 @@ test "a task that's past its deadline doesn't collect a zombie" with Processes =
   expect Processes.state(child) == :zombie
 }
 
+test "a reaper that's restarted after a panic can wait again" with Processes = new(2) {
+  sim.allow_panics(1)
+  first = Processes.first_process()
+  child = Processes.spawn(first)
+  tasks.isolated(() => {
+    _ = tasks.all(
+      () => wait(Processes, first.main_thread(), :any_child),
+      () => if tasks.sleep(1s) is :woke { panic("a bug beside the reaper") },
+    )
+  }) catch tasks.StopReport(_) {}
+
+  (exit, _) = tasks.all(
+    () => wait(Processes, first.main_thread(), :any_child),
+    () => {
+      _ = tasks.sleep(1s)
+      Processes.exit(child, 7)
+    },
+  )
+
+  expect exit == Exit { child, status: 7 }
+}
+
 test "a wait that meets its deadline either collects the child or leaves it" {
   exits_after = each(999ms, 1s, 1001ms, 5s)
   simulate(only: [], () => with Processes = new(2) {
