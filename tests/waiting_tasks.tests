@@ -11,7 +11,7 @@ const last_second = 3
 
 type Second = Int where 0 <= it <= last_second
 type Pick = Int where 0 <= it <= 1
-type Interruption = cancel | deadline
+type Interruption = cancel | deadline | stop
 
 // One task's wait. A child of none means any child.
 data Wait { child: Pick?, starts_at: Second, ends_at: Second, interruption: Interruption }
@@ -20,13 +20,29 @@ data Wait { child: Pick?, starts_at: Second, ends_at: Second, interruption: Inte
 data Scene { waits: [Wait; 2], exits_at: [Second; 2] }
 
 // What the tasks know, apart from what the table tells them.
-type Stage { threads: List<Thread>, children: List<Process>, collected: List<Exit> = [] }
+type Stage {
+  threads: List<Thread>,
+  children: List<Process>,
+  // The tasks that are inside `wait`, by their position in the scene.
+  calls: Map<Int, Call> = Map(),
+  collected: List<Exit> = [],
+}
 
-shared port Cast = Stage { thread, child, add_collected, all_collected }
+data Call { thread: Thread, target: Target }
+
+shared port Cast = Stage { thread, child, enter, leave, calls_by, add_collected, all_collected }
 
 fn Stage.thread(self, pick: Int) -> Thread { @threads[pick] }
 
 fn Stage.child(self, pick: Int) -> Process { @children[pick] }
+
+fn Stage.enter(edit self, id: Int, call: Call) { @calls[id] = call }
+
+fn Stage.leave(edit self, id: Int) { _ = @calls.swap_remove(id) }
+
+fn Stage.calls_by(self, thread: Thread) -> List<Call> {
+  @calls.values().filter(call => call.thread == thread)
+}
 
 fn Stage.add_collected(edit self, exit: Exit) { @collected.push(exit) }
 
@@ -45,7 +61,9 @@ fn seconds(second: Second) -> Duration { 1s * second }
 fn make_wait(id: Int, wait: Wait) {
   _ = tasks.sleep(seconds(wait.starts_at))
   target: Target = if wait.child is some(pick) { :child(Cast.child(pick)) } else { :any_child }
-  exit = shared_table.wait(Processes, Cast.thread(id), target) catch Canceled(_) {
+  thread = Cast.thread(id)
+  Cast.enter(id, Call { thread, target })
+  exit = shared_table.wait(Processes, thread, target) catch Canceled(_) {
     expect tasks.is_canceled()
     return
   }
@@ -60,6 +78,12 @@ fn play_wait(id: Int, wait: Wait) {
   match wait.interruption {
     :cancel => tasks.cancel_when(() => make_wait(id, wait), () => { _ = tasks.sleep(time) })
     :deadline => tasks.limit_waits(time, () => make_wait(id, wait))
+    :stop => tasks.isolated(
+      () => tasks.cancel_when(
+        () => make_wait(id, wait),
+        () => if tasks.sleep(time) is :woke { panic("stopping a waiter") },
+      )
+    ) catch tasks.StopReport(_) {}
   }
 }
 
@@ -68,12 +92,27 @@ fn play_exit(pick: Int, at: Second) {
   Processes.exit(Cast.child(pick), Status(pick))
 }
 
+// Checks the table between the seconds, when every task has done all that it can.
+fn watch() {
+  _ = tasks.sleep(500ms)
+  for _ in 0..=last_second {
+    for pick in 0..2 {
+      thread = Cast.thread(pick)
+      expect Processes.is_blocked(thread) == not Cast.calls_by(thread).is_empty()
+    }
+
+    _ = tasks.sleep(1s)
+  }
+}
+
 fn play(scene: Scene) {
   _ = tasks.all(
     () => tasks.each_index(scene.waits.size, id => {
       play_wait(id, scene.waits[id]) catch :no_such_child {}
+      Cast.leave(id)
     }),
     () => tasks.each_index(2, pick => play_exit(pick, scene.exits_at[pick])),
+    () => watch(),
   )
 
   // Each status went to one task, or is still there.
@@ -86,6 +125,7 @@ fn play(scene: Scene) {
 
 test "however waits are interrupted, each does what it should" (scene: Scene) {
   sim.set_max_delay(0ms)
+  sim.allow_panics(scene.waits.count(wait => wait.interruption == :stop))
   simulate(only: [], () => with Processes = shared_table.new(4) {
     with Cast = set_stage() { play(scene) }
   })
