@@ -26,4 +26,4 @@
 - A blocked thread can't start a second wait. If it's ended, `next_woken` doesn't return it.
 - A child doesn't inherit its parent's offer to adopt. A volunteer that withdraws keeps the children that it has adopted.
 - In `shared_table`, a task that's canceled or past its deadline collects nothing, even if a zombie is ready, and its thread is unblocked. To poll, use `try_wait`.
-- If a task is stopped outright, as by a panic, its thread stays blocked until the wait has an answer or the thread is ended.
+- If a panic or a limit stops a task that's waiting in `shared_table`, its thread is unblocked, and can wait again.

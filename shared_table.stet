@@ -8,8 +8,15 @@ import ./proctable {
   Capacity, Exit, Process, Refusal, State, Status, Table, Target, Thread, Waited,
 }
 
-// A blocked task waits on the Notify for its thread's number.
-pub port type SharedTable { table: Table, wakeups: List<tasks.Notify> }
+// There's a waiter for each thread's number.
+pub port type SharedTable { table: Table, waiters: List<Waiter> }
+
+type Waiter {
+  wakeup: tasks.Notify,
+  // The unit of work that the waiting task is in. A panic or a limit can stop that without telling
+  // the table, so the wait only counts while the unit is running.
+  unit: tasks.UnitId? = none,
+}
 
 // The task was canceled, or passed its deadline, before its wait had collected a child.
 pub data Canceled {}
@@ -19,8 +26,8 @@ Canceled is Shown {
 }
 
 pub fn new(capacity: Capacity) -> SharedTable uses tasks {
-  wakeups = List.filled_by(capacity + 1, _ => tasks.Notify.new())
-  SharedTable { table: Table.new(capacity), wakeups }
+  waiters = List.filled_by(capacity + 1, _ => Waiter { wakeup: tasks.Notify.new() })
+  SharedTable { table: Table.new(capacity), waiters }
 }
 
 // Blocks until the target has exited, and collects it. Fails with :no_such_thread if the thread is
@@ -81,16 +88,24 @@ pub fn SharedTable.parent(self, process: Process) -> Process? { @table.parent(pr
 
 pub fn SharedTable.children(self, parent: Process) -> List<Process> { @table.children(parent) }
 
-pub fn SharedTable.is_blocked(self, thread: Thread) -> Bool { @table.is_blocked(thread) }
+pub fn SharedTable.is_blocked(self, thread: Thread) -> Bool uses tasks {
+  @table.is_blocked(thread) and @waiters[thread.number].unit is some(unit) and not unit.has_ended()
+}
 
 internal fn SharedTable.collect_or_block(edit self, thread: Thread, target: Target) -> Waited
-    fails Refusal {
-  @table.wait(thread, target)
+    fails Refusal uses tasks {
+  // A task that was stopped may have left its wait behind.
+  if not @is_blocked(thread) { @cancel_wait(thread) }
+  waited = @table.wait(thread, target)
+  @waiters[thread.number].unit = tasks.current_unit()
+  waited
 }
 
 internal fn SharedTable.cancel_wait(edit self, thread: Thread) { _ = @table.cancel_wait(thread) }
 
-internal fn SharedTable.wakeup(self, thread: Thread) -> tasks.Notify { @wakeups[thread.number] }
+internal fn SharedTable.wakeup(self, thread: Thread) -> tasks.Notify {
+  @waiters[thread.number].wakeup
+}
 
 fn SharedTable.wake_tasks(edit self) uses tasks {
   while @table.next_woken() is some(thread) { @wakeup(thread).wake_all() }
