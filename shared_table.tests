@@ -111,6 +111,24 @@ test "a reaper that's restarted after a panic can wait again" with Processes = n
   expect exit == Exit { child, status: 7 }
 }
 
+test "a second wait is refused while the first is waking up" with Processes = new(3) {
+  first = Processes.first_process()
+  thread = first.main_thread()
+  (early, late) = (Processes.spawn(first), Processes.spawn(first))
+  (exit, _) = tasks.all(
+    () => tasks.limit_waits(1m, () => wait(Processes, thread, :child(early))),
+    () => {
+      _ = tasks.sleep(1s)
+      Processes.exit(early, 7)
+      tasks.limit_waits(1h, () => {
+        expect wait(Processes, thread, :child(late)) fails :already_blocked
+      })
+    },
+  )
+
+  expect exit == Exit { child: early, status: 7 }
+}
+
 test "a wait that meets its deadline either collects the child or leaves it" {
   exits_after = each(999ms, 1s, 1001ms, 5s)
   simulate(only: [], () => with Processes = new(2) {
