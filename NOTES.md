@@ -25,5 +25,6 @@
 - An exit wakes every thread whose wait it answers: first those that named the child, then those that would take any. Nothing is reserved for them, so one may find that another has collected the child.
 - A blocked thread can't start a second wait. If it's ended, `next_woken` doesn't return it.
 - A child doesn't inherit its parent's offer to adopt. A volunteer that withdraws keeps the children that it has adopted.
+- In `shared_table`, a thread is blocked until its task's `wait` returns, even once it has been woken.
 - In `shared_table`, a task that's canceled or past its deadline collects nothing, even if a zombie is ready, and its thread is unblocked. To poll, use `try_wait`.
 - If a panic or a limit stops a task that's waiting in `shared_table`, its thread is unblocked, and can wait again.

@@ -4,17 +4,15 @@
 pub module
 
 import tasks
-import ./proctable {
-  Capacity, Exit, Process, Refusal, State, Status, Table, Target, Thread, Waited,
-}
+import ./proctable { Capacity, Exit, Process, Refusal, State, Status, Table, Target, Thread }
 
 // There's a waiter for each thread's number.
 pub port type SharedTable { table: Table, waiters: List<Waiter> }
 
 type Waiter {
   wakeup: tasks.Notify,
-  // The unit of work that the waiting task is in. A panic or a limit can stop that without telling
-  // the table, so the wait only counts while the unit is running.
+  // While a task is inside `wait`, this is its unit of work. A panic or a limit can stop that
+  // without telling the table, so the wait only counts while the unit is running.
   unit: tasks.UnitId? = none,
 }
 
@@ -35,16 +33,18 @@ pub fn new(capacity: Capacity) -> SharedTable uses tasks {
 // collected nothing.
 pub fn wait(table: port SharedTable, thread: Thread, target: Target) -> Exit
     fails Refusal | Canceled uses tasks {
+  wakeup = table.begin_wait(thread)
+
   // A canceled task's result may be dropped, so it mustn't collect, even if it was woken first.
-  while not tasks.is_canceled() {
-    if table.collect_or_block(thread, target) is :collected(exit) { return exit }
-    if not table.wakeup(thread).wait_until(forever, () => not table.is_blocked(thread)) {
-      table.cancel_wait(thread)
-      break
-    }
+  // wait_for_item sees to that, and wait_until wouldn't.
+  outcome = wakeup.wait_for_item(() => table.collect_or_block(thread, target)) catch refusal {
+    table.end_wait(thread)
+    fail refusal
   }
 
-  fail Canceled {}
+  table.end_wait(thread)
+  :ok(exit) = outcome else fail Canceled {}
+  exit
 }
 
 pub fn SharedTable.first_process(self) -> Process { @table.first_process() }
@@ -60,13 +60,13 @@ pub fn SharedTable.spawn_thread(edit self, process: Process) -> Thread fails Ref
 pub fn SharedTable.exit(edit self, process: Process, status: Status) fails Refusal uses tasks {
   threads = @table.threads(process)
   @table.exit(process, status)
-  for thread in threads { @wakeup(thread).wake_all() }
+  for thread in threads { @dismiss_waiter(thread) }
   @wake_tasks()
 }
 
 pub fn SharedTable.exit_thread(edit self, thread: Thread, status: Status) fails Refusal uses tasks {
   @table.exit_thread(thread, status)
-  @wakeup(thread).wake_all()
+  @dismiss_waiter(thread)
   @wake_tasks()
 }
 
@@ -88,25 +88,45 @@ pub fn SharedTable.parent(self, process: Process) -> Process? { @table.parent(pr
 
 pub fn SharedTable.children(self, parent: Process) -> List<Process> { @table.children(parent) }
 
+// A thread is blocked for as long as a task is inside `wait` for it, even once that's been woken.
 pub fn SharedTable.is_blocked(self, thread: Thread) -> Bool uses tasks {
-  @table.is_blocked(thread) and @waiters[thread.number].unit is some(unit) and not unit.has_ended()
+  @table.process_of(thread) is not none
+    and @waiters[thread.number].unit is some(unit)
+    and not unit.has_ended()
 }
 
-internal fn SharedTable.collect_or_block(edit self, thread: Thread, target: Target) -> Waited
-    fails Refusal uses tasks {
+// Keeps other tasks from waiting for this thread until end_wait. Returns what the caller sleeps on.
+internal fn SharedTable.begin_wait(edit self, thread: Thread) -> tasks.Notify fails Refusal
+    uses tasks {
+  if @table.process_of(thread) is none { fail :no_such_thread }
+  if @is_blocked(thread) { fail :already_blocked }
+
   // A task that was stopped may have left its wait behind.
-  if not @is_blocked(thread) { @cancel_wait(thread) }
-  waited = @table.wait(thread, target)
+  _ = @table.cancel_wait(thread)
   @waiters[thread.number].unit = tasks.current_unit()
-  waited
-}
-
-internal fn SharedTable.cancel_wait(edit self, thread: Thread) { _ = @table.cancel_wait(thread) }
-
-internal fn SharedTable.wakeup(self, thread: Thread) -> tasks.Notify {
   @waiters[thread.number].wakeup
 }
 
+internal fn SharedTable.collect_or_block(edit self, thread: Thread, target: Target) -> Exit?
+    fails Refusal {
+  // A Notify may wake a task that it wasn't meant for.
+  if @table.is_blocked(thread) { return none }
+  if @table.wait(thread, target) is :collected(exit) { exit } else { none }
+}
+
+internal fn SharedTable.end_wait(edit self, thread: Thread) {
+  // If the thread has ended, its number's waiter may be a newer thread's by now.
+  if @table.process_of(thread) is none { return }
+  _ = @table.cancel_wait(thread)
+  @waiters[thread.number].unit = none
+}
+
+// Wakes the task of a thread that has ended, and leaves its waiter free for the next thread.
+fn SharedTable.dismiss_waiter(edit self, thread: Thread) uses tasks {
+  @waiters[thread.number].unit = none
+  @waiters[thread.number].wakeup.wake_all()
+}
+
 fn SharedTable.wake_tasks(edit self) uses tasks {
-  while @table.next_woken() is some(thread) { @wakeup(thread).wake_all() }
+  while @table.next_woken() is some(thread) { @waiters[thread.number].wakeup.wake_all() }
 }
