@@ -129,6 +129,33 @@ test "a second wait is refused while the first is waking up" with Processes = ne
   expect exit == Exit { child: early, status: 7 }
 }
 
+test "a handle that's old or out of range reaches no waiting task" with Processes = new(3) {
+  first = Processes.first_process()
+  child = Processes.spawn(first)
+  ended = Processes.spawn_thread(first)
+  Processes.exit_thread(ended, 0)
+  newer = Processes.spawn_thread(first)
+  var larger = Table.new(9)
+  foreign = List.filled_by(8, _ => larger.spawn(larger.first_process()))[7]
+  (exit, _) = tasks.all(
+    () => wait(Processes, newer, :any_child),
+    () => {
+      _ = tasks.sleep(1s)
+      for thread in [ended, foreign.main_thread()] {
+        expect not Processes.is_blocked(thread)
+        expect wait(Processes, thread, :any_child) fails :no_such_thread
+        expect Processes.exit_thread(thread, 0) fails :no_such_thread
+      }
+
+      expect Processes.exit(foreign, 0) fails :no_such_process
+      expect newer.number == ended.number and Processes.is_blocked(newer)
+      Processes.exit(child, 7)
+    },
+  )
+
+  expect exit == Exit { child, status: 7 }
+}
+
 test "a wait that meets its deadline either collects the child or leaves it" {
   exits_after = each(999ms, 1s, 1001ms, 5s)
   simulate(only: [], () => with Processes = new(2) {
