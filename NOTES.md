@@ -5,6 +5,8 @@
 - **May the first process exit?** No. Later orphans would have nowhere to go, so that's refused.
 - **Who counts as an ancestor?** Only the chain of current parents, as on Linux. Once a process has been adopted, the ancestors that it skipped can't get its orphans, even if they volunteer later.
 - **Does a thread leave a zombie?** No. Only a process has an exit status and children, and any of its threads may wait for them.
+- **Must a table refuse another table's handle?** It doesn't, so a handle that outlives its table can end an unrelated process in the next one. Refusing it needs an id in every handle, which `Table.new` would have to get from its caller or a port.
+- **Must an exit be quick too?** The spec only asks that of collecting. An exit takes a step for each orphan and woken thread, and may walk up to the adopter, so README.md lists three shapes that take quadratic time.
 
 ## Rules that must always hold
 1. An exit status is collected at most once, and only by the child's current parent.
@@ -27,4 +29,4 @@
 - A child doesn't inherit its parent's offer to adopt. A volunteer that withdraws keeps the children that it has adopted.
 - In `shared_table`, a thread is blocked until its task's `wait` returns, even once it has been woken.
 - In `shared_table`, a task that's canceled or past its deadline collects nothing, even if a zombie is ready, and its thread is unblocked. To poll, use `try_wait`.
-- If a panic or a limit stops a task that's waiting in `shared_table`, its thread is unblocked, and can wait again.
+- If a panic or a limit stops a task that's waiting in `shared_table`, its thread is unblocked, and can wait again. A status that the task had already collected is gone with it.

@@ -42,7 +42,7 @@ demo/main.stet is a longer example, with an adoption and a reused number. Build 
 | `find(number)`, `find_thread(number)` | Returns a handle for whatever has that number now. |
 | `state`, `parent`, `children`, `zombies`, `threads`, `process_of`, `is_volunteer`, `is_blocked` | Look at a process or a thread. For an old handle they return none, false or an empty list. |
 
-A call that's refused fails with a `Refusal`, such as `:full` or `:no_such_child`. Keep handles and not numbers, since a number is reused at once. A handle only means something in the table that it came from.
+A call that's refused fails with a `Refusal`, such as `:full` or `:no_such_child`. Keep handles and not numbers, since a number is reused at once. Use a handle only with the table that it came from. Another table can't tell it from one of its own, so there it may reach an unrelated process.
 
 ## Blocking a real task
 If each simulated thread is a task of yours, use `shared_table`, whose `wait` blocks the task. It needs `may use tasks` under the package's line in your package.stet. To share the table between cores, write `locked` in place of `shared`.
@@ -68,7 +68,12 @@ fn main() {
 ```
 
 ## Speed
-Spawning, waiting and collecting take constant time. An exit also takes a step for each of its threads, orphans and woken waiters. If it leaves orphans, it walks up to their adopter. That walk is remembered until a process with living children starts or stops being a volunteer.
+Spawning, waiting and collecting take constant time. An exit also takes a step for each of its threads, orphans and woken waiters. If it leaves orphans, it walks up to their adopter. That walk is remembered until any process with living children starts or stops being a volunteer, which includes a volunteer's exit.
+
+So a series of exits can take quadratic time. Each of these takes about 5 s when n is 32,768:
+- Ending a chain of n processes from the bottom up, while another process keeps changing its offer to adopt.
+- Ending a chain of n volunteers from the bottom up, if none of them collects its zombies.
+- Ending n children one at a time, while n threads of their parent keep waiting for any child.
 
 A whole life (spawn, block, exit, wake and collect) takes about 30 ns. Spawning 4 million children, and then ending and collecting them in random order, takes about 300 ns each. test/full_size.stet measures these.
 
@@ -109,4 +114,4 @@ A `Table` is compared with a plain model, after every step of generated and long
 
 That collecting never scans the table is tested by running 4 million entries. Which free number a spawn takes is only tested by examples.
 
-Nothing is proved about `shared_table` itself. Its calls are compared with a `Table`'s in random runs, and its blocking is tested by simulating competing tasks and cores. Its index into the list of wakeups is checked at run time.
+Nothing is proved about `shared_table` itself. Its calls are compared with a `Table`'s in random runs, and its blocking is tested by simulating competing tasks and cores. In generated scenes (tests/waiting_tasks.tests), waiting tasks are canceled, time out or are stopped by a panic, in any order with the exits that they wait for. Its index into the list of waiters is checked at run time.
