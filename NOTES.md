@@ -1,32 +1,60 @@
 # Notes
 
 ## Open questions about the spec
-- **What does it mean to block?** The processes are simulated, so the table parks the simulated thread, and tells the caller's scheduler when to run it again. For callers that want a real wait, `shared_table` blocks the calling task.
-- **May the first process exit?** No. Later orphans would have nowhere to go, so that's refused.
-- **Who counts as an ancestor?** Only the chain of current parents, as on Linux. Once a process has been adopted, the ancestors that it skipped can't get its orphans, even if they volunteer later.
-- **Does a thread leave a zombie?** No. Only a process has an exit status and children, and any of its threads may wait for them.
-- **Must a table refuse another table's handle?** It doesn't, so a handle that outlives its table can end an unrelated process in the next one. Refusing it needs an id in every handle, which `Table.new` would have to get from its caller or a port.
-- **Must an exit be quick too?** The spec only asks that of collecting. An exit takes a step for each orphan and woken thread, and may walk up to the adopter, so README.md lists three shapes that take quadratic time.
+- **Which threads does a call involve?** Job control may take a step for each. We count all the threads of a child's parent that wait for any child or for a group, even those that the call doesn't wake. A call that reaches many children takes those steps for each of them. Avoiding that needs an index by both parent and group.
+- **May a refusal's text change?** Old programs have to get the same answers, so `:first_process` still reads "the first process can't exit", even when it's a stop that was refused.
 
 ## Rules that must always hold
 1. An exit status is collected at most once, and only by the child's current parent.
 2. No exit status is lost: a finished process stays a zombie, with its status, until it's collected.
 3. An orphan goes to its nearest living volunteer ancestor, or else to the first process.
-4. An old handle never reaches a newer process or thread with the same number.
-5. No thread is left asleep once its wait has an answer.
-6. The table never grows and never leaks an entry, and collecting a child never scans it.
+4. An old handle never reaches a newer process, thread or group with the same number.
+5. No thread is left asleep once its wait has an answer, except while its own process is stopped.
+6. The table never grows and never leaks an entry, and neither collecting a child nor job control ever scans it.
 7. A call that's refused changes nothing.
 8. No call on a `Table` panics or hangs, whatever handles it's given.
+9. A call on a group reaches only its current members.
+10. Each stop is reported at most once, and only to the child's current parent.
+11. The first process never exits and is never stopped.
 
 ## Other rules that a user would notice
-- The first process has the number 1. Processes and threads share one range of numbers, up to the capacity, and the number that was freed last is reused first.
+The owner has settled these:
+- To block is to park the simulated thread, and tell the caller's scheduler when to run it again. `shared_table` blocks the calling task.
+- The first process may not exit, since later orphans would have nowhere to go.
+- Only the chain of current parents counts as ancestors. Once a process has been adopted, the ancestors that it skipped can't get its orphans, even if they volunteer later.
+- A thread leaves no zombie. Only a process has an exit status and children, and any of its threads may wait for them.
+- A handle is only for its own table. Another table doesn't have to refuse it.
+- Exits may be as slow as README.md says.
+- Running out of memory while making a table may end the program.
+
+Processes and waits:
+- The first process has the number 1. Processes, threads and groups share one range of numbers, up to the capacity, and the number that was freed last is reused first.
 - A status is any signed 32-bit number.
-- A wait for any child takes the zombie that has been that parent's for longest. Adopted zombies join the back of the line.
-- A wait with nothing to wait for fails with `:no_such_child`, and doesn't block in the hope of an adoption.
+- A wait for any child, or for a group, takes the zombie that has been that parent's for longest. Adopted zombies join the back of the line.
+- A wait with nothing to wait for fails with `:no_such_child`, and doesn't block in the hope of an adoption. That includes a wait for a group that has ended.
 - Any caller that holds a process's handle may end it, which is how to simulate a kill.
-- An exit wakes every thread whose wait it answers: first those that named the child, then those that would take any. Nothing is reserved for them, so one may find that another has collected the child.
+- An exit, a stop or a change of group wakes every thread whose wait it answers: first those that named the child, then the parent's others in the order that they blocked. Then each orphan wakes its adopter's, the living orphans first. Nothing is reserved for them, so one may find that its answer has gone.
 - A blocked thread can't start a second wait. If it's ended, `next_woken` doesn't return it.
 - A child doesn't inherit its parent's offer to adopt. A volunteer that withdraws keeps the children that it has adopted.
-- In `shared_table`, a thread is blocked until its task's `wait` returns, even once it has been woken.
-- In `shared_table`, a task that's canceled or past its deadline collects nothing, even if a zombie is ready, and its thread is unblocked. To poll, use `try_wait`.
-- If a panic or a limit stops a task that's waiting in `shared_table`, its thread is unblocked, and can wait again. A status that the task had already collected is gone with it.
+
+Groups:
+- Every process, living or zombie, is in one group. The first process starts in group 1, and a child starts in its parent's. Adoption changes no one's group.
+- Any living process can join any group, or found the one with its own number. If that exists already, it joins it. Joining its current group changes nothing, and one that leaves and comes back is the newest member.
+- A group ends when its last member leaves or is collected. That goes for group 1 too. Joining, ending, stopping or continuing it is then refused with `:no_such_group`.
+- While a group lasts, no new process or thread gets its number. Once the founder is collected, that number still counts as an entry in use. It's freed when the group ends, after the last member's own.
+- Ending, stopping or continuing a group does that to each living member, in the order that they joined. If they're all zombies, it succeeds and changes nothing.
+- Ending or stopping a group that holds the first process is refused, but continuing it isn't.
+
+Stops:
+- Stopping a stopped process, or continuing a running one, changes nothing.
+- A stopped process is still living. It keeps its children, and can adopt, volunteer, change group, lose threads and be ended. A zombie isn't stopped.
+- Spawns under a stopped process and new waits by it are refused with `:stopped`, which comes before `:full`, `:already_blocked` and `:no_such_child`. That includes the repeated wait of a thread that `next_woken` returned before the stop.
+- If a woken thread's turn comes while its process is stopped, `next_woken` passes over it, and it stays blocked. When the process is continued, those threads go to the back of the line, in the same order.
+- A wait that asks to hear of stops reports one only if it has no zombie to take, and frees nothing. Of several, it takes that of the child that became the caller's first. A wait that doesn't ask never sees a stop.
+- An unreported stop goes with the child to its adopter, and is dropped if the child is continued or exits. Continues aren't reported.
+
+In `shared_table`:
+- A thread is blocked until its task's wait returns, even once it has been woken.
+- A task that's already waiting when its process is stopped sleeps on until that's continued, even if it had been woken, unless it's canceled or its thread ends.
+- A task that's canceled or past its deadline collects nothing and hears of no stop, even if one is ready, and its thread is unblocked. To poll, use `try_wait` or `try_wait_with_stops`.
+- If a panic or a limit ends a task that's waiting, its thread is unblocked, and can wait again. A status or a stop that the task had already taken is gone with it.
