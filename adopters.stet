@@ -72,7 +72,7 @@ pub fn forget_below(entries: Entries, edit epoch: Int, process: Index) {
 pub spec fn is_tree(slots: [Slot]) -> Bool {
   first_number < slots.size <= 1 << 32 and every i in first_number + 1..slots.size {
     slot = slots[i]
-    slot.kind is :free
+    slot.kind is :free | :reserved
       or (nobody < slot.parent < slots.size
         and slots[slot.parent].kind is :living
         and 0 <= slots[slot.parent].depth.value() < slot.depth.value())

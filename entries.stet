@@ -3,7 +3,7 @@
 
 part proofs/entries
 
-import ./rings { Activity, Index, Kind, Place, Ring, Slot, family, nobody, queue }
+import ./rings { Activity, Index, Kind, Place, Ring, Slot, family, membership, nobody, queue }
 
 pub const first_number: Index = 1
 
@@ -21,7 +21,9 @@ pub type Entries {
   claim are_filed(@slots)
   claim is_free_stack(@slots, @first_free, @free)
   claim @free.size + used_count(@slots) == @slots.size - 1
-  claim every pub method except [allocate, release, end_thread, end_threads] { @free == old @free }
+  claim every pub method except [allocate, free_if_unused, end_thread, end_threads] {
+    @free == old @free
+  }
 
 Entries is Equal {
   fn equals(self, other: Entries) -> Bool {
@@ -122,7 +124,7 @@ pub inline fn Entries.allocate(edit self, kind: Kind, parent: Index, ring: Ring)
       and before[number].kind is :free
       and @free.size == old @free.size - 1
       and only_changed(before, @slots, number, Slot {
-        generation: before[number].generation,
+        ..emptied(before[number]),
         kind,
         activity: :running,
         parent,
@@ -154,30 +156,63 @@ pub inline fn Entries.allocate(edit self, kind: Kind, parent: Index, ring: Ring)
   number
 }
 
-// Takes a slot out of its parent's ring, and frees it. The new generation makes its handles stale.
-pub inline fn Entries.release(edit self, number: Index, ring: Ring) {
+// Takes a slot out of its parent's ring, and keeps nothing but the group with its number, if there
+// is one. The new generation makes the handles of its process and its thread stale.
+pub inline fn Entries.retire(edit self, number: Index, ring: Ring) {
   proved require number < @slots.size and ring is :zombies | :extra_threads
   proved require belongs(@slots[number], @slots[number].parent, ring)
-  proved require @slots[number].activity is :absent
-  proved require every slot in @slots { not is_owned_by(slot, number) }
+  proved require @slots[number].activity is :absent and @slots[number].group == nobody
   spec before = old @slots
-  claim only_changed(before, @slots, number, @slots[number])
-  claim is_released(before[number], @slots[number])
-  claim @free.size == old @free.size + 1
+  claim only_changed(before, @slots, number, Slot {
+    ..emptied(before[number]),
+    generation: @slots[number].generation,
+    kind: :reserved,
+  })
+
+  claim @slots[number].generation == before[number].generation + 1
   claim never panics except [advance]
 
   rings.remove(edit @slots, @slots[number].parent, ring, number)
   spec linked = @slots
-  proof owns_nothing(before, linked, number)
-  @slots[number] = Slot { generation: advance(@slots[number].generation) }
+  Slot { generation, group_generation, heads, links, .. } = @slots[number]
+  @slots[number] = Slot {
+    generation: advance(generation),
+    kind: :reserved,
+    group_generation,
+    heads,
+    links,
+  }
+
+  proof stay_whole(before, linked, @slots, number, @first_free, @free)
+}
+
+// Frees a slot if it's only reserved, and its group has ended. Returns how many entries that frees.
+pub inline fn Entries.free_if_unused(edit self, number: Index) -> Int {
+  proved require nobody < number < @slots.size
+  spec before = old @slots
+  spec is_unused = before[number].kind is :reserved
+    and every slot in before { slot.group != number }
+  claim only_changed(
+    before,
+    @slots,
+    number,
+    if is_unused { emptied(before[number]) } else { before[number] },
+  )
+  claim result == Int(is_unused) and @free.size == old @free.size + result
+  claim never panics
+
+  if @slots[number].kind is not :reserved or @first(number, :members) != nobody { return 0 }
+  @slots[number].kind = :free
   @slots[number].links[family].next = @first_free
   @first_free = number
   @free = proof_only(@free + [number])
   proof {
-    rings.stay_linked(linked, @slots)
+    rings.stay_linked(before, @slots)
     stay_filed(before, @slots, number)
     push_free(before, @slots, number, old @first_free, old @free)
   }
+
+  1
 }
 
 // This overflows after 2^63 calls, which take centuries. It's the only panic that the proofs allow.
@@ -203,8 +238,8 @@ pub inline fn Entries.end_thread(edit self, number: Index) -> Int {
 
   @dequeue(number, :absent)
   if @slots[number].kind is not :extra_thread { return 0 }
-  @release(number, :extra_threads)
-  1
+  @retire(number, :extra_threads)
+  @free_if_unused(number)
 }
 
 // Ends all of a process's threads, and leaves it living. Returns how many entries that frees.
@@ -301,6 +336,38 @@ inline fn Entries.adopt(edit self, orphan: Index, adopter: Index, ring: Ring) {
   spec linked = @slots
   @slots[orphan].parent = adopter
   proof stay_whole(before, linked, @slots, orphan, @first_free, @free)
+}
+
+// Moves a process to the back of a group's members. With nobody, it only leaves its group.
+pub inline fn Entries.set_group(edit self, process: Index, group: Index) {
+  proved require process < @slots.size and @slots[process].kind is :living | :zombie
+  proved require group < @slots.size
+  spec before = old @slots
+  claim only_changed(before, @slots, process, Slot { ..before[process], group })
+  claim never panics
+
+  earlier = @slots[process].group
+  if earlier != nobody { rings.remove(edit @slots, earlier, :members, process) }
+  if group != nobody { rings.push_back(edit @slots, group, :members, process) }
+  spec linked = @slots
+  @slots[process].group = group
+  proof stay_whole(before, linked, @slots, process, @first_free, @free)
+}
+
+// Makes the handles of every earlier group with this number stale.
+pub fn Entries.renew_group(edit self, number: Index) {
+  proved require number < @slots.size and @slots[number].kind is :living
+  spec before = old @slots
+  claim only_changed(before, @slots, number, Slot {
+    ..before[number],
+    group_generation: @slots[number].group_generation,
+  })
+
+  claim @slots[number].group_generation > before[number].group_generation
+  claim never panics except [advance]
+
+  @slots[number].group_generation = advance(@slots[number].group_generation)
+  proof stay_whole(before, before, @slots, number, @first_free, @free)
 }
 
 // Blocks a running thread in a ring.
@@ -435,6 +502,7 @@ pub spec fn belongs(slot: Slot, owner: Int, ring: Ring) -> Bool {
     :any_waiters => slot.activity is :awaiting_any and slot.queue_owner == owner
     :exit_waiters => slot.activity is :awaiting_one and slot.queue_owner == owner
     :woken => slot.activity is :woken and owner == nobody
+    :members => slot.group == owner
   }
 }
 
@@ -463,7 +531,13 @@ pub spec fn is_owned_by(slot: Slot, owner: Int) -> Bool {
 }
 
 pub spec fn is_released(before: Slot, after: Slot) -> Bool {
-  after.generation == before.generation + 1 and after.is_like(Slot { generation: after.generation })
+  after.generation == before.generation + 1
+    and after.is_like(Slot { ..emptied(before), generation: after.generation })
+}
+
+// Only the generations outlast what a slot holds.
+pub spec fn emptied(slot: Slot) -> Slot {
+  Slot { generation: slot.generation, group_generation: slot.group_generation }
 }
 
 pub spec fn used_count(slots: [Slot]) -> Int { slots.count(slot => slot.kind is not :free) }
@@ -488,7 +562,7 @@ spec fn is_filed(slot: Slot, number: Int) -> Bool {
   parent = slot.parent
   owner = slot.queue_owner
   family_place: Place? = match slot.kind {
-    :free => none
+    :free | :reserved => none
     :living => if number == first_number { none } else { Place { owner: parent, ring: :children } }
     :zombie => Place { owner: parent, ring: :zombies }
     :extra_thread => Place { owner: parent, ring: :extra_threads }
@@ -501,11 +575,20 @@ spec fn is_filed(slot: Slot, number: Int) -> Bool {
     :woken => Place { owner: nobody, ring: :woken }
   }
 
+  group_place: Place? = if slot.group == nobody {
+    none
+  } else {
+    Place { owner: slot.group, ring: :members }
+  }
+
   slot.links[family].place == family_place
     and slot.links[queue].place == queue_place
+    and slot.links[membership].place == group_place
     and (slot.activity is not :woken or owner == nobody)
     and (number != first_number or parent == nobody)
-    and (slot.kind is not :free or slot.is_like(Slot { generation: slot.generation }))
+    and if slot.kind is :free | :reserved {
+      slot.is_like(Slot { ..emptied(slot), kind: slot.kind })
+    }
 }
 
 // The links from the top go through every free slot but slot 0, once each.

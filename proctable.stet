@@ -5,7 +5,7 @@
 
 pub module
 
-part proofs/proctable
+part groups, proofs/proctable
 
 // This makes a method that's added later prove its indexes too.
 must only panic explicitly
@@ -33,6 +33,11 @@ Thread is Equal
 // The thread that a process starts with. It shares the process's number and its entry.
 pub fn Process.main_thread(self) -> Thread { Thread { number: @number, generation: @generation } }
 
+// Refers to one group of processes, and to nothing once that has ended.
+pub type Group { pub readonly number: u32, generation: Int }
+
+Group is Equal
+
 // What a parent collects.
 pub data Exit { child: Process, status: Status }
 
@@ -53,6 +58,7 @@ pub type Refusal =
   | first_process
   | no_such_child
   | already_blocked
+  | no_such_group
 
 Refusal is Shown {
   fn text(self) -> Text {
@@ -64,6 +70,7 @@ Refusal is Shown {
       :first_process => "the first process can't exit"
       :no_such_child => "the process has no such child"
       :already_blocked => "the thread is already blocked"
+      :no_such_group => "there is no such group"
     }
   }
 }
@@ -72,10 +79,11 @@ pub type Table {
   entries: Entries,
   // Advancing this makes every slot forget its adopter. It starts above a new slot's epoch.
   epoch: Int = 1,
-  // How many entries are in use, counting zombies and every thread but the main ones.
+  // How many entries are in use, counting zombies, every thread but the main ones, and the groups
+  // whose founders have been collected.
   pub readonly size: Size,
 }
-  // No entry leaks: the size counts just the ones that hold a process or a thread.
+  // No entry leaks: the size counts just the ones that hold a process, a thread or a group.
   claim @size == entries.used_count(@entries.slots)
   // Every process but the first has a living parent, and a remembered adopter is never stale.
   claim adopters.is_tree(@entries.slots) and @entries.slots[first_number].depth.value() == 0
@@ -114,7 +122,9 @@ pub fn Table.new(capacity: Capacity) -> Table {
   claim never panics
   claim terminates
 
-  Table { entries: Entries.new(capacity), size: 1 }
+  var all = Entries.new(capacity)
+  all.set_group(first_number, first_number)
+  Table { entries: all, size: 1 }
 }
 
 pub fn Table.capacity(self) -> Int {
@@ -131,7 +141,7 @@ pub fn Table.first_process(self) -> Process {
   @process_at(first_number)
 }
 
-// Creates a child of a living process.
+// Creates a child of a living process, in that process's group.
 pub fn Table.spawn(edit self, parent: Process) -> Process fails Refusal {
   claim if succeeds {
     @state(result) is :living
@@ -149,6 +159,7 @@ pub fn Table.spawn(edit self, parent: Process) -> Process fails Refusal {
 
   @check_living(parent)
   number = @entries.allocate(:living, parent.number, :children) else fail :full
+  @entries.set_group(number, @entries.slots[parent.number].group)
   @size += 1
   proof spawn_keeps_rules((old self).entries.slots, @entries.slots, number, @epoch)
   @process_at(number)
@@ -292,8 +303,7 @@ pub fn Table.try_wait(edit self, parent: Process, target: Target) -> Exit? fails
   @check_living(parent)
   number = try @find_zombie(parent.number, target)
   exit = Exit { child: @process_at(number), status: @entries.slots[number].status }
-  @entries.release(number, :zombies)
-  @size -= 1
+  @size -= release(edit @entries, number)
   exit
 }
 
@@ -390,7 +400,7 @@ pub fn Table.state(self, process: Process) -> State? {
   match slot.kind {
     :living => :living
     :zombie => :zombie
-    :free | :extra_thread => none
+    :free | :extra_thread | :reserved => none
   }
 }
 
@@ -557,6 +567,16 @@ inline fn bury(edit all: Entries, process: Index, status: Status, adopter: Index
   freed
 }
 
+// Removes a zombie, and returns how many entries that frees. Its own number is freed before its
+// group's, and either is kept while the group with that number lasts.
+inline fn release(edit all: Entries, zombie: Index) -> Int {
+  group = all.slots[zombie].group
+  all.set_group(zombie, nobody)
+  all.retire(zombie, :zombies)
+  freed = all.free_if_unused(zombie)
+  freed + all.free_if_unused(group)
+}
+
 // The claims are written in terms of these definitions, which are never compiled.
 
 // The status that a zombie is waiting to have collected.
@@ -611,7 +631,7 @@ spec fn Table.is_last_thread(self, thread: Thread) -> Bool {
 pub spec fn Table.has_issued(self, thread: Thread) -> Bool {
   slot = @entries.slots.get(thread.number) else return false
   thread.generation < slot.generation
-    or (thread.generation == slot.generation and slot.kind is not :free)
+    or (thread.generation == slot.generation and slot.kind is not :free | :reserved)
 }
 
 // The thread took an entry that was free, and has a handle that had never been issued.

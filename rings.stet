@@ -9,12 +9,18 @@ pub type Index = u32
 // Slot 0 is never handed out, so that 0 can mean "no slot".
 pub const nobody: Index = 0
 
-// A slot can be in two rings at once: one of its parent's, and one that its thread is blocked in.
+// A slot can be in three rings at once: one of its parent's, one that its thread is blocked in, and
+// its group's.
 pub const family = 0
 pub const queue = 1
+pub const membership = 2
 
-// A process's main thread shares its slot. Each of its other threads has a slot of its own.
-pub type Kind = free | living | zombie | extra_thread
+const link_count = 3
+const head_count = 6
+
+// A process's main thread shares its slot. Each of its other threads has a slot of its own. A
+// slot is reserved if its process has been collected, but the group with its number still lasts.
+pub type Kind = free | living | zombie | extra_thread | reserved
 
 // What the thread in a slot is doing. A living process's slot has none if its main thread has
 // ended.
@@ -31,6 +37,7 @@ pub table Ring  | head: Int | link: Int {
   any_waiters   | 3         | queue
   exit_waiters  | 4         | queue
   woken         | 0         | queue
+  members       | 5         | membership
 }
 
 // Names one ring in the array.
@@ -81,10 +88,14 @@ pub data Slot {
   // epoch.
   adopter: Index = nobody,
   adopter_epoch: Int = 0,
+  // The group that this process is in.
+  group: Index = nobody,
+  // How often a group with this slot's number has been founded. One process may do that many times.
+  group_generation: Int = 0,
   // The first member of each Ring that this slot owns.
-  heads: [Index; 5] = [nobody; 5],
+  heads: [Index; head_count] = [nobody; head_count],
   // Its neighbors in the rings that it's in. A free slot's family link has the next free one.
-  links: [Link; 2] = [Link {}; 2],
+  links: [Link; link_count] = [Link {}; link_count],
 }
 
 pub inline fn first(slots: [Slot], owner: Index, ring: Ring) -> Index {
@@ -198,13 +209,13 @@ pub fn members(slots: [Slot], owner: Index, ring: Ring) -> List<Index> {
 pub spec fn are_linked(slots: [Slot]) -> Bool {
   opaque
   every i in 0..slots.size {
-    (every link in 0..2 { is_linked(slots, i, link) })
+    (every link in 0..link_count { is_linked(slots, i, link) })
       and every ring: Ring { has_head(slots, i, ring) }
   }
 }
 
 spec fn is_linked(slots: [Slot], member: Int, link: Int) -> Bool {
-  require 0 <= member < slots.size and 0 <= link < 2
+  require 0 <= member < slots.size and 0 <= link < link_count
 
   Link { previous, next, place, rank } = slots[member].links[link]
   some(Place { owner, ring }) = place else return true
@@ -249,7 +260,7 @@ pub spec fn Slot.is_like(self, other: Slot) -> Bool {
 // One link has a new place. The other rings keep their members, and no link outside a ring changes.
 pub spec fn only_moved(before: [Slot], after: [Slot], member: Int, link: Int, to: Place?) -> Bool {
   after.size == before.size and every i in 0..before.size {
-    after[i].is_like(before[i]) and every each in 0..2 {
+    after[i].is_like(before[i]) and every each in 0..link_count {
       if i == member and each == link {
         after[i].links[each].place == to
       } else {

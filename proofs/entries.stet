@@ -65,14 +65,6 @@ proof fn push_free(before: [Slot], after: [Slot], number: Index, top: Index, fre
   claim is_free_stack(after, number, free + [number])
 }
 
-// A slot that no other names as an owner has no heads.
-proof fn owns_nothing(before: [Slot], after: [Slot], number: Index) {
-  require are_filed(before), rings.are_linked(after), nobody < number < before.size
-  require rings.only_moved(before, after, number, family, none)
-  require every slot in before { not is_owned_by(slot, number) }
-  claim after[number].heads == [nobody; 5]
-}
-
 proof fn ring_shrinks(before: [Slot], after: [Slot], owner: Index, ring: Ring, number: Index) {
   require after.size == before.size and number < before.size
   require every i in 0..before.size { i == number or after[i].is_like(before[i]) }

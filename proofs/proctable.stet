@@ -9,7 +9,7 @@ spec fn has_fitting_thread(slots: [Slot], number: Int) -> Bool {
 
   is_absent = slots[number].activity is :absent
   match slots[number].kind {
-    :free | :zombie => is_absent
+    :free | :reserved | :zombie => is_absent
     :extra_thread => not is_absent
     :living => not is_absent or any slot in slots { belongs(slot, number, :extra_threads) }
   }

@@ -47,7 +47,7 @@ proof fn stay_linked_with(before: [Slot], after: [Slot], owner: Index, ring: Rin
   }
 
   require every i in 0..before.size {
-    every link in 0..2 {
+    every link in 0..link_count {
       was = before[i].links[link]
       now = after[i].links[link]
       is_here = link == ring.link
@@ -60,7 +60,7 @@ proof fn stay_linked_with(before: [Slot], after: [Slot], owner: Index, ring: Rin
   }
 
   require every i in 0..before.size {
-    every at in 0..5 {
+    every at in 0..head_count {
       is_started = i == owner and at == ring.head and head == nobody
       after[i].heads[at] == if is_started { member } else { before[i].heads[at] }
     }
@@ -71,7 +71,7 @@ proof fn stay_linked_with(before: [Slot], after: [Slot], owner: Index, ring: Rin
   head_is_member(before, owner, ring)
   prove is_linked(before, head, ring.link) and is_linked(before, added.previous, ring.link)
   prove every i in 0..after.size {
-    every link in 0..2 { is_linked(after, i, link) }
+    every link in 0..link_count { is_linked(after, i, link) }
   } by {
     prove is_linked(before, i, link)
     cases i == member and link == ring.link, head == nobody
@@ -91,7 +91,7 @@ proof fn stay_linked_without(
   spec gone = before[member].links[ring.link]
 
   require every i in 0..before.size {
-    every link in 0..2 {
+    every link in 0..link_count {
       was = before[i].links[link]
       now = after[i].links[link]
       now.rank == was.rank
@@ -104,7 +104,7 @@ proof fn stay_linked_without(
   }
 
   require every i in 0..before.size {
-    every head in 0..5 {
+    every head in 0..head_count {
       after[i].heads[head]
         == if i == owner and head == ring.head and before[i].heads[head] == member {
           if gone.next == member { nobody } else { gone.next }
@@ -119,7 +119,7 @@ proof fn stay_linked_without(
   is_alone(before, owner, ring, member)
   prove is_linked(before, member, ring.link)
   prove every i in 0..after.size {
-    every link in 0..2 { is_linked(after, i, link) }
+    every link in 0..link_count { is_linked(after, i, link) }
   } by {
     prove is_linked(before, i, link)
     if before[i].links[link].place is some(place) {
@@ -151,7 +151,7 @@ pub proof fn head_is_member(slots: [Slot], owner: Index, ring: Ring) {
 pub proof fn stay_linked(before: [Slot], after: [Slot]) {
   require are_linked(before), after.size == before.size
   require every i in 0..before.size {
-    after[i].heads == before[i].heads and every link in 0..2 {
+    after[i].heads == before[i].heads and every link in 0..link_count {
       was = before[i].links[link]
       if was.place is none {
         after[i].links[link].place is none

@@ -1,5 +1,5 @@
 // Makes the same calls on the real table and on the model, and compares all that a caller can see.
-import proctable { Exit, Process, Refusal, Status, Table, Target, Thread }
+import proctable { Exit, Group, Process, Refusal, Status, Table, Target, Thread }
 import random
 import ./model { Id, Model }
 
@@ -16,19 +16,36 @@ type Step =
   | wait(Pick, Pick?)
   | next_woken
   | cancel_wait(Pick)
+  | found_group(Pick)
+  | join_group(Pick, Pick)
 
-// `processes` and `threads` have the real handle for each of the model's ids.
-type Pair { table: Table, model: Model, processes: List<Process>, threads: List<Thread> }
+// `processes`, `threads` and `groups` have the real handle for each of the model's ids.
+type Pair {
+  table: Table,
+  model: Model,
+  processes: List<Process>,
+  threads: List<Thread>,
+  groups: List<Group>,
+}
 
 fn Pair.new(capacity: Int) -> Pair {
   table = Table.new(capacity)
   first = table.first_process()
-  Pair { table, model: Model { capacity }, processes: [first], threads: [first.main_thread()] }
+  group = table.find_group(1) else panic("group 1 is missing")
+  Pair {
+    table,
+    model: Model { capacity },
+    processes: [first],
+    threads: [first.main_thread()],
+    groups: [group],
+  }
 }
 
 fn Pair.process_id(self, pick: Pick) -> Id { Int(pick) % @processes.size }
 
 fn Pair.thread_id(self, pick: Pick) -> Id { Int(pick) % @threads.size }
+
+fn Pair.group_id(self, pick: Pick) -> Id { Int(pick) % @groups.size }
 
 fn Pair.target(self, child: Id?) -> Target {
   if child is some(id) { :child(@processes[id]) } else { :any_child }
@@ -105,6 +122,21 @@ fn Pair.run(edit self, step: Step) -> Bool {
       plain = refusal_of(() => @model.set_volunteer(id, is_volunteer))
       real = refusal_of(() => @table.set_volunteer(@processes[id], is_volunteer))
     }
+    :found_group(pick) => {
+      id = @process_id(pick)
+      var expected: Id? = none
+      plain = refusal_of(() => { expected = @model.found_group(id) })
+      real = refusal_of(() => {
+        group = @table.found_group(@processes[id])
+        @groups.push_unique(group)
+        expect @groups.find(group) == expected and group.number == @processes[id].number
+      })
+    }
+    :join_group(pick, group_pick) => {
+      (id, group) = (@process_id(pick), @group_id(group_pick))
+      plain = refusal_of(() => @model.join_group(id, group))
+      real = refusal_of(() => @table.join_group(@processes[id], @groups[group]))
+    }
   }
 
   expect real == plain
@@ -128,6 +160,17 @@ fn Pair.expect_agreement(self) {
     expect @table.children(process) == @handles(@model.children(id, :living))
     expect @table.zombies(process) == @handles(@model.children(id, :zombie))
     expect @table.threads(process) == @model.threads_of(id).map(thread => @threads[thread])
+    expect @table.group_of(process) == @model.group_of(id).map(group => @groups[group])
+  }
+
+  for id, record in @model.groups {
+    group = @groups[id]
+    lasts = not record.members.is_empty()
+    expect @table.members(group) == @handles(record.members)
+    expect (@table.find_group(group.number) == group) == lasts
+    if lasts and @model.processes[record.founder].state is none {
+      expect @table.find(group.number) is none and @table.find_thread(group.number) is none
+    }
   }
 
   for id, record in @model.threads {
@@ -186,6 +229,36 @@ test "they agree through long, busy runs, in which numbers are reused often" {
   var rng = random.new(each(0..20)), pair = Pair.new(each(5, 16)), accepted = 0
   for _ in 0..600 { accepted += Int(pair.run(pair.likely_step(edit rng))) }
   expect accepted > 100 and pair.processes.size > 2 * pair.model.capacity
+}
+
+// Mostly picks a group that still lasts.
+fn Pair.likely_group(self, edit rng: random.Rng) -> Pick {
+  Pick(@model.group_of(@likely_process(edit rng)) else rng.below(@groups.size))
+}
+
+fn Pair.likely_job_step(self, edit rng: random.Rng) -> Step {
+  process = @likely_process(edit rng)
+  group = @likely_group(edit rng)
+  match rng.below(4) {
+    0..=1 => :found_group(process)
+    else => :join_group(process, group)
+  }
+}
+
+test "they agree through long runs with job control" {
+  set_time_limit(120s)
+  var rng = random.new(each(0..20)), pair = Pair.new(each(5, 16)), accepted = 0
+  for _ in 0..1000 {
+    step = if rng.below(2) == 0 {
+      pair.likely_step(edit rng)
+    } else {
+      pair.likely_job_step(edit rng)
+    }
+
+    accepted += Int(pair.run(step))
+  }
+
+  expect accepted > 200 and pair.groups.size > pair.model.capacity
 }
 
 // Remembered adopters matter most in a deep tree, which the runs above seldom build.

@@ -2,7 +2,8 @@
 // answers each question by looking at every process. It shares only types with the real one.
 import proctable { Refusal, State, Status }
 
-// A position in `processes` or in `threads`. The first process and its main thread are 0.
+// A position in `processes`, `threads` or `groups`. The first process, its main thread and its
+// first group are 0.
 pub type Id = Int
 
 pub data Record {
@@ -17,6 +18,9 @@ pub data Record {
 
 pub data ThreadRecord { process: Id, is_main: Bool, has_ended: Bool = false }
 
+// A group has ended if it has no members.
+pub data GroupRecord { founder: Id, members: List<Id> }
+
 // A blocked thread. A target of none means any child.
 pub data Wait { thread: Id, target: Id? }
 
@@ -24,6 +28,7 @@ pub data Model {
   capacity: Int,
   processes: List<Record> = [Record { parent: none }],
   threads: List<ThreadRecord> = [ThreadRecord { process: 0, is_main: true }],
+  groups: List<GroupRecord> = [GroupRecord { founder: 0, members: [0] }],
   asleep: List<Wait> = [],
   woken: List<Id> = [],
   time: Int = 0,
@@ -31,7 +36,13 @@ pub data Model {
 
 pub fn Model.size(self) -> Int {
   extra_threads = @threads.count(thread => not thread.is_main and not thread.has_ended)
-  @processes.count(record => record.state is not none) + extra_threads
+  reserved =
+    @groups.count(group => not group.members.is_empty() and @processes[group.founder].state is none)
+  @processes.count(record => record.state is not none) + extra_threads + reserved
+}
+
+pub fn Model.group_of(self, process: Id) -> Id? {
+  @groups.find_where(group => group.members.has(process))
 }
 
 pub fn Model.threads_of(self, process: Id) -> List<Id> {
@@ -57,6 +68,10 @@ pub fn Model.spawn(edit self, parent: Id) {
   if @size() == @capacity { fail Refusal.full }
   @processes.push(Record { parent })
   @join(@processes.size - 1, parent)
+  for edit group in @groups {
+    if group.members.has(parent) { group.members.push(@processes.size - 1) }
+  }
+
   @threads.push(ThreadRecord { process: @processes.size - 1, is_main: true })
 }
 
@@ -103,6 +118,35 @@ pub fn Model.is_living_volunteer(self, id: Id) -> Bool {
   @processes[id].state == :living and @processes[id].is_volunteer
 }
 
+pub fn Model.join_group(edit self, id: Id, group: Id) {
+  @check_living(id)
+  @check_lasts(group)
+  if @group_of(id) == group { return }
+  @leave_group(id)
+  @groups[group].members.push(id)
+}
+
+pub fn Model.found_group(edit self, id: Id) -> Id {
+  @check_living(id)
+  if @groups.find_where(group => group.founder == id and not group.members.is_empty())
+      is some(own) {
+    @join_group(id, own)
+    return own
+  }
+
+  @leave_group(id)
+  @groups.push(GroupRecord { founder: id, members: [id] })
+  @groups.size - 1
+}
+
+fn Model.leave_group(edit self, id: Id) {
+  for edit group in @groups { group.members.retain(member => member != id) }
+}
+
+fn Model.check_lasts(self, group: Id) {
+  if @groups[group].members.is_empty() { fail Refusal.no_such_group }
+}
+
 // Nearest first.
 fn Model.ancestors(self, id: Id) -> List<Id> {
   parent = @processes[id].parent else return []
@@ -118,6 +162,7 @@ pub fn Model.try_wait(edit self, parent: Id, target: Id?) -> (Id, Status)? {
   if @processes[child].state == :living { return none }
   @processes[child].state = none
   @processes[child].parent = none
+  @leave_group(child)
   (child, @processes[child].status)
 }
 

@@ -1,0 +1,54 @@
+// Groups of processes. A group has no entry of its own: the slot with its number owns the ring of
+// its members, and it lasts for as long as that ring has any.
+
+part of proctable
+
+// Returns none once the process has been collected.
+pub fn Table.group_of(self, process: Process) -> Group? {
+  if @state(process) is none { return none }
+  @group_at(@entries.slots[process.number].group)
+}
+
+// Returns the group that has this number now.
+pub fn Table.find_group(self, number: Int) -> Group? {
+  if not (nobody < number < @entries.slots.size) { return none }
+  if @entries.first(u32(number), :members) == nobody { none } else { @group_at(u32(number)) }
+}
+
+// Returns a group's members, both living and zombies, in the order that they joined.
+pub fn Table.members(self, group: Group) -> List<Process> {
+  if not @has_group(group) { return [] }
+  @entries.members(group.number, :members).map(number => @process_at(number))
+}
+
+// Moves a living process to a group. Joining its current group changes nothing.
+pub fn Table.join_group(edit self, process: Process, group: Group) fails Refusal {
+  @check_living(process)
+  if not @has_group(group) { fail :no_such_group }
+  @size -= regroup(edit @entries, process.number, group.number)
+}
+
+// Moves a living process to the group that has its number, and starts that if there's none.
+pub fn Table.found_group(edit self, process: Process) -> Group fails Refusal {
+  @check_living(process)
+  number = process.number
+  if @find_group(number) is none { @entries.renew_group(number) }
+  @size -= regroup(edit @entries, number, number)
+  @group_at(number)
+}
+
+fn Table.has_group(self, group: Group) -> Bool { @find_group(group.number) == group }
+
+fn Table.group_at(self, number: Index) -> Group {
+  proved require number < @entries.slots.size
+
+  Group { number, generation: @entries.slots[number].group_generation }
+}
+
+// Moves a living process to a group, and returns how many entries that frees.
+inline fn regroup(edit all: Entries, process: Index, group: Index) -> Int {
+  left = all.slots[process].group
+  if left == group { return 0 }
+  all.set_group(process, group)
+  all.free_if_unused(left)
+}

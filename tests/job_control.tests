@@ -1,0 +1,72 @@
+// Examples of groups and stops. Those with a number are the cases that the owner gave.
+import proctable { Exit, Table }
+
+test "case 2: a group outlives its founder" {
+  var table = Table.new(3)
+  first = table.first_process()
+  a = table.spawn(first)
+  group = table.found_group(a)
+  b = table.spawn(a)
+  expect (a.number, b.number) == (2, 3)
+
+  table.exit(a, 0)
+  expect table.try_wait(first, :any_child) == Exit { child: a, status: 0 }
+  expect table.size == 3
+  expect table.spawn(first) fails :full
+  expect table.spawn_thread(first) fails :full
+  expect table.find_group(2) == group and table.find(2) is none and table.find_thread(2) is none
+
+  table.exit(b, 0)
+  expect table.try_wait(first, :any_child) == Exit { child: b, status: 0 }
+  expect table.size == 1
+
+  (x, y) = (table.spawn(first), table.spawn(first))
+  expect (x.number, y.number) == (2, 3)
+  expect table.found_group(x) != group
+  expect table.members(group) == []
+  expect table.state(x) == :living
+}
+
+test "case 3: founding twice" {
+  var table = Table.new(8)
+  a = table.spawn(table.first_process())
+  earlier = table.found_group(a)
+  table.join_group(a, table.find_group(1) else panic("group 1 is missing"))
+  later = table.found_group(a)
+  expect (earlier.number, later.number) == (2, 2) and earlier != later
+  expect table.members(earlier) == [] and table.members(later) == [a]
+  expect table.join_group(a, earlier) fails :no_such_group
+}
+
+test "a founder that has left goes back to its group, as the newest member" {
+  var table = Table.new(4)
+  first = table.first_process()
+  founder = table.spawn(first)
+  group = table.found_group(founder)
+  child = table.spawn(founder)
+  expect table.found_group(founder) == group and table.members(group) == [founder, child]
+
+  table.join_group(founder, table.found_group(first))
+  expect table.found_group(founder) == group and table.members(group) == [child, founder]
+}
+
+test "a reserved number is freed when its group's last member leaves" {
+  var table = Table.new(3)
+  first = table.first_process()
+  founder = table.spawn(first)
+  _ = table.found_group(founder)
+  child = table.spawn(founder)
+  table.exit(founder, 0)
+  _ = table.try_wait(first, :any_child)
+  _ = table.found_group(child)
+  expect table.size == 2 and table.find_group(2) is none and table.spawn(first).number == 2
+}
+
+test "group 1 ends like any other" {
+  var table = Table.new(2)
+  first = table.first_process()
+  earlier = table.found_group(first)
+  table.join_group(first, table.found_group(table.spawn(first)))
+  expect table.find_group(each(Int.min_value(), -1, 0, 1, 3, 1 << 32, Int.max_value())) is none
+  expect table.found_group(first) != earlier and table.size == 2
+}
