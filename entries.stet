@@ -75,6 +75,40 @@ pub inline fn Entries.first(self, owner: Index, ring: Ring) -> Index {
   rings.first(@slots, owner, ring)
 }
 
+pub inline fn Entries.after(self, owner: Index, ring: Ring, member: Index) -> Index {
+  proved require rings.can_own(@slots, owner, ring)
+  proved require member < @slots.size and belongs(@slots[member], owner, ring)
+  claim never panics
+
+  rings.after(@slots, owner, ring, member)
+}
+
+// Returns the first of a ring's members that's wanted.
+pub inline fn Entries.find(
+  self,
+  owner: Index,
+  ring: Ring,
+  is_wanted: pure fn(Slot) -> Bool,
+) -> Index? {
+  proved require rings.can_own(@slots, owner, ring)
+  claim if result is some(found) {
+    found < @slots.size and belongs(@slots[found], owner, ring) and is_wanted(@slots[found])
+  } else {
+    every slot in @slots { not (belongs(slot, owner, ring) and is_wanted(slot)) }
+  }
+
+  claim never panics
+  claim terminates
+
+  var member = @first(owner, ring)
+  while member != nobody {
+    if is_wanted(@slots[member]) { return member }
+    member = @after(owner, ring, member)
+  }
+
+  none
+}
+
 pub fn Entries.members(self, owner: Index, ring: Ring) -> List<Index> {
   proved require rings.can_own(@slots, owner, ring)
   claim every i: Index {
@@ -291,7 +325,7 @@ pub inline fn Entries.make_zombie(edit self, process: Index, status: i32) {
   proof stay_whole(before, linked, @slots, process, @first_free, @free)
 }
 
-// Moves one ring of orphans to the back of their adopter's.
+// Moves one ring of orphans to the back of their adopter's, and wakes the threads that they answer.
 pub inline fn Entries.hand_over(edit self, from: Index, adopter: Index, ring: Ring) {
   proved require nobody < from < @slots.size and nobody < adopter < @slots.size and from != adopter
   proved require ring is :children | :zombies
@@ -316,6 +350,7 @@ pub inline fn Entries.hand_over(edit self, from: Index, adopter: Index, ring: Ri
     spec earlier = @slots
     orphan = @first(from, ring)
     @adopt(orphan, adopter, ring)
+    @announce(orphan)
     proof ring_shrinks(earlier, @slots, from, ring, orphan)
   }
 }
@@ -442,29 +477,59 @@ pub inline fn Entries.dequeue_first(edit self, owner: Index, ring: Ring) -> Inde
   thread
 }
 
-// Waking only one waiter would strand the rest if that one ended, or didn't repeat its wait.
-pub inline fn Entries.wake_all(edit self, owner: Index, ring: Ring) {
+// If a child has anything to report, this wakes each of its parent's threads that waits for that.
+pub inline fn Entries.announce(edit self, child: Index) {
+  Slot { kind, parent, group, .. } = @slots[child]
+  if kind is not :zombie { return }
+
+  // Threads that asked for this very child get to run before those that would take any.
+  @wake_where(child, :exit_waiters, _ => true)
+  @wake_where(
+    parent,
+    :any_waiters,
+    waiter => waiter.awaited_group == nobody or waiter.awaited_group == group,
+  )
+}
+
+// Wakes each thread in a ring that has an answer. Waking only one would strand the rest if that one
+// ended, or didn't repeat its wait.
+pub inline fn Entries.wake_where(
+  edit self,
+  owner: Index,
+  ring: Ring,
+  is_answered: pure fn(Slot) -> Bool,
+) {
   proved require nobody < owner < @slots.size and ring is :any_waiters | :exit_waiters
   spec before = old @slots
   claim @slots.size == before.size and every i, slot in before {
-    @slots[i].is_like(if belongs(slot, owner, ring) { woken(slot) } else { slot })
+    @slots[i].is_like(
+      if belongs(slot, owner, ring) and is_answered(slot) { woken(slot) } else { slot }
+    )
   }
 
   claim never panics
   claim terminates
 
-  loop {
-    invariant @slots.size == before.size and every i, slot in before {
-      @slots[i].is_like(slot) or (belongs(slot, owner, ring) and @slots[i].is_like(woken(slot)))
+  var thread = @first(owner, ring)
+  while thread != nobody {
+    next = @after(owner, ring, thread)
+    if is_answered(@slots[thread]) {
+      @dequeue(thread, :running)
+      @enqueue(thread, :woken, nobody, :woken)
     }
 
-    decreases ring_size(@slots, owner, ring)
-
-    spec earlier = @slots
-    thread = @dequeue_first(owner, ring) else return
-    @enqueue(thread, :woken, nobody, :woken)
-    proof ring_shrinks(earlier, @slots, owner, ring, thread)
+    thread = next
   }
+}
+
+pub inline fn Entries.set_awaited(edit self, thread: Index, awaited_group: Index) {
+  proved require thread < @slots.size and @slots[thread].activity is :running
+  spec before = old @slots
+  claim only_changed(before, @slots, thread, Slot { ..before[thread], awaited_group })
+  claim never panics
+
+  @slots[thread].awaited_group = awaited_group
+  proof stay_whole(before, before, @slots, thread, @first_free, @free)
 }
 
 pub fn Entries.set_volunteer(edit self, process: Index, is_volunteer: Bool) {

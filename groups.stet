@@ -50,5 +50,20 @@ inline fn regroup(edit all: Entries, process: Index, group: Index) -> Int {
   left = all.slots[process].group
   if left == group { return 0 }
   all.set_group(process, group)
+
+  // A wait for the group that it left is answered, by a refusal, if no sibling is still there. The
+  // siblings are only searched if there is such a wait.
+  parent = all.slots[process].parent
+  if parent != nobody
+      and all.find(parent, :any_waiters, waiter => waiter.awaited_group == left) is not none
+      and not has_child_in(all, parent, left) {
+    all.wake_where(parent, :any_waiters, waiter => waiter.awaited_group == left)
+  }
+
   all.free_if_unused(left)
+}
+
+// Whether a process has a living child in a group.
+inline fn has_child_in(all: Entries, parent: Index, group: Index) -> Bool {
+  all.find(parent, :children, child => child.group == group) is not none
 }

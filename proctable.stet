@@ -42,7 +42,7 @@ Group is Equal
 pub data Exit { child: Process, status: Status }
 
 // The children that a wait is for.
-pub type Target = any_child | child(Process)
+pub type Target = any_child | child(Process) | group(Group)
 
 // How a blocking wait turned out.
 pub type Waited = collected(Exit) | blocked
@@ -275,7 +275,7 @@ pub fn Table.set_volunteer(edit self, process: Process, is_volunteer: Bool) fail
 }
 
 // Collects a child that has exited, and frees its entry. Returns none if the target is still
-// living. Of several zombies, :any_child takes the one that has been this parent's for longest.
+// living. Of several zombies, it takes the one that has been this parent's for longest.
 pub fn Table.try_wait(edit self, parent: Process, target: Target) -> Exit? fails Refusal {
   claim if (old self).state(parent) is not :living { fails }
   claim fails == not (old self).has_match(parent, target)
@@ -343,8 +343,10 @@ pub fn Table.wait(edit self, thread: Thread, target: Target) -> Waited fails Ref
   if @try_wait(process, target) is some(exit) { return :collected(exit) }
 
   prove identical(self, old self)
+  @entries.set_awaited(thread.number, if target is :group(group) { group.number } else { nobody })
   match target {
-    :any_child => @entries.enqueue(thread.number, :awaiting_any, process.number, :any_waiters)
+    :any_child | :group(_) =>
+      @entries.enqueue(thread.number, :awaiting_any, process.number, :any_waiters)
     :child(child) => @entries.enqueue(thread.number, :awaiting_one, child.number, :exit_waiters)
   }
 
@@ -534,6 +536,12 @@ fn Table.find_zombie(self, parent: Index, target: Target) -> Index? fails Refusa
       if @entries.slots[child.number].parent != parent { fail :no_such_child }
       if state == :zombie { child.number } else { none }
     }
+    :group(group) => {
+      if not @has_group(group) { fail :no_such_child }
+      oldest = @entries.find(parent, :zombies, child => child.group == group.number)
+      if oldest is none and not has_child_in(@entries, parent, group.number) { fail :no_such_child }
+      oldest
+    }
   }
 }
 
@@ -550,16 +558,10 @@ inline fn bury(edit all: Entries, process: Index, status: Status, adopter: Index
   claim never panics except [advance]
   claim terminates
 
-  parent = all.slots[process].parent
-  has_zombies = all.first(process, :zombies) != nobody
   freed = all.end_threads(process)
   all.make_zombie(process, status)
-
-  // Threads that asked for this very child get to run before those that would take any.
-  all.wake_all(process, :exit_waiters)
-  all.wake_all(parent, :any_waiters)
+  all.announce(process)
   if adopter != nobody {
-    if has_zombies { all.wake_all(adopter, :any_waiters) }
     all.hand_over(process, adopter, :children)
     all.hand_over(process, adopter, :zombies)
   }
@@ -672,7 +674,11 @@ pub spec fn Table.awaited(self, thread: Thread) -> Target? {
   slot = @entries.slots[thread.number]
   match slot.activity {
     :absent | :running | :woken => none
-    :awaiting_any => :any_child
+    :awaiting_any => if slot.awaited_group == nobody {
+      :any_child
+    } else {
+      :group(@group_at(slot.awaited_group))
+    }
     :awaiting_one => :child(@process_at(slot.queue_owner))
   }
 }
@@ -726,7 +732,11 @@ spec fn Table.has_just_collected(
 
 // Whether a wait by this parent is for this child.
 pub spec fn Table.is_match(self, parent: Process, target: Target, child: Process) -> Bool {
-  @parent(child) == parent and (target is :any_child or target == :child(child))
+  @parent(child) == parent and match target {
+    :any_child => true
+    :child(named) => named == child
+    :group(group) => @group_of(child) == group
+  }
 }
 
 pub spec fn Table.has_match(self, parent: Process, target: Target) -> Bool {

@@ -23,7 +23,7 @@ const head_count = 6
 pub type Kind = free | living | zombie | extra_thread | reserved
 
 // What the thread in a slot is doing. A living process's slot has none if its main thread has
-// ended.
+// ended. One that's awaiting any child may only want those in one group.
 pub type Activity = absent | running | awaiting_any | awaiting_one | woken
 
 // The lists that a slot can own. Each is circular and doubly linked, so adding at the back and
@@ -82,6 +82,8 @@ pub data Slot {
   depth: Depth = Depth {},
   // The owner of the ring that this slot's thread is blocked in.
   queue_owner: Index = nobody,
+  // The group that a thread's wait is for, if it's for one. Only an :awaiting_any thread uses this.
+  awaited_group: Index = nobody,
   status: i32 = 0,
   is_volunteer: Bool = false,
   // Who would adopt this process's children. It's only valid if `adopter_epoch` is the table's
@@ -102,6 +104,15 @@ pub inline fn first(slots: [Slot], owner: Index, ring: Ring) -> Index {
   proved require owner < slots.size
 
   slots[owner].heads[ring.head]
+}
+
+// Returns the member behind this one, or nobody if it's the last.
+pub inline fn after(slots: [Slot], owner: Index, ring: Ring, member: Index) -> Index {
+  proved require are_linked(slots), is_in(slots, member, owner, ring)
+  claim never panics
+
+  next = slots[member].links[ring.link].next
+  if next == first(slots, owner, ring) { nobody } else { next }
 }
 
 pub inline fn push_back(edit slots: [Slot], owner: Index, ring: Ring, member: Index) {

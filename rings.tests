@@ -19,5 +19,8 @@ test "a ring behaves like a list" (steps: List<Step>) {
     }
 
     expect members(slots, 1, :zombies) == plain and members(slots, 1, :children) == []
+    for at, member in plain {
+      expect after(slots, 1, :zombies, member) == (plain.get(at + 1) else nobody)
+    }
   }
 }

@@ -1,19 +1,21 @@
 // Makes the same calls on the real table and on the model, and compares all that a caller can see.
 import proctable { Exit, Group, Process, Refusal, Status, Table, Target, Thread }
 import random
-import ./model { Id, Model }
+import ./model { Id, Model, Wanted }
 
 // A pick chooses among all the handles that have been returned, including stale ones.
 type Pick = u16
 
+type Picked = any_child | child(Pick) | group(Pick)
+
 type Step =
   | spawn(Pick)
   | exit(Pick)
-  | try_wait(Pick, Pick?)
+  | try_wait(Pick, Picked)
   | set_volunteer(Pick, Bool)
   | spawn_thread(Pick)
   | exit_thread(Pick)
-  | wait(Pick, Pick?)
+  | wait(Pick, Picked)
   | next_woken
   | cancel_wait(Pick)
   | found_group(Pick)
@@ -47,8 +49,20 @@ fn Pair.thread_id(self, pick: Pick) -> Id { Int(pick) % @threads.size }
 
 fn Pair.group_id(self, pick: Pick) -> Id { Int(pick) % @groups.size }
 
-fn Pair.target(self, child: Id?) -> Target {
-  if child is some(id) { :child(@processes[id]) } else { :any_child }
+fn Pair.wanted(self, picked: Picked) -> Wanted {
+  match picked {
+    :any_child => :any_child
+    :child(pick) => :child(@process_id(pick))
+    :group(pick) => :group(@group_id(pick))
+  }
+}
+
+fn Pair.target(self, wanted: Wanted) -> Target {
+  match wanted {
+    :any_child => :any_child
+    :child(id) => :child(@processes[id])
+    :group(id) => :group(@groups[id])
+  }
 }
 
 fn Pair.handles(self, ids: [Id]) -> List<Process> { ids.map(id => @processes[id]) }
@@ -93,21 +107,21 @@ fn Pair.run(edit self, step: Step) -> Bool {
       plain = refusal_of(() => @model.exit(id, status))
       real = refusal_of(() => @table.exit(@processes[id], status))
     }
-    :try_wait(pick, child_pick) => {
+    :try_wait(pick, picked) => {
       id = @process_id(pick)
-      child = child_pick.map(each => @process_id(each))
+      wanted = @wanted(picked)
       var expected: Exit? = none, found: Exit? = none
-      plain = refusal_of(() => { expected = @model.try_wait(id, child).map(e => @exit_of(e)) })
-      real = refusal_of(() => { found = @table.try_wait(@processes[id], @target(child)) })
+      plain = refusal_of(() => { expected = @model.try_wait(id, wanted).map(e => @exit_of(e)) })
+      real = refusal_of(() => { found = @table.try_wait(@processes[id], @target(wanted)) })
       expect found == expected
     }
-    :wait(pick, child_pick) => {
+    :wait(pick, picked) => {
       id = @thread_id(pick)
-      child = child_pick.map(each => @process_id(each))
+      wanted = @wanted(picked)
       var expected: Exit? = none, found: Exit? = none
-      plain = refusal_of(() => { expected = @model.wait(id, child).map(e => @exit_of(e)) })
+      plain = refusal_of(() => { expected = @model.wait(id, wanted).map(e => @exit_of(e)) })
       real = refusal_of(() => {
-        if @table.wait(@threads[id], @target(child)) is :collected(exit) { found = exit }
+        if @table.wait(@threads[id], @target(wanted)) is :collected(exit) { found = exit }
       })
 
       expect found == expected
@@ -213,12 +227,15 @@ fn Pair.likely_step(self, edit rng: random.Rng) -> Step {
   match rng.below(18) {
     0..=3 => :spawn(process)
     4..=5 => :exit(process)
-    6 => :try_wait(parent, process)
-    7 => :try_wait(parent, none)
+    6 => :try_wait(parent, :child(process))
+    7 => :try_wait(parent, :any_child)
     8..=9 => :spawn_thread(process)
     10 => :exit_thread(thread)
-    11..=12 => :wait(thread, none)
-    13..=14 => :wait(thread, rng.choice(@model.children(process, :living)).map(id => Pick(id)))
+    11..=12 => :wait(thread, :any_child)
+    13..=14 => :wait(thread, match rng.choice(@model.children(process, :living)) {
+      some(id) => :child(Pick(id))
+      none => :any_child
+    })
     15 => :next_woken
     16 => :cancel_wait(thread)
     else => :set_volunteer(process, rng.below(3) > 0)
@@ -239,8 +256,13 @@ fn Pair.likely_group(self, edit rng: random.Rng) -> Pick {
 fn Pair.likely_job_step(self, edit rng: random.Rng) -> Step {
   process = @likely_process(edit rng)
   group = @likely_group(edit rng)
-  match rng.below(4) {
+  parent = @model.processes[process].parent else 0
+  thread = Pick(rng.choice(@model.threads_of(parent)) else rng.below(@threads.size))
+  its_group = Pick(@model.group_of(process) else group)
+  match rng.below(8) {
     0..=1 => :found_group(process)
+    2 => :try_wait(Pick(parent), :group(group))
+    3..=5 => :wait(thread, :group(its_group))
     else => :join_group(process, group)
   }
 }

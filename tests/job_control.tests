@@ -70,3 +70,44 @@ test "group 1 ends like any other" {
   expect table.find_group(each(Int.min_value(), -1, 0, 1, 3, 1 << 32, Int.max_value())) is none
   expect table.found_group(first) != earlier and table.size == 2
 }
+
+test "a wait for a group takes its oldest zombie, and passes over the others" {
+  var table = Table.new(8)
+  first = table.first_process()
+  (outsider, a, b) = (table.spawn(first), table.spawn(first), table.spawn(first))
+  group = table.found_group(a)
+  table.join_group(b, group)
+  grandchild = table.spawn(a)
+  expect table.wait(first.main_thread(), :group(group)) == :blocked
+
+  table.exit(outsider, 1)
+  table.exit(grandchild, 4)
+  expect table.next_woken() is none
+  table.exit(b, 2)
+  expect table.next_woken() == first.main_thread()
+  table.exit(a, 3)
+  for (child, status) in [(b, 2), (a, 3), (grandchild, 4)] {
+    expect table.try_wait(first, :group(group)) == Exit { child, status: i32(status) }
+  }
+
+  // The old handle doesn't reach the next group with that number.
+  expect table.found_group(table.spawn(first)).number == group.number
+  expect table.try_wait(first, :group(group)) fails :no_such_child
+}
+
+test "a wait for a group is woken when the caller's last child leaves it" {
+  var table = Table.new(8)
+  first = table.first_process()
+  home = table.found_group(first)
+  (a, b) = (table.spawn(first), table.spawn(first))
+  group = table.found_group(a)
+  table.join_group(b, group)
+  grandchild = table.spawn(a)
+  expect table.wait(first.main_thread(), :group(group)) == :blocked
+
+  table.join_group(a, home)
+  expect table.next_woken() is none
+  _ = table.found_group(b)
+  expect table.next_woken() == first.main_thread() and table.members(group) == [grandchild]
+  expect table.wait(first.main_thread(), :group(group)) fails :no_such_child
+}

@@ -21,8 +21,11 @@ pub data ThreadRecord { process: Id, is_main: Bool, has_ended: Bool = false }
 // A group has ended if it has no members.
 pub data GroupRecord { founder: Id, members: List<Id> }
 
-// A blocked thread. A target of none means any child.
-pub data Wait { thread: Id, target: Id? }
+// The children that a wait is for.
+pub type Wanted = any_child | child(Id) | group(Id)
+
+// A blocked thread.
+pub data Wait { thread: Id, target: Wanted }
 
 pub data Model {
   capacity: Int,
@@ -94,16 +97,18 @@ pub fn Model.exit(edit self, id: Id, status: Status) {
   @processes[id].status = status
   for thread in @threads_of(id) { @end_thread(thread) }
   @join(id, parent)
+  @wake_answered()
   for orphan in @children(id, :living) + @children(id, :zombie) {
     volunteers = @ancestors(orphan).filter(ancestor => @is_living_volunteer(ancestor))
     @join(orphan, volunteers.first() else 0)
+    @wake_answered()
   }
+}
 
-  // Those that named a child come first, and then the parent's threads, and then the adopter's.
+// Those that named a child come first.
+fn Model.wake_answered(edit self) {
   answered = @asleep.filter(wait => @has_answer(wait))
-  for wait in answered.sorted_by(
-    wait => (wait.target is none, @threads[wait.thread].process != parent)
-  ) {
+  for wait in answered.sorted_by(wait => wait.target is not :child(_)) {
     _ = @cancel_wait(wait.thread)
     @woken.push(wait.thread)
   }
@@ -124,6 +129,7 @@ pub fn Model.join_group(edit self, id: Id, group: Id) {
   if @group_of(id) == group { return }
   @leave_group(id)
   @groups[group].members.push(id)
+  @wake_answered()
 }
 
 pub fn Model.found_group(edit self, id: Id) -> Id {
@@ -136,6 +142,7 @@ pub fn Model.found_group(edit self, id: Id) -> Id {
 
   @leave_group(id)
   @groups.push(GroupRecord { founder: id, members: [id] })
+  @wake_answered()
   @groups.size - 1
 }
 
@@ -153,8 +160,7 @@ fn Model.ancestors(self, id: Id) -> List<Id> {
   [parent] + @ancestors(parent)
 }
 
-// A target of none means any child.
-pub fn Model.try_wait(edit self, parent: Id, target: Id?) -> (Id, Status)? {
+pub fn Model.try_wait(edit self, parent: Id, target: Wanted) -> (Id, Status)? {
   @check_living(parent)
   candidates = @candidates(parent, target)
   if candidates.is_empty() { fail Refusal.no_such_child }
@@ -167,7 +173,7 @@ pub fn Model.try_wait(edit self, parent: Id, target: Id?) -> (Id, Status)? {
 }
 
 // Returns none if the thread is now blocked.
-pub fn Model.wait(edit self, thread: Id, target: Id?) -> (Id, Status)? {
+pub fn Model.wait(edit self, thread: Id, target: Wanted) -> (Id, Status)? {
   if @threads[thread].has_ended { fail Refusal.no_such_thread }
   if @is_blocked(thread) { fail Refusal.already_blocked }
   collected = @try_wait(@threads[thread].process, target)
@@ -202,9 +208,13 @@ fn Model.end_thread(edit self, thread: Id) {
 }
 
 // The children that a wait is for, with the zombies first.
-fn Model.candidates(self, parent: Id, target: Id?) -> List<Id> {
+fn Model.candidates(self, parent: Id, target: Wanted) -> List<Id> {
   all = @children(parent, :zombie) + @children(parent, :living)
-  all.filter(id => target is none or target == id)
+  all.filter(id => match target {
+    :any_child => true
+    :child(child) => child == id
+    :group(group) => @groups[group].members.has(id)
+  })
 }
 
 fn Model.join(edit self, child: Id, parent: Id) {
