@@ -37,6 +37,23 @@ pub fn Table.found_group(edit self, process: Process) -> Group fails Refusal {
   @group_at(number)
 }
 
+// Ends each living member of a group with this status, in the order that they joined. They stay in
+// the group as zombies.
+pub fn Table.end_group(edit self, group: Group, status: Status) fails Refusal {
+  @check_can_halt(group)
+  var member = @entries.first(group.number, :members)
+  while member != nobody {
+    if @entries.slots[member].kind is :living { @exit(@process_at(member), status) }
+    member = @entries.after(group.number, :members, member)
+  }
+}
+
+// A call that would end or stop the first process is refused before it touches any member.
+fn Table.check_can_halt(self, group: Group) fails Refusal {
+  if not @has_group(group) { fail :no_such_group }
+  if @entries.slots[first_number].group == group.number { fail :first_process }
+}
+
 fn Table.has_group(self, group: Group) -> Bool { @find_group(group.number) == group }
 
 fn Table.group_at(self, number: Index) -> Group {

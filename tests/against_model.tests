@@ -20,6 +20,7 @@ type Step =
   | cancel_wait(Pick)
   | found_group(Pick)
   | join_group(Pick, Pick)
+  | end_group(Pick)
 
 // `processes`, `threads` and `groups` have the real handle for each of the model's ids.
 type Pair {
@@ -151,6 +152,11 @@ fn Pair.run(edit self, step: Step) -> Bool {
       plain = refusal_of(() => @model.join_group(id, group))
       real = refusal_of(() => @table.join_group(@processes[id], @groups[group]))
     }
+    :end_group(pick) => {
+      id = @group_id(pick)
+      plain = refusal_of(() => @model.end_group(id, status))
+      real = refusal_of(() => @table.end_group(@groups[id], status))
+    }
   }
 
   expect real == plain
@@ -259,10 +265,11 @@ fn Pair.likely_job_step(self, edit rng: random.Rng) -> Step {
   parent = @model.processes[process].parent else 0
   thread = Pick(rng.choice(@model.threads_of(parent)) else rng.below(@threads.size))
   its_group = Pick(@model.group_of(process) else group)
-  match rng.below(8) {
+  match rng.below(9) {
     0..=1 => :found_group(process)
     2 => :try_wait(Pick(parent), :group(group))
     3..=5 => :wait(thread, :group(its_group))
+    6 => :end_group(group)
     else => :join_group(process, group)
   }
 }

@@ -1,6 +1,29 @@
 // Examples of groups and stops. Those with a number are the cases that the owner gave.
 import proctable { Exit, Table }
 
+test "case 1: Ctrl-C" {
+  var table = Table.new(8)
+  first = table.first_process()
+  s = table.spawn(first)
+  (a, b, c) = (table.spawn(s), table.spawn(s), table.spawn(s))
+  group = table.found_group(a)
+  table.join_group(b, group)
+  d = table.spawn(a)
+  expect [s, a, b, c, d].map(process => process.number) == [2, 3, 4, 5, 6]
+  expect group.number == 3 and table.members(group) == [a, b, d]
+  expect table.group_of(c)?.number == 1
+
+  table.exit(c, 1)
+  expect table.try_wait(s, :group(group)) is none
+
+  table.end_group(group, 130)
+  expect table.try_wait(s, :group(group)) == Exit { child: a, status: 130 }
+  expect table.try_wait(s, :group(group)) == Exit { child: b, status: 130 }
+  expect table.try_wait(s, :group(group)) fails :no_such_child
+  expect table.zombies(first) == [d] and table.members(group) == [d]
+  expect table.try_wait(s, :any_child) == Exit { child: c, status: 1 }
+}
+
 test "case 2: a group outlives its founder" {
   var table = Table.new(3)
   first = table.first_process()
@@ -23,7 +46,7 @@ test "case 2: a group outlives its founder" {
   (x, y) = (table.spawn(first), table.spawn(first))
   expect (x.number, y.number) == (2, 3)
   expect table.found_group(x) != group
-  expect table.members(group) == []
+  expect table.end_group(group, 9) fails :no_such_group
   expect table.state(x) == :living
 }
 
@@ -110,4 +133,31 @@ test "a wait for a group is woken when the caller's last child leaves it" {
   _ = table.found_group(b)
   expect table.next_woken() == first.main_thread() and table.members(group) == [grandchild]
   expect table.wait(first.main_thread(), :group(group)) fails :no_such_child
+}
+
+test "ending a group goes by the order of joining, and leaves a zombie's status alone" {
+  var table = Table.new(8)
+  first = table.first_process()
+  (a, b, c) = (table.spawn(first), table.spawn(first), table.spawn(first))
+  group = table.found_group(c)
+  table.join_group(b, group)
+  table.join_group(a, group)
+  table.exit(b, 1)
+  table.end_group(group, 2)
+  table.end_group(group, 3)
+  for (child, status) in [(b, 1), (c, 2), (a, 2)] {
+    expect table.try_wait(first, :any_child) == Exit { child, status: i32(status) }
+  }
+}
+
+test "a group can't be ended while it holds the first process, even as its last member" {
+  var table = Table.new(8)
+  first = table.first_process()
+  home = table.found_group(first)
+  (a, b) = (table.spawn(first), table.spawn(first))
+  group = table.found_group(a)
+  table.join_group(first, group)
+  expect table.end_group(group, 9) fails :first_process
+  table.end_group(home, 9)
+  expect table.children(first) == [a] and table.zombies(first) == [b]
 }

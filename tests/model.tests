@@ -146,6 +146,17 @@ pub fn Model.found_group(edit self, id: Id) -> Id {
   @groups.size - 1
 }
 
+pub fn Model.end_group(edit self, group: Id, status: Status) {
+  members = @living_members(group)
+  if members.has(0) { fail Refusal.first_process }
+  for id in members { @exit(id, status) }
+}
+
+fn Model.living_members(self, group: Id) -> List<Id> {
+  @check_lasts(group)
+  @groups[group].members.filter(id => @processes[id].state == :living)
+}
+
 fn Model.leave_group(edit self, id: Id) {
   for edit group in @groups { group.members.retain(member => member != id) }
 }
