@@ -3,7 +3,7 @@
 
 part proofs/entries
 
-import ./rings { Activity, Index, Kind, Place, Ring, Slot, family, membership, nobody, queue }
+import ./rings { Activity, Index, Kind, Place, Ring, Slot, Stop, family, membership, nobody, queue }
 
 pub const first_number: Index = 1
 
@@ -313,7 +313,13 @@ pub inline fn Entries.end_threads(edit self, process: Index) -> Int {
 pub inline fn Entries.make_zombie(edit self, process: Index, status: i32) {
   proved require first_number < process < @slots.size and @slots[process].kind is :living
   spec before = old @slots
-  claim only_changed(before, @slots, process, Slot { ..before[process], kind: :zombie, status })
+  claim only_changed(before, @slots, process, Slot {
+    ..before[process],
+    kind: :zombie,
+    status,
+    stop: :not_stopped,
+  })
+
   claim never panics
 
   parent = @slots[process].parent
@@ -322,6 +328,7 @@ pub inline fn Entries.make_zombie(edit self, process: Index, status: i32) {
   spec linked = @slots
   @slots[process].kind = :zombie
   @slots[process].status = status
+  @slots[process].stop = :not_stopped
   proof stay_whole(before, linked, @slots, process, @first_free, @free)
 }
 
@@ -418,6 +425,7 @@ pub inline fn Entries.enqueue(
   proved require (activity, ring) is (:awaiting_any, :any_waiters)
     | (:awaiting_one, :exit_waiters)
     | (:woken, :woken)
+    | (:held, :held)
   spec before = old @slots
   claim only_changed(before, @slots, thread, Slot {
     ..before[thread],
@@ -448,6 +456,7 @@ pub inline fn Entries.dequeue(edit self, thread: Index, activity: Activity) {
     :awaiting_any => rings.remove(edit @slots, owner, :any_waiters, thread)
     :awaiting_one => rings.remove(edit @slots, owner, :exit_waiters, thread)
     :woken => rings.remove(edit @slots, owner, :woken, thread)
+    :held => rings.remove(edit @slots, owner, :held, thread)
   }
 
   spec linked = @slots
@@ -499,7 +508,7 @@ pub inline fn Entries.wake_where(
   ring: Ring,
   is_answered: pure fn(Slot) -> Bool,
 ) {
-  proved require nobody < owner < @slots.size and ring is :any_waiters | :exit_waiters
+  proved require nobody < owner < @slots.size and ring is :any_waiters | :exit_waiters | :held
   spec before = old @slots
   claim @slots.size == before.size and every i, slot in before {
     @slots[i].is_like(
@@ -542,6 +551,16 @@ pub fn Entries.set_volunteer(edit self, process: Index, is_volunteer: Bool) {
   proof stay_whole(before, before, @slots, process, @first_free, @free)
 }
 
+pub fn Entries.set_stop(edit self, process: Index, stop: Stop) {
+  proved require process < @slots.size and @slots[process].kind is :living
+  spec before = old @slots
+  claim only_changed(before, @slots, process, Slot { ..before[process], stop })
+  claim never panics
+
+  @slots[process].stop = stop
+  proof stay_whole(before, before, @slots, process, @first_free, @free)
+}
+
 pub fn Entries.remember_adopter(edit self, process: Index, adopter: Index, epoch: Int) {
   proved require process < @slots.size and @slots[process].kind is not :free
   spec before = old @slots
@@ -567,6 +586,7 @@ pub spec fn belongs(slot: Slot, owner: Int, ring: Ring) -> Bool {
     :any_waiters => slot.activity is :awaiting_any and slot.queue_owner == owner
     :exit_waiters => slot.activity is :awaiting_one and slot.queue_owner == owner
     :woken => slot.activity is :woken and owner == nobody
+    :held => slot.activity is :held and slot.queue_owner == owner
     :members => slot.group == owner
   }
 }
@@ -592,7 +612,7 @@ pub spec fn threads_own_nothing(slots: [Slot]) -> Bool {
 
 pub spec fn is_owned_by(slot: Slot, owner: Int) -> Bool {
   (slot.kind is not :free and slot.parent == owner)
-    or (slot.activity is :awaiting_any | :awaiting_one and slot.queue_owner == owner)
+    or (slot.activity is :awaiting_any | :awaiting_one | :held and slot.queue_owner == owner)
 }
 
 pub spec fn is_released(before: Slot, after: Slot) -> Bool {
@@ -638,6 +658,7 @@ spec fn is_filed(slot: Slot, number: Int) -> Bool {
     :awaiting_any => Place { owner, ring: :any_waiters }
     :awaiting_one => Place { owner, ring: :exit_waiters }
     :woken => Place { owner: nobody, ring: :woken }
+    :held => Place { owner, ring: :held }
   }
 
   group_place: Place? = if slot.group == nobody {

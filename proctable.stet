@@ -5,7 +5,7 @@
 
 pub module
 
-part groups, proofs/proctable
+part groups, stops, proofs/proctable
 
 // This makes a method that's added later prove its indexes too.
 must only panic explicitly
@@ -59,6 +59,7 @@ pub type Refusal =
   | no_such_child
   | already_blocked
   | no_such_group
+  | stopped
 
 Refusal is Shown {
   fn text(self) -> Text {
@@ -71,6 +72,7 @@ Refusal is Shown {
       :no_such_child => "the process has no such child"
       :already_blocked => "the thread is already blocked"
       :no_such_group => "there is no such group"
+      :stopped => "the process is stopped"
     }
   }
 }
@@ -157,7 +159,7 @@ pub fn Table.spawn(edit self, parent: Process) -> Process fails Refusal {
   claim terminates
   claim never allocates
 
-  @check_living(parent)
+  @check_running(parent)
   number = @entries.allocate(:living, parent.number, :children) else fail :full
   @entries.set_group(number, @entries.slots[parent.number].group)
   @size += 1
@@ -174,7 +176,7 @@ pub fn Table.spawn_thread(edit self, process: Process) -> Thread fails Refusal {
   claim terminates
   claim never allocates
 
-  @check_living(process)
+  @check_running(process)
   number = @entries.allocate(:extra_thread, process.number, :extra_threads) else fail :full
   @size += 1
   proof spawn_keeps_rules((old self).entries.slots, @entries.slots, number, @epoch)
@@ -300,7 +302,7 @@ pub fn Table.try_wait(edit self, parent: Process, target: Target) -> Exit? fails
   claim never allocates
 
   proof matches_are_in_slots(self, parent)
-  @check_living(parent)
+  @check_running(parent)
   number = try @find_zombie(parent.number, target)
   exit = Exit { child: @process_at(number), status: @entries.slots[number].status }
   @size -= release(edit @entries, number)
@@ -339,6 +341,7 @@ pub fn Table.wait(edit self, thread: Thread, target: Target) -> Waited fails Ref
   claim never allocates
 
   process = @process_of(thread) else fail :no_such_thread
+  if @is_stopped(process) { fail :stopped }
   if @is_blocked(thread) { fail :already_blocked }
   if @try_wait(process, target) is some(exit) { return :collected(exit) }
 
@@ -355,7 +358,7 @@ pub fn Table.wait(edit self, thread: Thread, target: Target) -> Waited fails Ref
 }
 
 // Unblocks and returns the next thread that should repeat its wait, in the order that they were
-// woken.
+// woken. It sets aside those whose process is stopped, until that's continued.
 pub fn Table.next_woken(edit self) -> Thread? {
   claim if result is some(thread) {
     (old self).is_woken(thread) and not @is_blocked(thread)
@@ -368,8 +371,12 @@ pub fn Table.next_woken(edit self) -> Thread? {
   claim terminates
   claim never allocates
 
-  number = try @entries.dequeue_first(nobody, :woken)
-  @thread_at(number)
+  loop {
+    number = try @entries.dequeue_first(nobody, :woken)
+    process = @owner_of(number)
+    if @entries.slots[process].stop is :not_stopped { return @thread_at(number) }
+    @entries.enqueue(number, :held, process, :held)
+  }
 }
 
 // Unblocks a thread without an answer, as a signal or a timeout would. Returns whether it was
@@ -481,7 +488,7 @@ pub fn Table.process_of(self, thread: Thread) -> Process? {
 
   slot = try @entries.slots.get(thread.number)
   if slot.generation != thread.generation or slot.activity is :absent { return none }
-  @process_at(if slot.kind is :extra_thread { slot.parent } else { thread.number })
+  @process_at(@owner_of(thread.number))
 }
 
 // Returns a process's threads, oldest first.
@@ -512,6 +519,19 @@ fn Table.thread_at(self, number: Index) -> Thread {
   proved require number < @entries.slots.size
 
   Thread { number, generation: @entries.slots[number].generation }
+}
+
+// The process that the thread in a slot belongs to.
+fn Table.owner_of(self, thread: Index) -> Index {
+  proved require thread < @entries.slots.size
+
+  slot = @entries.slots[thread]
+  if slot.kind is :extra_thread { slot.parent } else { thread }
+}
+
+fn Table.check_running(self, process: Process) fails Refusal {
+  @check_living(process)
+  if @is_stopped(process) { fail :stopped }
 }
 
 fn Table.check_living(self, process: Process) fails Refusal {
@@ -673,7 +693,7 @@ pub spec fn Table.awaited(self, thread: Thread) -> Target? {
   if @process_of(thread) is none { return none }
   slot = @entries.slots[thread.number]
   match slot.activity {
-    :absent | :running | :woken => none
+    :absent | :running | :woken | :held => none
     :awaiting_any => if slot.awaited_group == nobody {
       :any_child
     } else {

@@ -16,15 +16,19 @@ pub const queue = 1
 pub const membership = 2
 
 const link_count = 3
-const head_count = 6
+const head_count = 7
 
 // A process's main thread shares its slot. Each of its other threads has a slot of its own. A
 // slot is reserved if its process has been collected, but the group with its number still lasts.
 pub type Kind = free | living | zombie | extra_thread | reserved
 
 // What the thread in a slot is doing. A living process's slot has none if its main thread has
-// ended. One that's awaiting any child may only want those in one group.
-pub type Activity = absent | running | awaiting_any | awaiting_one | woken
+// ended. One that's awaiting any child may only want those in one group. One that's held has been
+// woken, but its process was stopped when its turn came.
+pub type Activity = absent | running | awaiting_any | awaiting_one | woken | held
+
+// Whether a process is stopped, and if so, whether a parent has heard of it.
+pub type Stop = not_stopped | unreported | reported
 
 // The lists that a slot can own. Each is circular and doubly linked, so adding at the back and
 // removing from anywhere take constant time.
@@ -37,7 +41,8 @@ pub table Ring  | head: Int | link: Int {
   any_waiters   | 3         | queue
   exit_waiters  | 4         | queue
   woken         | 0         | queue
-  members       | 5         | membership
+  held          | 5         | queue
+  members       | 6         | membership
 }
 
 // Names one ring in the array.
@@ -86,6 +91,7 @@ pub data Slot {
   awaited_group: Index = nobody,
   status: i32 = 0,
   is_volunteer: Bool = false,
+  stop: Stop = :not_stopped,
   // Who would adopt this process's children. It's only valid if `adopter_epoch` is the table's
   // epoch.
   adopter: Index = nobody,

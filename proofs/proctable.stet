@@ -23,6 +23,7 @@ spec fn sleeps_soundly(slots: [Slot], number: Int) -> Bool {
   process: Int = if slots[number].kind is :extra_thread { slots[number].parent } else { number }
   match slots[number].activity {
     :absent | :running | :woken => true
+    :held => owner == process and owner < slots.size and slots[owner].stop is not :not_stopped
     :awaiting_one => adopters.is_descendant(slots, owner) and slots[owner].parent == process
     :awaiting_any => owner == process
       and (any slot in slots { belongs(slot, owner, :children) })

@@ -21,6 +21,10 @@ type Step =
   | found_group(Pick)
   | join_group(Pick, Pick)
   | end_group(Pick)
+  | stop(Pick)
+  | resume(Pick)
+  | stop_group(Pick)
+  | resume_group(Pick)
 
 // `processes`, `threads` and `groups` have the real handle for each of the model's ids.
 type Pair {
@@ -157,6 +161,26 @@ fn Pair.run(edit self, step: Step) -> Bool {
       plain = refusal_of(() => @model.end_group(id, status))
       real = refusal_of(() => @table.end_group(@groups[id], status))
     }
+    :stop(pick) => {
+      id = @process_id(pick)
+      plain = refusal_of(() => @model.stop(id))
+      real = refusal_of(() => @table.stop(@processes[id]))
+    }
+    :resume(pick) => {
+      id = @process_id(pick)
+      plain = refusal_of(() => @model.resume(id))
+      real = refusal_of(() => @table.resume(@processes[id]))
+    }
+    :stop_group(pick) => {
+      id = @group_id(pick)
+      plain = refusal_of(() => @model.stop_group(id))
+      real = refusal_of(() => @table.stop_group(@groups[id]))
+    }
+    :resume_group(pick) => {
+      id = @group_id(pick)
+      plain = refusal_of(() => @model.resume_group(id))
+      real = refusal_of(() => @table.resume_group(@groups[id]))
+    }
   }
 
   expect real == plain
@@ -177,6 +201,7 @@ fn Pair.expect_agreement(self) {
     expect (@table.find(process.number) == process) == (record.state is not none)
     expect @table.parent(process) == record.parent.map(parent => @processes[parent])
     expect @table.is_volunteer(process) == @model.is_living_volunteer(id)
+    expect @table.is_stopped(process) == record.is_stopped
     expect @table.children(process) == @handles(@model.children(id, :living))
     expect @table.zombies(process) == @handles(@model.children(id, :zombie))
     expect @table.threads(process) == @model.threads_of(id).map(thread => @threads[thread])
@@ -204,7 +229,12 @@ fn Pair.expect_agreement(self) {
   // No thread is left asleep once its wait has an answer, whichever call gave it one.
   expect not @model.asleep.any(wait => @model.has_answer(wait))
   var drained = copy @table
-  for id in @model.woken { expect drained.next_woken() == @threads[id] }
+  for id in @model.woken {
+    if not @model.processes[@model.threads[id].process].is_stopped {
+      expect drained.next_woken() == @threads[id]
+    }
+  }
+
   expect drained.next_woken() is none
 }
 
@@ -265,11 +295,16 @@ fn Pair.likely_job_step(self, edit rng: random.Rng) -> Step {
   parent = @model.processes[process].parent else 0
   thread = Pick(rng.choice(@model.threads_of(parent)) else rng.below(@threads.size))
   its_group = Pick(@model.group_of(process) else group)
-  match rng.below(9) {
+  match rng.below(18) {
     0..=1 => :found_group(process)
     2 => :try_wait(Pick(parent), :group(group))
     3..=5 => :wait(thread, :group(its_group))
     6 => :end_group(group)
+    7..=8 => :stop(process)
+    9..=11 => :resume(process)
+    12 => :stop_group(group)
+    13..=14 => :resume_group(group)
+    15 => :next_woken
     else => :join_group(process, group)
   }
 }
@@ -277,7 +312,7 @@ fn Pair.likely_job_step(self, edit rng: random.Rng) -> Step {
 test "they agree through long runs with job control" {
   set_time_limit(120s)
   var rng = random.new(each(0..20)), pair = Pair.new(each(5, 16)), accepted = 0
-  for _ in 0..1000 {
+  for _ in 0..1500 {
     step = if rng.below(2) == 0 {
       pair.likely_step(edit rng)
     } else {

@@ -61,6 +61,30 @@ test "case 3: founding twice" {
   expect table.join_group(a, earlier) fails :no_such_group
 }
 
+test "case 5: a stopped parent" {
+  var table = Table.new(8)
+  p = table.spawn(table.first_process())
+  c = table.spawn(p)
+  thread = p.main_thread()
+  expect table.wait(thread, :child(c)) == :blocked
+  if each(true, false) {
+    table.stop(p)
+    table.exit(c, 5)
+  } else {
+    table.exit(c, 5)
+    table.stop(p)
+  }
+
+  expect table.next_woken() is none and table.is_blocked(thread)
+  expect table.try_wait(p, :child(c)) fails :stopped
+  expect table.spawn(p) fails :stopped
+  expect table.spawn_thread(p) fails :stopped
+
+  table.resume(p)
+  expect table.next_woken() == thread and table.next_woken() is none
+  expect table.wait(thread, :child(c)) == :collected(Exit { child: c, status: 5 })
+}
+
 test "a founder that has left goes back to its group, as the newest member" {
   var table = Table.new(4)
   first = table.first_process()
@@ -160,4 +184,55 @@ test "a group can't be ended while it holds the first process, even as its last 
   expect table.end_group(group, 9) fails :first_process
   table.end_group(home, 9)
   expect table.children(first) == [a] and table.zombies(first) == [b]
+}
+
+test "a stopped process's woken threads let others by, and keep their own order" {
+  var table = Table.new(8)
+  first = table.first_process()
+  parent = table.spawn(first)
+  helper = table.spawn_thread(parent)
+  (child, other) = (table.spawn(parent), table.spawn(first))
+  expect table.wait(parent.main_thread(), :any_child) == :blocked
+  expect table.wait(helper, :child(child)) == :blocked
+  expect table.wait(first.main_thread(), :child(other)) == :blocked
+  table.exit(child, 0)
+  table.exit(other, 0)
+  table.stop(parent)
+  expect table.next_woken() == first.main_thread() and table.next_woken() is none
+  table.resume(parent)
+  expect table.next_woken() == helper and table.next_woken() == parent.main_thread()
+}
+
+test "continuing a process doesn't wake a thread that has no answer" {
+  var table = Table.new(8)
+  parent = table.spawn(table.first_process())
+  _ = table.spawn(parent)
+  expect table.wait(parent.main_thread(), :any_child) == :blocked
+  table.stop(parent)
+  expect table.wait(parent.main_thread(), :any_child) fails :stopped
+  table.resume(parent)
+  expect table.next_woken() is none and table.is_blocked(parent.main_thread())
+}
+
+test "a stopped process can adopt, change group and be ended, and its stop ends with it" {
+  var table = Table.new(4)
+  first = table.first_process()
+  volunteer = table.spawn(first)
+  parent = table.spawn(volunteer)
+  orphan = table.spawn(parent)
+  table.stop(volunteer)
+  table.set_volunteer(volunteer, true)
+  table.exit(parent, 0)
+  group = table.found_group(volunteer)
+  expect table.children(volunteer) == [orphan] and table.is_stopped(volunteer)
+
+  table.end_group(group, 9)
+  expect not table.is_stopped(volunteer)
+  expect table.resume(volunteer) fails :has_exited
+  _ = table.try_wait(first, :child(volunteer))
+  later = table.spawn(first)
+  expect later.number == volunteer.number and not table.is_stopped(later)
+  expect table.stop(volunteer) fails :no_such_process
+  expect table.stop_group(group) fails :no_such_group
+  expect table.resume_group(group) fails :no_such_group
 }

@@ -12,6 +12,7 @@ pub data Record {
   state: State? = :living,
   status: Status = 0,
   is_volunteer: Bool = false,
+  is_stopped: Bool = false,
   // When it was last born, adopted or ended, which gives a parent's children their order.
   since: Int = 0,
 }
@@ -34,6 +35,8 @@ pub data Model {
   groups: List<GroupRecord> = [GroupRecord { founder: 0, members: [0] }],
   asleep: List<Wait> = [],
   woken: List<Id> = [],
+  // The woken threads whose turn came while their process was stopped.
+  passed_over: List<Id> = [],
   time: Int = 0,
 }
 
@@ -67,7 +70,7 @@ pub fn Model.children(self, parent: Id, state: State) -> List<Id> {
 }
 
 pub fn Model.spawn(edit self, parent: Id) {
-  @check_living(parent)
+  @check_running(parent)
   if @size() == @capacity { fail Refusal.full }
   @processes.push(Record { parent })
   @join(@processes.size - 1, parent)
@@ -79,7 +82,7 @@ pub fn Model.spawn(edit self, parent: Id) {
 }
 
 pub fn Model.spawn_thread(edit self, process: Id) {
-  @check_living(process)
+  @check_running(process)
   if @size() == @capacity { fail Refusal.full }
   @threads.push(ThreadRecord { process, is_main: false })
 }
@@ -95,6 +98,7 @@ pub fn Model.exit(edit self, id: Id, status: Status) {
   parent = @processes[id].parent else fail Refusal.first_process
   @processes[id].state = :zombie
   @processes[id].status = status
+  @processes[id].is_stopped = false
   for thread in @threads_of(id) { @end_thread(thread) }
   @join(id, parent)
   @wake_answered()
@@ -152,6 +156,30 @@ pub fn Model.end_group(edit self, group: Id, status: Status) {
   for id in members { @exit(id, status) }
 }
 
+pub fn Model.stop(edit self, id: Id) {
+  @check_living(id)
+  if id == 0 { fail Refusal.first_process }
+  @processes[id].is_stopped = true
+}
+
+pub fn Model.resume(edit self, id: Id) {
+  @check_living(id)
+  @processes[id].is_stopped = false
+  own = @threads_of(id)
+  @woken.append(@passed_over.filter(thread => own.has(thread)))
+  @passed_over.retain(thread => not own.has(thread))
+}
+
+pub fn Model.stop_group(edit self, group: Id) {
+  members = @living_members(group)
+  if members.has(0) { fail Refusal.first_process }
+  for id in members { @stop(id) }
+}
+
+pub fn Model.resume_group(edit self, group: Id) {
+  for id in @living_members(group) { @resume(id) }
+}
+
 fn Model.living_members(self, group: Id) -> List<Id> {
   @check_lasts(group)
   @groups[group].members.filter(id => @processes[id].state == :living)
@@ -172,7 +200,7 @@ fn Model.ancestors(self, id: Id) -> List<Id> {
 }
 
 pub fn Model.try_wait(edit self, parent: Id, target: Wanted) -> (Id, Status)? {
-  @check_living(parent)
+  @check_running(parent)
   candidates = @candidates(parent, target)
   if candidates.is_empty() { fail Refusal.no_such_child }
   child = candidates[0]
@@ -186,6 +214,7 @@ pub fn Model.try_wait(edit self, parent: Id, target: Wanted) -> (Id, Status)? {
 // Returns none if the thread is now blocked.
 pub fn Model.wait(edit self, thread: Id, target: Wanted) -> (Id, Status)? {
   if @threads[thread].has_ended { fail Refusal.no_such_thread }
+  @check_running(@threads[thread].process)
   if @is_blocked(thread) { fail Refusal.already_blocked }
   collected = @try_wait(@threads[thread].process, target)
   if collected is none { @asleep.push(Wait { thread, target }) }
@@ -193,18 +222,25 @@ pub fn Model.wait(edit self, thread: Id, target: Wanted) -> (Id, Status)? {
 }
 
 pub fn Model.next_woken(edit self) -> Id? {
-  if @woken.is_empty() { none } else { @woken.remove(0) }
+  while not @woken.is_empty() {
+    thread = @woken.remove(0)
+    if not @processes[@threads[thread].process].is_stopped { return thread }
+    @passed_over.push(thread)
+  }
+
+  none
 }
 
 pub fn Model.cancel_wait(edit self, thread: Id) -> Bool {
   was_blocked = @is_blocked(thread)
   @asleep.retain(wait => wait.thread != thread)
   @woken.retain(other => other != thread)
+  @passed_over.retain(other => other != thread)
   was_blocked
 }
 
 pub fn Model.is_blocked(self, thread: Id) -> Bool {
-  @asleep.any(wait => wait.thread == thread) or @woken.has(thread)
+  @asleep.any(wait => wait.thread == thread) or @woken.has(thread) or @passed_over.has(thread)
 }
 
 // Whether a wait would collect a child or fail, if it were made now.
@@ -232,6 +268,11 @@ fn Model.join(edit self, child: Id, parent: Id) {
   @time += 1
   @processes[child].parent = parent
   @processes[child].since = @time
+}
+
+fn Model.check_running(self, id: Id) {
+  @check_living(id)
+  if @processes[id].is_stopped { fail Refusal.stopped }
 }
 
 fn Model.check_living(self, id: Id) {
