@@ -33,7 +33,7 @@ Processes and waits:
 - A wait for any child, or for a group, takes the zombie that has been that parent's for longest. Adopted zombies join the back of the line.
 - A wait with nothing to wait for fails with `:no_such_child`, and doesn't block in the hope of an adoption. That includes a wait for a group that has ended.
 - Any caller that holds a process's handle may end it, which is how to simulate a kill.
-- An exit, a stop or a change of group wakes every thread whose wait it answers: first those that named the child, then the parent's others in the order that they blocked. Then each orphan wakes its adopter's, the living orphans first. Nothing is reserved for them, so one may find that its answer has gone.
+- An exit, a stop or a change of group wakes every thread whose wait it answers: first those that named the child, then the parent's others in the order that they blocked. Then each orphan wakes its adopter's, the living orphans first. A change of group wakes the waits for the old group before those for the new one. Nothing is reserved for them, so one may find that its answer has gone.
 - A blocked thread can't start a second wait. If it's ended, `next_woken` doesn't return it.
 - A child doesn't inherit its parent's offer to adopt. A volunteer that withdraws keeps the children that it has adopted.
 

@@ -488,16 +488,22 @@ pub inline fn Entries.dequeue_first(edit self, owner: Index, ring: Ring) -> Inde
 
 // If a child has anything to report, this wakes each of its parent's threads that waits for that.
 pub inline fn Entries.announce(edit self, child: Index) {
-  Slot { kind, parent, group, .. } = @slots[child]
-  if kind is not :zombie { return }
+  Slot { kind, stop, parent, group, .. } = @slots[child]
+  has_exited = kind is :zombie
+  if not has_exited and stop is not :unreported { return }
 
   // Threads that asked for this very child get to run before those that would take any.
-  @wake_where(child, :exit_waiters, _ => true)
+  @wake_where(child, :exit_waiters, waiter => has_exited or waiter.hears_stops)
   @wake_where(
     parent,
     :any_waiters,
-    waiter => waiter.awaited_group == nobody or waiter.awaited_group == group,
+    waiter => (has_exited or waiter.hears_stops) and is_for(waiter, group),
   )
+}
+
+// Whether a thread that didn't name a child would take one from this group.
+pub inline fn is_for(waiter: Slot, group: Index) -> Bool {
+  waiter.awaited_group == nobody or waiter.awaited_group == group
 }
 
 // Wakes each thread in a ring that has an answer. Waking only one would strand the rest if that one
@@ -531,13 +537,19 @@ pub inline fn Entries.wake_where(
   }
 }
 
-pub inline fn Entries.set_awaited(edit self, thread: Index, awaited_group: Index) {
+pub inline fn Entries.set_awaited(
+  edit self,
+  thread: Index,
+  awaited_group: Index,
+  hears_stops: Bool,
+) {
   proved require thread < @slots.size and @slots[thread].activity is :running
   spec before = old @slots
-  claim only_changed(before, @slots, thread, Slot { ..before[thread], awaited_group })
+  claim only_changed(before, @slots, thread, Slot { ..before[thread], awaited_group, hears_stops })
   claim never panics
 
   @slots[thread].awaited_group = awaited_group
+  @slots[thread].hears_stops = hears_stops
   proof stay_whole(before, before, @slots, thread, @first_free, @free)
 }
 

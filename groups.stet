@@ -77,6 +77,8 @@ inline fn regroup(edit all: Entries, process: Index, group: Index) -> Int {
     all.wake_where(parent, :any_waiters, waiter => waiter.awaited_group == left)
   }
 
+  // It may bring an unreported stop to the group that it joins.
+  all.announce(process)
   all.free_if_unused(left)
 }
 

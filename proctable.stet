@@ -47,6 +47,9 @@ pub type Target = any_child | child(Process) | group(Group)
 // How a blocking wait turned out.
 pub type Waited = collected(Exit) | blocked
 
+// What a parent hears if its wait asks for stops too. A stopped child isn't freed.
+pub type Report = collected(Exit) | stopped(Process)
+
 pub type State = living | zombie
 
 // Why a call was refused. A call that fails leaves the table as it was.
@@ -340,20 +343,11 @@ pub fn Table.wait(edit self, thread: Thread, target: Target) -> Waited fails Ref
   claim terminates
   claim never allocates
 
-  process = @process_of(thread) else fail :no_such_thread
-  if @is_stopped(process) { fail :stopped }
-  if @is_blocked(thread) { fail :already_blocked }
+  process = @check_can_wait(thread)
   if @try_wait(process, target) is some(exit) { return :collected(exit) }
 
   prove identical(self, old self)
-  @entries.set_awaited(thread.number, if target is :group(group) { group.number } else { nobody })
-  match target {
-    :any_child | :group(_) =>
-      @entries.enqueue(thread.number, :awaiting_any, process.number, :any_waiters)
-    :child(child) => @entries.enqueue(thread.number, :awaiting_one, child.number, :exit_waiters)
-  }
-
-  proof thread_change_keeps_rules((old self).entries.slots, @entries.slots, thread.number, @epoch)
+  @block(thread.number, target, hears_stops: false)
   :blocked
 }
 
@@ -529,6 +523,14 @@ fn Table.owner_of(self, thread: Index) -> Index {
   if slot.kind is :extra_thread { slot.parent } else { thread }
 }
 
+// Returns the thread's process.
+fn Table.check_can_wait(self, thread: Thread) -> Process fails Refusal {
+  process = @process_of(thread) else fail :no_such_thread
+  if @is_stopped(process) { fail :stopped }
+  if @is_blocked(thread) { fail :already_blocked }
+  process
+}
+
 fn Table.check_running(self, process: Process) fails Refusal {
   @check_living(process)
   if @is_stopped(process) { fail :stopped }
@@ -563,6 +565,19 @@ fn Table.find_zombie(self, parent: Index, target: Target) -> Index? fails Refusa
       oldest
     }
   }
+}
+
+// Puts a running thread to sleep. Its wait mustn't have an answer yet.
+inline fn Table.block(edit self, thread: Index, target: Target, hears_stops: Bool) {
+  awaited_group = if target is :group(group) { group.number } else { nobody }
+  @entries.set_awaited(thread, awaited_group, hears_stops)
+  match target {
+    :any_child | :group(_) =>
+      @entries.enqueue(thread, :awaiting_any, @owner_of(thread), :any_waiters)
+    :child(child) => @entries.enqueue(thread, :awaiting_one, child.number, :exit_waiters)
+  }
+
+  proof thread_change_keeps_rules((old self).entries.slots, @entries.slots, thread, @epoch)
 }
 
 // Does the rest of an exit, and returns how many entries that frees. The adopter is nobody if there

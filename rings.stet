@@ -87,8 +87,10 @@ pub data Slot {
   depth: Depth = Depth {},
   // The owner of the ring that this slot's thread is blocked in.
   queue_owner: Index = nobody,
-  // The group that a thread's wait is for, if it's for one. Only an :awaiting_any thread uses this.
+  // The group that a sleeping thread's wait is for, if it's for one, and whether it asked for
+  // stops.
   awaited_group: Index = nobody,
+  hears_stops: Bool = false,
   status: i32 = 0,
   is_volunteer: Bool = false,
   stop: Stop = :not_stopped,

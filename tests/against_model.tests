@@ -1,21 +1,22 @@
 // Makes the same calls on the real table and on the model, and compares all that a caller can see.
-import proctable { Exit, Group, Process, Refusal, Status, Table, Target, Thread }
+import proctable { Exit, Group, Process, Refusal, Report, Status, Table, Target, Thread }
 import random
-import ./model { Id, Model, Wanted }
+import ./model { Heard, Id, Model, Wanted }
 
 // A pick chooses among all the handles that have been returned, including stale ones.
 type Pick = u16
 
 type Picked = any_child | child(Pick) | group(Pick)
 
+// A wait's Bool says whether it asks to hear of stops.
 type Step =
   | spawn(Pick)
   | exit(Pick)
-  | try_wait(Pick, Picked)
+  | try_wait(Pick, Picked, Bool)
   | set_volunteer(Pick, Bool)
   | spawn_thread(Pick)
   | exit_thread(Pick)
-  | wait(Pick, Picked)
+  | wait(Pick, Picked, Bool)
   | next_woken
   | cancel_wait(Pick)
   | found_group(Pick)
@@ -112,24 +113,35 @@ fn Pair.run(edit self, step: Step) -> Bool {
       plain = refusal_of(() => @model.exit(id, status))
       real = refusal_of(() => @table.exit(@processes[id], status))
     }
-    :try_wait(pick, picked) => {
-      id = @process_id(pick)
-      wanted = @wanted(picked)
-      var expected: Exit? = none, found: Exit? = none
-      plain = refusal_of(() => { expected = @model.try_wait(id, wanted).map(e => @exit_of(e)) })
-      real = refusal_of(() => { found = @table.try_wait(@processes[id], @target(wanted)) })
-      expect found == expected
-    }
-    :wait(pick, picked) => {
-      id = @thread_id(pick)
-      wanted = @wanted(picked)
-      var expected: Exit? = none, found: Exit? = none
-      plain = refusal_of(() => { expected = @model.wait(id, wanted).map(e => @exit_of(e)) })
+    :try_wait(pick, picked, hears_stops) => {
+      (id, wanted) = (@process_id(pick), @wanted(picked))
+      (parent, target) = (@processes[id], @target(wanted))
+      var expected: Heard? = none, found: Report? = none
+      plain = refusal_of(() => { expected = @model.try_wait(id, wanted, hears_stops) })
       real = refusal_of(() => {
-        if @table.wait(@threads[id], @target(wanted)) is :collected(exit) { found = exit }
+        if hears_stops {
+          found = @table.try_wait_with_stops(parent, target)
+        } else if @table.try_wait(parent, target) is some(exit) {
+          found = :collected(exit)
+        }
       })
 
-      expect found == expected
+      expect found == expected.map(heard => @report_of(heard))
+    }
+    :wait(pick, picked, hears_stops) => {
+      (id, wanted) = (@thread_id(pick), @wanted(picked))
+      (thread, target) = (@threads[id], @target(wanted))
+      var expected: Heard? = none, found: Report? = none
+      plain = refusal_of(() => { expected = @model.wait(id, wanted, hears_stops) })
+      real = refusal_of(() => {
+        if hears_stops {
+          found = @table.wait_with_stops(thread, target)
+        } else if @table.wait(thread, target) is :collected(exit) {
+          found = :collected(exit)
+        }
+      })
+
+      expect found == expected.map(heard => @report_of(heard))
     }
     :next_woken => expect @table.next_woken() == @model.next_woken().map(id => @threads[id])
     :cancel_wait(pick) => {
@@ -189,8 +201,11 @@ fn Pair.run(edit self, step: Step) -> Bool {
   real is none
 }
 
-fn Pair.exit_of(self, collected: (Id, Status)) -> Exit {
-  Exit { child: @processes[collected.0], status: collected.1 }
+fn Pair.report_of(self, heard: Heard) -> Report {
+  match heard {
+    :collected(id, status) => :collected(Exit { child: @processes[id], status })
+    :stopped(id) => :stopped(@processes[id])
+  }
 }
 
 fn Pair.expect_agreement(self) {
@@ -263,15 +278,19 @@ fn Pair.likely_step(self, edit rng: random.Rng) -> Step {
   match rng.below(18) {
     0..=3 => :spawn(process)
     4..=5 => :exit(process)
-    6 => :try_wait(parent, :child(process))
-    7 => :try_wait(parent, :any_child)
+    6 => :try_wait(parent, :child(process), false)
+    7 => :try_wait(parent, :any_child, false)
     8..=9 => :spawn_thread(process)
     10 => :exit_thread(thread)
-    11..=12 => :wait(thread, :any_child)
-    13..=14 => :wait(thread, match rng.choice(@model.children(process, :living)) {
-      some(id) => :child(Pick(id))
-      none => :any_child
-    })
+    11..=12 => :wait(thread, :any_child, false)
+    13..=14 => :wait(
+      thread,
+      match rng.choice(@model.children(process, :living)) {
+        some(id) => :child(Pick(id))
+        none => :any_child
+      },
+      false,
+    )
     15 => :next_woken
     16 => :cancel_wait(thread)
     else => :set_volunteer(process, rng.below(3) > 0)
@@ -295,16 +314,23 @@ fn Pair.likely_job_step(self, edit rng: random.Rng) -> Step {
   parent = @model.processes[process].parent else 0
   thread = Pick(rng.choice(@model.threads_of(parent)) else rng.below(@threads.size))
   its_group = Pick(@model.group_of(process) else group)
-  match rng.below(18) {
+  picked: Picked = match rng.below(6) {
+    0 => :any_child
+    1 => :child(process)
+    2 => :group(group)
+    else => :group(its_group)
+  }
+
+  match rng.below(21) {
     0..=1 => :found_group(process)
-    2 => :try_wait(Pick(parent), :group(group))
-    3..=5 => :wait(thread, :group(its_group))
-    6 => :end_group(group)
-    7..=8 => :stop(process)
-    9..=11 => :resume(process)
-    12 => :stop_group(group)
-    13..=14 => :resume_group(group)
-    15 => :next_woken
+    2 => :try_wait(Pick(parent), picked, rng.below(3) > 0)
+    3..=8 => :wait(thread, picked, rng.below(3) > 0)
+    9 => :end_group(group)
+    10..=11 => :stop(process)
+    12..=14 => :resume(process)
+    15 => :stop_group(group)
+    16..=17 => :resume_group(group)
+    18 => :next_woken
     else => :join_group(process, group)
   }
 }
@@ -341,5 +367,49 @@ fn explore(pair: Pair, steps_left: Int) {
       var next = copy pair
       if next.run(step) { explore(next, steps_left - 1) }
     }
+  }
+}
+
+// Several threads of one parent are seldom asleep at once in the runs above. Here the first process
+// has a thread for each kind of wait, and a child whose own children it may adopt.
+test "they agree on every three changes under a parent with many waiters" {
+  set_time_limit(120s)
+  var pair = Pair.new(16)
+  family: List<Step> = [
+    :spawn(0),
+    :spawn(0),
+    :spawn(2),
+    :spawn(2),
+    :found_group(1),
+    :found_group(2),
+    :join_group(3, 1),
+  ]
+  for step in family { expect pair.run(step) }
+  targets: List<Picked> = [:group(1), :any_child, :group(2), :child(1)]
+  for picked in targets {
+    for hears_stops in [false, true] {
+      expect pair.run(:spawn_thread(0))
+        and pair.run(:wait(Pick(pair.threads.size - 1), picked, hears_stops))
+    }
+  }
+
+  expect pair.run(:wait(2, :group(1), true))
+  explore_jobs(pair, 3)
+}
+
+fn explore_jobs(pair: Pair, steps_left: Int) {
+  if steps_left == 0 { return }
+  var steps: List<Step> = [:next_woken]
+  for id in Pick(1)..=4 {
+    steps.extend([:exit(id), :stop(id), :resume(id), :join_group(id, 1), :join_group(id, 2)])
+  }
+
+  for id in Pick(1)..=2 {
+    steps.extend([:end_group(id), :stop_group(id), :resume_group(id)])
+  }
+
+  for step in steps {
+    var next = copy pair
+    if next.run(step) { explore_jobs(next, steps_left - 1) }
   }
 }

@@ -1,5 +1,5 @@
 // Examples of groups and stops. Those with a number are the cases that the owner gave.
-import proctable { Exit, Table }
+import proctable { Exit, Report, Table }
 
 test "case 1: Ctrl-C" {
   var table = Table.new(8)
@@ -61,6 +61,31 @@ test "case 3: founding twice" {
   expect table.join_group(a, earlier) fails :no_such_group
 }
 
+test "case 4: Ctrl-Z" {
+  var table = Table.new(8)
+  s = table.spawn(table.first_process())
+  (a, b) = (table.spawn(s), table.spawn(s))
+  group = table.found_group(a)
+  table.join_group(b, group)
+  (thread, second) = (s.main_thread(), table.spawn_thread(s))
+  expect table.wait_with_stops(thread, :group(group)) is none
+  expect table.wait(second, :any_child) == :blocked
+
+  table.stop_group(group)
+  expect table.next_woken() == thread and table.next_woken() is none
+  expect table.wait_with_stops(thread, :group(group)) == Report.stopped(a)
+  expect table.wait_with_stops(thread, :group(group)) == Report.stopped(b)
+  expect table.wait_with_stops(thread, :group(group)) is none and table.is_blocked(thread)
+
+  table.stop_group(group)
+  expect table.next_woken() is none
+  table.resume_group(group)
+  expect table.next_woken() is none
+  table.stop_group(group)
+  expect table.next_woken() == thread and table.next_woken() is none
+  expect table.wait_with_stops(thread, :group(group)) == Report.stopped(a)
+}
+
 test "case 5: a stopped parent" {
   var table = Table.new(8)
   p = table.spawn(table.first_process())
@@ -83,6 +108,87 @@ test "case 5: a stopped parent" {
   table.resume(p)
   expect table.next_woken() == thread and table.next_woken() is none
   expect table.wait(thread, :child(c)) == :collected(Exit { child: c, status: 5 })
+}
+
+test "case 6: adopted stops" {
+  var table = Table.new(8)
+  v = table.spawn(table.first_process())
+  table.set_volunteer(v, true)
+  m = table.spawn(v)
+  (x, y, z) = (table.spawn(m), table.spawn(m), table.spawn(m))
+  for process in [x, y, z] { table.stop(process) }
+  expect table.try_wait_with_stops(m, :any_child) == Report.stopped(x)
+  table.resume(z)
+  thread = v.main_thread()
+  expect table.wait_with_stops(thread, :any_child) is none
+
+  table.exit(m, 0)
+  expect table.next_woken() == thread
+  expect table.wait_with_stops(thread, :any_child) == Report.collected(Exit { child: m, status: 0 })
+  expect table.wait_with_stops(thread, :any_child) == Report.stopped(y)
+  expect table.wait_with_stops(thread, :any_child) is none and table.is_blocked(thread)
+  expect table.is_stopped(x) and table.is_stopped(y)
+}
+
+test "case 7: moving between groups" {
+  var table = Table.new(8)
+  s = table.spawn(table.first_process())
+  home = table.find_group(1) else panic("group 1 is missing")
+  (a, b) = (table.spawn(s), table.spawn(s))
+  group = table.found_group(a)
+  _ = table.found_group(b)
+  table.stop(b)
+  thread = s.main_thread()
+  expect table.wait_with_stops(thread, :group(group)) is none
+
+  table.join_group(b, group)
+  expect table.next_woken() == thread
+  expect table.wait_with_stops(thread, :group(group)) == Report.stopped(b)
+  expect table.wait_with_stops(thread, :group(group)) is none
+
+  table.join_group(b, home)
+  expect table.next_woken() is none
+  table.join_group(a, home)
+  expect table.next_woken() == thread
+  expect table.wait_with_stops(thread, :group(group)) fails :no_such_child
+}
+
+test "case 8: the first process" {
+  var table = Table.new(8)
+  first = table.first_process()
+  a = table.spawn(first)
+  group = table.group_of(a) else panic("A has no group")
+  expect group.number == 1
+  expect table.end_group(group, 1) fails :first_process
+  expect table.stop_group(group) fails :first_process
+  expect table.stop(first) fails :first_process
+  expect table.state(a) == :living and not table.is_stopped(a)
+
+  table.stop(a)
+  table.exit(a, 9)
+  thread = first.main_thread()
+  expect table.wait_with_stops(thread, :any_child) == Report.collected(Exit { child: a, status: 9 })
+  expect table.wait_with_stops(thread, :any_child) fails :no_such_child
+}
+
+test "an adopted stop wakes a wait for its group, and comes after the stops of older children" {
+  var table = Table.new(8)
+  first = table.first_process()
+  parent = table.spawn(first)
+  orphan = table.spawn(parent)
+  child = table.spawn(first)
+  group = table.found_group(orphan)
+  table.join_group(child, group)
+  table.stop(orphan)
+  expect table.wait_with_stops(first.main_thread(), :group(group)) is none
+  expect table.try_wait_with_stops(first, :child(orphan)) fails :no_such_child
+
+  table.exit(parent, 0)
+  expect table.next_woken() == first.main_thread()
+  table.stop(child)
+  expect table.try_wait(first, :group(group)) is none
+  expect table.try_wait_with_stops(first, :group(group)) == Report.stopped(child)
+  expect table.try_wait_with_stops(first, :group(group)) == Report.stopped(orphan)
 }
 
 test "a founder that has left goes back to its group, as the newest member" {

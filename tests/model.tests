@@ -13,6 +13,7 @@ pub data Record {
   status: Status = 0,
   is_volunteer: Bool = false,
   is_stopped: Bool = false,
+  is_stop_reported: Bool = false,
   // When it was last born, adopted or ended, which gives a parent's children their order.
   since: Int = 0,
 }
@@ -26,7 +27,9 @@ pub data GroupRecord { founder: Id, members: List<Id> }
 pub type Wanted = any_child | child(Id) | group(Id)
 
 // A blocked thread.
-pub data Wait { thread: Id, target: Wanted }
+pub data Wait { thread: Id, target: Wanted, hears_stops: Bool }
+
+pub type Heard = collected(Id, Status) | stopped(Id)
 
 pub data Model {
   capacity: Int,
@@ -109,10 +112,15 @@ pub fn Model.exit(edit self, id: Id, status: Status) {
   }
 }
 
-// Those that named a child come first.
+// Those that named a child come first, and then those that have no child left.
 fn Model.wake_answered(edit self) {
   answered = @asleep.filter(wait => @has_answer(wait))
-  for wait in answered.sorted_by(wait => wait.target is not :child(_)) {
+  for wait in answered.sorted_by(
+    wait => (
+      wait.target is not :child(_),
+      not @candidates(@threads[wait.thread].process, wait.target).is_empty(),
+    )
+  ) {
     _ = @cancel_wait(wait.thread)
     @woken.push(wait.thread)
   }
@@ -160,11 +168,13 @@ pub fn Model.stop(edit self, id: Id) {
   @check_living(id)
   if id == 0 { fail Refusal.first_process }
   @processes[id].is_stopped = true
+  @wake_answered()
 }
 
 pub fn Model.resume(edit self, id: Id) {
   @check_living(id)
   @processes[id].is_stopped = false
+  @processes[id].is_stop_reported = false
   own = @threads_of(id)
   @woken.append(@passed_over.filter(thread => own.has(thread)))
   @passed_over.retain(thread => not own.has(thread))
@@ -199,26 +209,30 @@ fn Model.ancestors(self, id: Id) -> List<Id> {
   [parent] + @ancestors(parent)
 }
 
-pub fn Model.try_wait(edit self, parent: Id, target: Wanted) -> (Id, Status)? {
+pub fn Model.try_wait(edit self, parent: Id, target: Wanted, hears_stops: Bool) -> Heard? {
   @check_running(parent)
   candidates = @candidates(parent, target)
   if candidates.is_empty() { fail Refusal.no_such_child }
-  child = candidates[0]
-  if @processes[child].state == :living { return none }
+  child = try candidates.first_where(id => @has_news(id, hears_stops))
+  if @processes[child].state == :living {
+    @processes[child].is_stop_reported = true
+    return :stopped(child)
+  }
+
   @processes[child].state = none
   @processes[child].parent = none
   @leave_group(child)
-  (child, @processes[child].status)
+  :collected(child, @processes[child].status)
 }
 
 // Returns none if the thread is now blocked.
-pub fn Model.wait(edit self, thread: Id, target: Wanted) -> (Id, Status)? {
+pub fn Model.wait(edit self, thread: Id, target: Wanted, hears_stops: Bool) -> Heard? {
   if @threads[thread].has_ended { fail Refusal.no_such_thread }
   @check_running(@threads[thread].process)
   if @is_blocked(thread) { fail Refusal.already_blocked }
-  collected = @try_wait(@threads[thread].process, target)
-  if collected is none { @asleep.push(Wait { thread, target }) }
-  collected
+  heard = @try_wait(@threads[thread].process, target, hears_stops)
+  if heard is none { @asleep.push(Wait { thread, target, hears_stops }) }
+  heard
 }
 
 pub fn Model.next_woken(edit self) -> Id? {
@@ -243,10 +257,15 @@ pub fn Model.is_blocked(self, thread: Id) -> Bool {
   @asleep.any(wait => wait.thread == thread) or @woken.has(thread) or @passed_over.has(thread)
 }
 
-// Whether a wait would collect a child or fail, if it were made now.
+// Whether a wait would collect a child, report a stop or fail, if it were made now.
 pub fn Model.has_answer(self, wait: Wait) -> Bool {
   candidates = @candidates(@threads[wait.thread].process, wait.target)
-  candidates.is_empty() or @processes[candidates[0]].state == :zombie
+  candidates.is_empty() or candidates.any(id => @has_news(id, wait.hears_stops))
+}
+
+fn Model.has_news(self, child: Id, hears_stops: Bool) -> Bool {
+  record = @processes[child]
+  record.state == :zombie or (hears_stops and record.is_stopped and not record.is_stop_reported)
 }
 
 fn Model.end_thread(edit self, thread: Id) {
