@@ -4,7 +4,9 @@
 pub module
 
 import tasks
-import ./proctable { Capacity, Exit, Process, Refusal, State, Status, Table, Target, Thread }
+import ./proctable {
+  Capacity, Exit, Group, Process, Refusal, Report, State, Status, Table, Target, Thread,
+}
 
 // There's a waiter for each thread's number.
 pub port type SharedTable { table: Table, waiters: List<Waiter> }
@@ -16,7 +18,7 @@ type Waiter {
   unit: tasks.UnitId? = none,
 }
 
-// The task was canceled, or passed its deadline, before its wait had collected a child.
+// The task was canceled, or passed its deadline, before its wait had taken an answer.
 pub data Canceled {}
 
 Canceled is Shown {
@@ -29,22 +31,36 @@ pub fn new(capacity: Capacity) -> SharedTable uses tasks {
 }
 
 // Blocks until the target has exited, and collects it. Fails with :no_such_thread if the thread is
-// ended meanwhile, and with :no_such_child if nothing is left to wait for. A wait that fails has
-// collected nothing.
+// ended meanwhile, and with :no_such_child if nothing is left to wait for. If its process is
+// stopped meanwhile, it sleeps on until that's continued. A wait that fails has collected nothing.
 pub fn wait(table: port SharedTable, thread: Thread, target: Target) -> Exit
     fails Refusal | Canceled uses tasks {
+  wait_for_answer(table, thread, () => table.collect_or_block(thread, target))
+}
+
+// Like wait, but a stop that hasn't been reported answers it too.
+pub fn wait_with_stops(table: port SharedTable, thread: Thread, target: Target) -> Report
+    fails Refusal | Canceled uses tasks {
+  wait_for_answer(table, thread, () => table.report_or_block(thread, target))
+}
+
+fn wait_for_answer<T: Owned>(
+  table: port SharedTable,
+  thread: Thread,
+  attempt: fn() -> T? fails Refusal,
+) -> T fails Refusal | Canceled {
   wakeup = table.begin_wait(thread)
 
   // A canceled task's result may be dropped, so it mustn't collect, even if it was woken first.
   // wait_for_item sees to that, and wait_until wouldn't.
-  outcome = wakeup.wait_for_item(() => table.collect_or_block(thread, target)) catch refusal {
+  outcome = wakeup.wait_for_item(attempt) catch refusal {
     table.end_wait(thread)
     fail refusal
   }
 
   table.end_wait(thread)
-  :ok(exit) = outcome else fail Canceled {}
-  exit
+  :ok(answer) = take outcome else fail Canceled {}
+  answer
 }
 
 pub fn SharedTable.first_process(self) -> Process { @table.first_process() }
@@ -78,6 +94,49 @@ pub fn SharedTable.try_wait(edit self, parent: Process, target: Target) -> Exit?
   @table.try_wait(parent, target)
 }
 
+pub fn SharedTable.try_wait_with_stops(edit self, parent: Process, target: Target) -> Report?
+    fails Refusal {
+  @table.try_wait_with_stops(parent, target)
+}
+
+pub fn SharedTable.join_group(edit self, process: Process, group: Group) fails Refusal uses tasks {
+  @table.join_group(process, group)
+  @wake_tasks()
+}
+
+pub fn SharedTable.found_group(edit self, process: Process) -> Group fails Refusal uses tasks {
+  group = @table.found_group(process)
+  @wake_tasks()
+  group
+}
+
+pub fn SharedTable.end_group(edit self, group: Group, status: Status) fails Refusal uses tasks {
+  threads = @table.members(group).flat_map(member => @table.threads(member))
+  @table.end_group(group, status)
+  for thread in threads { @dismiss_waiter(thread) }
+  @wake_tasks()
+}
+
+pub fn SharedTable.stop(edit self, process: Process) fails Refusal uses tasks {
+  @table.stop(process)
+  @wake_tasks()
+}
+
+pub fn SharedTable.stop_group(edit self, group: Group) fails Refusal uses tasks {
+  @table.stop_group(group)
+  @wake_tasks()
+}
+
+pub fn SharedTable.resume(edit self, process: Process) fails Refusal uses tasks {
+  @table.resume(process)
+  @wake_tasks_of([process])
+}
+
+pub fn SharedTable.resume_group(edit self, group: Group) fails Refusal uses tasks {
+  @table.resume_group(group)
+  @wake_tasks_of(@table.members(group))
+}
+
 pub fn SharedTable.size(self) -> Size { @table.size }
 
 pub fn SharedTable.state(self, process: Process) -> State? { @table.state(process) }
@@ -88,7 +147,15 @@ pub fn SharedTable.parent(self, process: Process) -> Process? { @table.parent(pr
 
 pub fn SharedTable.children(self, parent: Process) -> List<Process> { @table.children(parent) }
 
-// A thread is blocked for as long as a task is inside `wait` for it, even once that's been woken.
+pub fn SharedTable.group_of(self, process: Process) -> Group? { @table.group_of(process) }
+
+pub fn SharedTable.find_group(self, number: Int) -> Group? { @table.find_group(number) }
+
+pub fn SharedTable.members(self, group: Group) -> List<Process> { @table.members(group) }
+
+pub fn SharedTable.is_stopped(self, process: Process) -> Bool { @table.is_stopped(process) }
+
+// A thread is blocked for as long as a task is inside a wait for it, even once that's been woken.
 pub fn SharedTable.is_blocked(self, thread: Thread) -> Bool uses tasks {
   @table.process_of(thread) is not none
     and @waiters[thread.number].unit is some(unit)
@@ -98,7 +165,8 @@ pub fn SharedTable.is_blocked(self, thread: Thread) -> Bool uses tasks {
 // Keeps other tasks from waiting for this thread until end_wait. Returns what the caller sleeps on.
 internal fn SharedTable.begin_wait(edit self, thread: Thread) -> tasks.Notify fails Refusal
     uses tasks {
-  if @table.process_of(thread) is none { fail :no_such_thread }
+  process = @table.process_of(thread) else fail :no_such_thread
+  if @table.is_stopped(process) { fail :stopped }
   if @is_blocked(thread) { fail :already_blocked }
 
   // A task that was stopped may have left its wait behind.
@@ -109,9 +177,21 @@ internal fn SharedTable.begin_wait(edit self, thread: Thread) -> tasks.Notify fa
 
 internal fn SharedTable.collect_or_block(edit self, thread: Thread, target: Target) -> Exit?
     fails Refusal {
-  // A Notify may wake a task that it wasn't meant for.
-  if @table.is_blocked(thread) { return none }
+  if @has_to_sleep_on(thread) { return none }
   if @table.wait(thread, target) is :collected(exit) { exit } else { none }
+}
+
+internal fn SharedTable.report_or_block(edit self, thread: Thread, target: Target) -> Report?
+    fails Refusal {
+  if @has_to_sleep_on(thread) { return none }
+  @table.wait_with_stops(thread, target)
+}
+
+// A Notify may wake a task that it wasn't meant for, and a process may be stopped between its task
+// being woken and getting to run.
+fn SharedTable.has_to_sleep_on(self, thread: Thread) -> Bool {
+  @table.is_blocked(thread)
+    or (@table.process_of(thread) is some(process) and @table.is_stopped(process))
 }
 
 internal fn SharedTable.end_wait(edit self, thread: Thread) {
@@ -129,4 +209,13 @@ fn SharedTable.dismiss_waiter(edit self, thread: Thread) uses tasks {
 
 fn SharedTable.wake_tasks(edit self) uses tasks {
   while @table.next_woken() is some(thread) { @waiters[thread.number].wakeup.wake_all() }
+}
+
+// Call this once these processes have been continued. If one was stopped just after its task was
+// woken, that task has gone back to sleep, and next_woken won't return its thread again.
+fn SharedTable.wake_tasks_of(edit self, processes: [Process]) uses tasks {
+  @wake_tasks()
+  for process in processes {
+    for thread in @table.threads(process) { @waiters[thread.number].wakeup.wake_all() }
+  }
 }

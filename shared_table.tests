@@ -283,6 +283,74 @@ test "a volunteer's task is woken for a zombie that it adopts" with Processes = 
   expect exit == Exit { child: orphan, status: 4 } and Processes.children(volunteer) == [child]
 }
 
+test "case 5: a stopped parent's task returns only once that's continued" with Processes = new(8) {
+  p = Processes.spawn(Processes.first_process())
+  c = Processes.spawn(p)
+  group = Processes.found_group(p)
+  (stops_first, resumes_group) = (each(true, false), each(true, false))
+  start = Clock.monotonic()
+  _ = tasks.all(
+    () => {
+      expect wait(Processes, p.main_thread(), :child(c)) == Exit { child: c, status: 5 }
+      expect Clock.monotonic() - start >= 2s
+    },
+    () => {
+      _ = tasks.sleep(1s)
+      if stops_first { Processes.stop(p) }
+      Processes.exit(c, 5)
+      Processes.stop(p)
+      _ = tasks.sleep(1s)
+      expect Processes.is_blocked(p.main_thread()) and Processes.state(c) == :zombie
+      expect Processes.try_wait(p, :child(c)) fails :stopped
+      expect Processes.spawn(p) fails :stopped
+      if resumes_group { Processes.resume_group(group) } else { Processes.resume(p) }
+    },
+  )
+}
+
+test "a stopped process's task is released if it's canceled or its thread ends"
+    with Processes = new(8) {
+  p = Processes.spawn(Processes.first_process())
+  c = Processes.spawn(p)
+  group = Processes.found_group(p)
+  (main, helper) = (p.main_thread(), Processes.spawn_thread(p))
+  _ = tasks.all(
+    () => {
+      expect tasks.limit_waits(2s, () => wait(Processes, main, :any_child)) fails Canceled {}
+      expect wait(Processes, main, :any_child) fails :stopped
+    },
+    () => {
+      expect wait_with_stops(Processes, helper, :any_child) fails :no_such_thread
+    },
+    () => {
+      _ = tasks.sleep(1s)
+      Processes.exit(c, 5)
+      Processes.stop(p)
+      _ = tasks.sleep(2s)
+      expect Processes.is_blocked(helper) and not Processes.is_blocked(main)
+      Processes.end_group(group, 9)
+    },
+  )
+
+  expect Processes.try_wait(Processes.first_process(), :child(c)) == Exit { child: c, status: 5 }
+}
+
+test "a wait that's canceled as its child stops leaves the stop" with Processes = new(2) {
+  first = Processes.first_process()
+  child = Processes.spawn(first)
+  tasks.cancel_when(
+    () => {
+      _ = tasks.sleep(1s)
+      Processes.stop(child)
+    },
+    () => {
+      _ = wait_with_stops(Processes, first.main_thread(), :any_child) catch _ {}
+    },
+  )
+
+  expect Processes.try_wait_with_stops(first, :any_child) == Report.stopped(child)
+}
+
 // A call is refused in the same way by both tables, or else gets the same answer.
 fn expect_same<T: Equal + Owned>(real: fn() -> T fails Refusal, plain: fn() -> T fails Refusal) {
   expected = plain() catch refusal {
@@ -304,20 +372,41 @@ fn wait_briefly(edit table: Table, thread: Thread, target: Target) -> Exit? fail
   none
 }
 
+fn hear_a_second(table: port SharedTable, thread: Thread, target: Target) -> Report? fails Refusal {
+  tasks.limit_waits(1s, () => some(wait_with_stops(table, thread, target)) catch Canceled(_) {
+    none
+  })
+}
+
+fn hear_briefly(edit table: Table, thread: Thread, target: Target) -> Report? fails Refusal {
+  report = table.wait_with_stops(thread, target)
+  _ = table.cancel_wait(thread)
+  report
+}
+
 test "each call does what the plain table's does" with Processes = new(8) {
   var rng = random.new(each(0..10)), plain = Table.new(8)
   var processes: List<Process> = [plain.first_process()]
   var threads: List<Thread> = [plain.first_process().main_thread()]
-  for step in 0..300 {
+  var groups: List<Group> = [plain.found_group(plain.first_process())]
+  has_jobs = each(false, true)
+  for step in 0..if has_jobs { 900 } else { 300 } {
     // Most picks are of whatever has a number now, and the rest may be stale.
     number = rng.below(9)
     process = plain.find(number) else processes[rng.below(processes.size)]
     thread = plain.find_thread(number) else threads[rng.below(threads.size)]
     parent = plain.parent(process) else process
-    target: Target = if rng.below(3) == 0 { :any_child } else { :child(process) }
+    var target: Target = if rng.below(3) == 0 { :any_child } else { :child(process) }
+    group = if has_jobs {
+      plain.find_group(rng.below(9)) else groups[rng.below(groups.size)]
+    } else {
+      groups[0]
+    }
+
+    if has_jobs and rng.below(3) == 0 { target = :group(plain.group_of(process) else group) }
     status = Status(step)
     is_volunteer = rng.below(3) > 0
-    match rng.below(10) {
+    match rng.below(if has_jobs { 19 } else { 10 }) {
       0..=2 => expect_same(() => Processes.spawn(process), () => plain.spawn(process))
       3 => expect_same(() => Processes.spawn_thread(process), () => plain.spawn_thread(process))
       4 => expect_same(() => Processes.exit(process, status), () => plain.exit(process, status))
@@ -333,9 +422,30 @@ test "each call does what the plain table's does" with Processes = new(8) {
         () => wait_a_second(Processes, parent.main_thread(), target),
         () => wait_briefly(edit plain, parent.main_thread(), target),
       )
-      else => expect_same(
+      8..=9 => expect_same(
         () => Processes.set_volunteer(process, is_volunteer),
         () => plain.set_volunteer(process, is_volunteer),
+      )
+      10 => expect_same(() => Processes.found_group(process), () => plain.found_group(process))
+      11 => expect_same(
+        () => Processes.join_group(process, group),
+        () => plain.join_group(process, group),
+      )
+      12 => expect_same(
+        () => Processes.end_group(group, status),
+        () => plain.end_group(group, status),
+      )
+      13 => expect_same(() => Processes.stop(process), () => plain.stop(process))
+      14 => expect_same(() => Processes.resume(process), () => plain.resume(process))
+      15 => expect_same(() => Processes.stop_group(group), () => plain.stop_group(group))
+      16 => expect_same(() => Processes.resume_group(group), () => plain.resume_group(group))
+      17 => expect_same(
+        () => Processes.try_wait_with_stops(parent, target),
+        () => plain.try_wait_with_stops(parent, target),
+      )
+      else => expect_same(
+        () => hear_a_second(Processes, parent.main_thread(), target),
+        () => hear_briefly(edit plain, parent.main_thread(), target),
       )
     }
 
@@ -344,13 +454,19 @@ test "each call does what the plain table's does" with Processes = new(8) {
       expect Processes.find(each_number) == plain.find(each_number)
       if plain.find(each_number) is some(found) { processes.push_unique(found) }
       if plain.find_thread(each_number) is some(found) { threads.push_unique(found) }
+      expect Processes.find_group(each_number) == plain.find_group(each_number)
+      if plain.find_group(each_number) is some(found) { groups.push_unique(found) }
     }
 
     for known in processes {
       expect Processes.state(known) == plain.state(known)
       expect Processes.parent(known) == plain.parent(known)
       expect Processes.children(known) == plain.children(known)
+      expect Processes.group_of(known) == plain.group_of(known)
+      expect Processes.is_stopped(known) == plain.is_stopped(known)
     }
+
+    for known in groups { expect Processes.members(known) == plain.members(known) }
   }
 
   expect processes.size > plain.capacity()
