@@ -225,6 +225,51 @@ test "competing cores collect each status exactly once" {
   })
 }
 
+// Two threads of a shell compete to hear of a job, which is stopped and then ended, while the shell
+// itself is stopped and continued.
+fn play_job(shell: Process, reapers: [Thread], job: Group, player: Int) {
+  match player {
+    0..=1 => loop {
+      report = wait_with_stops(LockedProcesses, reapers[player], :group(job)) catch refusal {
+        if refusal is Refusal(:stopped) {
+          _ = tasks.sleep(1ms)
+          continue
+        }
+
+        expect refusal is Refusal(:no_such_child)
+        return
+      }
+
+      Collected.add([
+        match report {
+          :collected(exit) => exit.status + Status(exit.child.number)
+          :stopped(child) => Status(child.number)
+        },
+      ])
+    }
+    2 => {
+      LockedProcesses.stop(shell)
+      LockedProcesses.resume(shell)
+    }
+    else => {
+      LockedProcesses.stop_group(job)
+      while Collected.sorted().size < 2 { _ = tasks.sleep(1ms) }
+      LockedProcesses.end_group(job, 130)
+    }
+  }
+}
+
+test "competing cores hear of each stop and each status exactly once" {
+  simulate(only: [], () => with LockedProcesses = new(5), Collected = Statuses {} {
+    shell = LockedProcesses.spawn(LockedProcesses.first_process())
+    job = LockedProcesses.found_group(LockedProcesses.spawn(shell))
+    LockedProcesses.join_group(LockedProcesses.spawn(shell), job)
+    reapers = [shell.main_thread(), LockedProcesses.spawn_thread(shell)]
+    cores.each(4, player => play_job(shell, reapers, job, player))
+    expect Collected.sorted() == [3, 4, 133, 134] and LockedProcesses.size() == 3
+  })
+}
+
 test "a wait for one child passes over the other zombies" with Processes = new(4) {
   first = Processes.first_process()
   (early, named, late) = (Processes.spawn(first), Processes.spawn(first), Processes.spawn(first))
