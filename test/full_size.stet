@@ -81,6 +81,52 @@ fn deep_chain(edit table: Table) {
   collect_all(edit table, line[0], 1)
 }
 
+// Every call is on a job of one process, in a table that's full of others.
+fn small_jobs(edit table: Table) {
+  first = table.first_process()
+  shell = table.spawn(first)
+  var job = table.spawn(shell)
+  others = spawn_children(edit table, first)
+  for _ in others {
+    group = table.found_group(job)
+    check(table.wait_with_stops(shell.main_thread(), :group(group)) is none, "the shell blocks")
+    table.stop_group(group)
+    check(table.next_woken() == shell.main_thread(), "the shell is woken")
+    check(table.try_wait_with_stops(shell, :group(group)) is some(:stopped(_)), "the job stopped")
+    table.resume_group(group)
+    table.end_group(group, 130)
+    check(table.try_wait(shell, :group(group)) == Exit { child: job, status: 130 }, "the job ended")
+    job = table.spawn(shell)
+  }
+
+  for process in others + [job, shell] { table.exit(process, status_of(process)) }
+  collect_all(edit table, first, others.size + 2)
+}
+
+// Each member waits for the next, so each has a thread to wake and hold, and leaves an orphan.
+fn one_large_job(edit table: Table) {
+  first = table.first_process()
+  var line: List<Process> = [table.spawn(first)]
+  group = table.found_group(line[0])
+  while table.size < table.capacity() {
+    parent = line[line.size - 1]
+    line.push(table.spawn(parent))
+    check(table.wait_with_stops(parent.main_thread(), :group(group)) is none, "each member blocks")
+  }
+
+  table.stop_group(group)
+  check(table.next_woken() is none, "no thread of a stopped process is woken")
+  table.resume_group(group)
+  for process in line[..line.size - 1] {
+    check(table.next_woken() == process.main_thread(), "each thread is woken in its turn")
+  }
+
+  table.end_group(group, 130)
+  for child in line {
+    check(table.try_wait(first, :group(group)) == Exit { child, status: 130 }, "each member ended")
+  }
+}
+
 fn time<E>(name: Str, capacity: Capacity, work: fn(edit Table) fails E) fails E {
   var table = Table.new(capacity)
   start = Clock.monotonic()
@@ -115,5 +161,15 @@ fn main() -> u8 {
     (edit table) => shuffled(edit table),
   )
   time("end a chain from the bottom up", capacity, (edit table) => deep_chain(edit table))
+  time(
+    "stop, continue and end a job beside a full table",
+    capacity,
+    (edit table) => small_jobs(edit table),
+  )
+  time(
+    "stop, continue and end a job that fills the table",
+    capacity,
+    (edit table) => one_large_job(edit table),
+  )
   0
 }
