@@ -65,21 +65,36 @@ pub inline fn Entries.first(self, owner: Index, ring: Ring) -> Index {
     every slot in @slots { not belongs(slot, owner, ring) }
   }
 
+  claim every slot in @slots {
+    if belongs(slot, owner, ring) { not slot.is_ahead_of(@slots, result, ring) }
+  }
+
   claim never panics
 
   proof {
     rings.head_is_member(@slots, owner, ring)
+    rings.none_is_ahead_of_head(@slots, owner, ring)
     fields_name_members(@slots, owner, ring)
   }
 
   rings.first(@slots, owner, ring)
 }
 
+// Returns the member behind this one, or nobody if it's the last.
 pub inline fn Entries.after(self, owner: Index, ring: Ring, member: Index) -> Index {
   proved require rings.can_own(@slots, owner, ring)
   proved require member < @slots.size and belongs(@slots[member], owner, ring)
+  claim result == nobody or (result < @slots.size and belongs(@slots[result], owner, ring))
+  claim every i, slot in @slots {
+    if belongs(slot, owner, ring) {
+      slot.is_ahead_of(@slots, result, ring)
+        == (i == member or slot.is_ahead_of(@slots, member, ring))
+    }
+  }
+
   claim never panics
 
+  proof fields_name_members(@slots, owner, ring)
   rings.after(@slots, owner, ring, member)
 }
 
@@ -102,6 +117,15 @@ pub inline fn Entries.find(
 
   var member = @first(owner, ring)
   while member != nobody {
+    invariant member == nobody or (member < @slots.size and belongs(@slots[member], owner, ring))
+    invariant every slot in @slots {
+      if belongs(slot, owner, ring) and slot.is_ahead_of(@slots, member, ring) {
+        not is_wanted(slot)
+      }
+    }
+
+    decreases rings.way_left(@slots, member, ring)
+
     if is_wanted(@slots[member]) { return member }
     member = @after(owner, ring, member)
   }
@@ -256,7 +280,7 @@ pub fn advance(count: Int) -> Int {
 
 // Ends the thread in a slot, if there is one. Returns how many entries that frees.
 pub inline fn Entries.end_thread(edit self, number: Index) -> Int {
-  proved require number < @slots.size and @slots[number].kind is not :free
+  proved require number < @slots.size and @slots[number].kind is not :free | :reserved
   proved require threads_own_nothing(@slots)
   spec before = old @slots
   claim only_changed(before, @slots, number, @slots[number])
@@ -338,9 +362,11 @@ pub inline fn Entries.hand_over(edit self, from: Index, adopter: Index, ring: Ri
   proved require ring is :children | :zombies
   spec before = old @slots
   claim @slots.size == before.size and every i, slot in before {
-    @slots[i].is_like(
-      if belongs(slot, from, ring) { Slot { ..slot, parent: adopter } } else { slot }
-    )
+    parent = if belongs(slot, from, ring) { adopter } else { slot.parent }
+    @slots[i].is_like(Slot {
+      ..woken_if(is_answered_by_orphan(before, slot, from, adopter, ring), slot),
+      parent,
+    })
   }
 
   claim never panics
@@ -348,8 +374,19 @@ pub inline fn Entries.hand_over(edit self, from: Index, adopter: Index, ring: Ri
 
   while @first(from, ring) != nobody {
     invariant @slots.size == before.size and every i, slot in before {
-      @slots[i].is_like(slot)
-        or (belongs(slot, from, ring) and @slots[i].is_like(Slot { ..slot, parent: adopter }))
+      is_woken = @slots[i].activity != slot.activity
+      parent = @slots[i].parent
+      @slots[i].is_like(Slot { ..woken_if(is_woken, slot), parent })
+        and (parent == slot.parent or (belongs(slot, from, ring) and parent == adopter))
+        and if is_woken { is_answered_by_orphan(before, slot, from, adopter, ring) }
+    }
+
+    invariant every i, slot in before {
+      every j, child in before {
+        if @slots[j].parent != child.parent and answers(child, j, adopter, slot) {
+          @slots[i].activity is :woken
+        }
+      }
     }
 
     decreases ring_size(@slots, from, ring)
@@ -385,7 +422,12 @@ pub inline fn Entries.set_group(edit self, process: Index, group: Index) {
   proved require process < @slots.size and @slots[process].kind is :living | :zombie
   proved require group < @slots.size
   spec before = old @slots
-  claim only_changed(before, @slots, process, Slot { ..before[process], group })
+  claim only_changed(before, @slots, process, Slot {
+    ..before[process],
+    group,
+    links: @slots[process].links,
+  })
+
   claim never panics
 
   earlier = @slots[process].group
@@ -433,6 +475,7 @@ pub inline fn Entries.enqueue(
     queue_owner: owner,
   })
 
+  claim keeps_queue_order(before, @slots, thread)
   claim never panics
 
   rings.push_back(edit @slots, owner, ring, thread)
@@ -444,10 +487,11 @@ pub inline fn Entries.enqueue(
 
 // Takes a thread out of the ring that it's blocked in, if there is one, to run or to end.
 pub inline fn Entries.dequeue(edit self, thread: Index, activity: Activity) {
-  proved require thread < @slots.size and @slots[thread].kind is not :free
+  proved require thread < @slots.size and @slots[thread].kind is not :free | :reserved
   proved require activity is :running | :absent
   spec before = old @slots
   claim only_changed(before, @slots, thread, Slot { ..before[thread], activity })
+  claim keeps_queue_order(before, @slots, thread)
   claim never panics
 
   owner = @slots[thread].queue_owner
@@ -488,6 +532,16 @@ pub inline fn Entries.dequeue_first(edit self, owner: Index, ring: Ring) -> Inde
 
 // If a child has anything to report, this wakes each of its parent's threads that waits for that.
 pub inline fn Entries.announce(edit self, child: Index) {
+  proved require nobody < child < @slots.size
+  proved require if has_news(@slots[child], true) { nobody < @slots[child].parent < @slots.size }
+  spec before = old @slots
+  claim @slots.size == before.size and every i, slot in before {
+    @slots[i].is_like(woken_if(answers(before[child], child, before[child].parent, slot), slot))
+  }
+
+  claim never panics
+  claim terminates
+
   Slot { kind, stop, parent, group, .. } = @slots[child]
   has_exited = kind is :zombie
   if not has_exited and stop is not :unreported { return }
@@ -517,9 +571,7 @@ pub inline fn Entries.wake_where(
   proved require nobody < owner < @slots.size and ring is :any_waiters | :exit_waiters | :held
   spec before = old @slots
   claim @slots.size == before.size and every i, slot in before {
-    @slots[i].is_like(
-      if belongs(slot, owner, ring) and is_answered(slot) { woken(slot) } else { slot }
-    )
+    @slots[i].is_like(woken_if(belongs(slot, owner, ring) and is_answered(slot), slot))
   }
 
   claim never panics
@@ -527,6 +579,17 @@ pub inline fn Entries.wake_where(
 
   var thread = @first(owner, ring)
   while thread != nobody {
+    invariant @slots.size == before.size and @free == old @free
+    invariant thread == nobody or (thread < before.size and belongs(before[thread], owner, ring))
+    invariant every i, slot in before {
+      is_woken =
+        belongs(slot, owner, ring) and is_answered(slot) and slot.is_ahead_of(before, thread, ring)
+      @slots[i].is_like(woken_if(is_woken, slot))
+        and (is_woken or @slots[i].rank(ring) == slot.rank(ring))
+    }
+
+    decreases rings.way_left(before, thread, ring)
+
     next = @after(owner, ring, thread)
     if is_answered(@slots[thread]) {
       @dequeue(thread, :running)
@@ -574,7 +637,7 @@ pub fn Entries.set_stop(edit self, process: Index, stop: Stop) {
 }
 
 pub fn Entries.remember_adopter(edit self, process: Index, adopter: Index, epoch: Int) {
-  proved require process < @slots.size and @slots[process].kind is not :free
+  proved require process < @slots.size and @slots[process].kind is not :free | :reserved
   spec before = old @slots
   claim only_changed(before, @slots, process, Slot {
     ..before[process],
@@ -625,6 +688,7 @@ pub spec fn threads_own_nothing(slots: [Slot]) -> Bool {
 pub spec fn is_owned_by(slot: Slot, owner: Int) -> Bool {
   (slot.kind is not :free and slot.parent == owner)
     or (slot.activity is :awaiting_any | :awaiting_one | :held and slot.queue_owner == owner)
+    or slot.group == owner
 }
 
 pub spec fn is_released(before: Slot, after: Slot) -> Bool {
@@ -632,14 +696,47 @@ pub spec fn is_released(before: Slot, after: Slot) -> Bool {
     and after.is_like(Slot { ..emptied(before), generation: after.generation })
 }
 
-// Only the generations outlast what a slot holds.
+// Only the generations outlast what a slot holds, and its links, which are in no ring.
 pub spec fn emptied(slot: Slot) -> Slot {
-  Slot { generation: slot.generation, group_generation: slot.group_generation }
+  Slot { generation: slot.generation, group_generation: slot.group_generation, links: slot.links }
 }
 
 pub spec fn used_count(slots: [Slot]) -> Int { slots.count(slot => slot.kind is not :free) }
 
-pub spec fn woken(slot: Slot) -> Slot { Slot { ..slot, activity: :woken, queue_owner: nobody } }
+pub spec fn woken_if(is_woken: Bool, slot: Slot) -> Slot {
+  if is_woken { Slot { ..slot, activity: :woken, queue_owner: nobody } } else { slot }
+}
+
+// Whether a child has anything to report to a wait that's for it.
+pub spec fn has_news(child: Slot, hears_stops: Bool) -> Bool {
+  child.kind is :zombie or (hears_stops and child.stop is :unreported)
+}
+
+// Whether a child with this number and this parent has an answer for a sleeping thread.
+pub spec fn answers(child: Slot, number: Int, parent: Int, waiter: Slot) -> Bool {
+  has_news(child, waiter.hears_stops)
+    and (belongs(waiter, number, :exit_waiters)
+      or (belongs(waiter, parent, :any_waiters) and is_for(waiter, child.group)))
+}
+
+pub spec fn is_answered_by_orphan(
+  slots: [Slot],
+  waiter: Slot,
+  from: Index,
+  adopter: Index,
+  ring: Ring,
+) -> Bool {
+  any i, child in slots {
+    belongs(child, from, ring) and answers(child, i, adopter, waiter)
+  }
+}
+
+// Every other thread keeps its turn in the ring that it's blocked in.
+spec fn keeps_queue_order(before: [Slot], after: [Slot], thread: Int) -> Bool {
+  after.size == before.size and every i in 0..before.size {
+    i == thread or after[i].rank(:woken) == before[i].rank(:woken)
+  }
+}
 
 pub spec fn are_new(slots: [Slot]) -> Bool {
   every i, slot in slots {
@@ -684,6 +781,7 @@ spec fn is_filed(slot: Slot, number: Int) -> Bool {
     and slot.links[membership].place == group_place
     and (slot.activity is not :woken or owner == nobody)
     and (number != first_number or parent == nobody)
+    and (slot.kind is not :extra_thread or slot.group == nobody)
     and if slot.kind is :free | :reserved {
       slot.is_like(Slot { ..emptied(slot), kind: slot.kind })
     }
@@ -706,6 +804,6 @@ spec fn is_free_stack(slots: [Slot], top: Index, free: [Index]) -> Bool {
     }
 }
 
-spec fn ring_size(slots: [Slot], owner: Index, ring: Ring) -> Int {
+pub spec fn ring_size(slots: [Slot], owner: Index, ring: Ring) -> Int {
   slots.count(slot => belongs(slot, owner, ring))
 }

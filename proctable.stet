@@ -11,8 +11,8 @@ part groups, stops, proofs/proctable
 must only panic explicitly
 
 import ./adopters
-import ./entries { Entries, advance, belongs, first_number }
-import ./rings { Index, Slot, nobody }
+import ./entries { Entries, advance, answers, belongs, first_number, has_news, is_for, woken_if }
+import ./rings { Index, Slot, Stop, nobody }
 
 // How many entries a table has. The upper limit is the largest 32-bit number.
 pub type Capacity = Int where 1 <= it <= 0xffff_ffff
@@ -95,26 +95,54 @@ pub type Table {
   claim @epoch > 0 and adopters.are_remembered(@entries.slots, @epoch)
   // A process has a thread exactly while it's living, and no thread sleeps through its answer.
   claim are_threads_sound(@entries.slots)
-  // No other call changes a process. Each of these says just what it does.
-  claim every pub method except [spawn, exit, exit_thread, set_volunteer, try_wait, wait] {
-    @keeps_all_but(old self, none)
-  }
+  // Every process is in a group, which keeps its number for just as long as it has members.
+  claim are_grouped(@entries.slots)
+  // The first process is never stopped.
+  claim @entries.slots[first_number].stop is :not_stopped
+  // No other call starts, ends, adopts or collects a process, or changes its offer to adopt. Each
+  // of these says just what it does.
+  claim every pub method except [
+    spawn,
+    exit,
+    exit_thread,
+    end_group,
+    set_volunteer,
+    try_wait,
+    wait,
+    try_wait_with_stops,
+    wait_with_stops,
+  ] { @keeps_all_but(old self, none) }
   // Only a wait takes a zombie away.
-  claim every pub method except [try_wait, wait] {
+  claim every pub method except [try_wait, wait, try_wait_with_stops, wait_with_stops] {
     every zombie: Process {
       (old self).status(zombie) is none or @status(zombie) == (old self).status(zombie)
     }
   }
   // Only these start or end a thread.
-  claim every pub method except [spawn, spawn_thread, exit, exit_thread] {
+  claim every pub method except [spawn, spawn_thread, exit, exit_thread, end_group] {
     @keeps_threads_but(old self, none)
   }
   // Only these block or unblock a thread that goes on living.
-  claim every pub method except [wait, next_woken, cancel_wait] { @keeps_waits_but(old self, none) }
+  claim every pub method except [wait, wait_with_stops, next_woken, cancel_wait] {
+    @keeps_waits_but(old self, none)
+  }
+  // Only these move a process to another group.
+  claim every pub method except [join_group, found_group] { @keeps_groups_but(old self, none) }
+  // Only these stop or continue a process, or use up the report of its stop.
+  claim every pub method except [
+    stop,
+    resume,
+    stop_group,
+    resume_group,
+    try_wait_with_stops,
+    wait_with_stops,
+  ] { @keeps_stops_but(old self, none) }
   // A handle that has been issued never comes to reach anything else.
   claim every pub method { @keeps_handles(old self) }
   // The array keeps its size, and a handle that has expired stays expired.
   claim every pub method { only_aged((old self).entries.slots, @entries.slots) }
+  // A group that has ended never gets a member again.
+  claim every pub method { groups_only_aged((old self).entries.slots, @entries.slots) }
 
 // Returns a table that holds only the first process. All of its memory is allocated here.
 pub fn Table.new(capacity: Capacity) -> Table {
@@ -124,6 +152,7 @@ pub fn Table.new(capacity: Capacity) -> Table {
       == if process == result.first_process() { some(State.living) } else { none }
   }
 
+  claim result.group_of(result.first_process()) is some(group) and group.number == 1
   claim never panics
   claim terminates
 
@@ -152,11 +181,12 @@ pub fn Table.spawn(edit self, parent: Process) -> Process fails Refusal {
     @state(result) is :living
       and @parent(result) == parent
       and not @is_volunteer(result)
+      and @group_of(result) == (old self).group_of(parent)
       and @keeps_all_but(old self, result)
   }
 
   claim if succeeds { @has_just_started(old self, result.main_thread(), result) }
-  claim fails == ((old self).state(parent) is not :living or old @size == @capacity())
+  claim fails == (not (old self).is_running(parent) or old @size == @capacity())
   claim if fails { identical(self, old self) }
   claim never panics
   claim terminates
@@ -173,7 +203,7 @@ pub fn Table.spawn(edit self, parent: Process) -> Process fails Refusal {
 // Adds a thread to a living process. It takes an entry and a number, as a process does.
 pub fn Table.spawn_thread(edit self, process: Process) -> Thread fails Refusal {
   claim if succeeds { @has_just_started(old self, result, process) }
-  claim fails == ((old self).state(process) is not :living or old @size == @capacity())
+  claim fails == (not (old self).is_running(process) or old @size == @capacity())
   claim if fails { identical(self, old self) }
   claim never panics
   claim terminates
@@ -201,6 +231,7 @@ pub fn Table.exit(edit self, process: Process, status: Status) fails Refusal {
     }
   }
 
+  claim keeps_members((old self).entries.slots, @entries.slots)
   claim fails == ((old self).state(process) is not :living or process.number == 1)
   claim if fails { identical(self, old self) }
   claim never panics except [advance]
@@ -219,6 +250,7 @@ pub fn Table.exit(edit self, process: Process, status: Status) fails Refusal {
   if @entries.slots[number].is_volunteer { adopters.forget_below(@entries, edit @epoch, number) }
   @size -= bury(edit @entries, number, status, adopter)
   proof exit_keeps_rules(before, @entries.slots, number, status, adopter, old @epoch, @epoch)
+  proof waking_keeps_waits(old self, self)
 }
 
 // Ends one thread, which leaves no zombie. If it's the last in its process, that exits with this
@@ -252,6 +284,13 @@ pub fn Table.exit_thread(edit self, thread: Thread, status: Status) fails Refusa
     @exit(process, status)
   } else {
     @size -= @entries.end_thread(thread.number)
+    proof ending_thread_keeps_rules(
+      (old self).entries.slots,
+      @entries.slots,
+      thread.number,
+      process.number,
+      @epoch,
+    )
   }
 }
 
@@ -283,13 +322,18 @@ pub fn Table.set_volunteer(edit self, process: Process, is_volunteer: Bool) fail
 // living. Of several zombies, it takes the one that has been this parent's for longest.
 pub fn Table.try_wait(edit self, parent: Process, target: Target) -> Exit? fails Refusal {
   claim if (old self).state(parent) is not :living { fails }
-  claim fails == not (old self).has_match(parent, target)
-  claim if succeeds { (result is none) == (old self).has_to_wait(parent, target) }
+  claim fails == ((old self).is_stopped(parent) or not (old self).has_match(parent, target))
+  claim if succeeds {
+    (result is none) == (old self).has_to_wait(parent, target, false)
+  }
+
   claim if succeeds and result is some(exit) { @has_just_collected(old self, parent, target, exit) }
   claim if succeeds and result is none { identical(self, old self) }
 
   // A named child can be collected exactly when it's a zombie, and only by its current parent.
-  claim if target is :child(child) { fails == not (old self).is_child(child, parent) }
+  claim if target is :child(child) {
+    fails == ((old self).is_stopped(parent) or not (old self).is_child(child, parent))
+  }
 
   claim if succeeds and target is :child(child) {
     if (old self).state(child) is :zombie {
@@ -309,6 +353,7 @@ pub fn Table.try_wait(edit self, parent: Process, target: Target) -> Exit? fails
   number = try @find_zombie(parent.number, target)
   exit = Exit { child: @process_at(number), status: @entries.slots[number].status }
   @size -= release(edit @entries, number)
+  proof collecting_keeps_rules((old self).entries.slots, @entries.slots, number, @epoch)
   exit
 }
 
@@ -319,18 +364,25 @@ pub fn Table.try_wait(edit self, parent: Process, target: Target) -> Exit? fails
 pub fn Table.wait(edit self, thread: Thread, target: Target) -> Waited fails Refusal {
   claim if (old self).process_of(thread) is none { fails }
   claim if (old self).process_of(thread) is some(process) {
-    fails == ((old self).is_blocked(thread) or not (old self).has_match(process, target))
+    fails
+      == ((old self).is_stopped(process)
+        or (old self).is_blocked(thread)
+        or not (old self).has_match(process, target))
   }
 
   claim if succeeds and (old self).process_of(thread) is some(process) {
-    (result is :blocked) == (old self).has_to_wait(process, target) and match result {
+    (result is :blocked) == (old self).has_to_wait(process, target, false) and match result {
       :collected(exit) => @has_just_collected(old self, process, target, exit)
       :blocked => @keeps_all_but(old self, none)
     }
   }
 
   claim if succeeds {
-    if result is :blocked { @awaited(thread) == target } else { not @is_blocked(thread) }
+    if result is :blocked {
+      @awaited(thread) == target and not @hears_stops(thread)
+    } else {
+      not @is_blocked(thread)
+    }
   }
 
   claim @keeps_waits_but(old self, thread)
@@ -347,7 +399,8 @@ pub fn Table.wait(edit self, thread: Thread, target: Target) -> Waited fails Ref
   if @try_wait(process, target) is some(exit) { return :collected(exit) }
 
   prove identical(self, old self)
-  @block(thread.number, target, hears_stops: false)
+  block(edit @entries, thread.number, process.number, target, hears_stops: false)
+  proof blocking_keeps_rules(old self, @entries.slots, thread.number, target, false)
   :blocked
 }
 
@@ -355,9 +408,9 @@ pub fn Table.wait(edit self, thread: Thread, target: Target) -> Waited fails Ref
 // woken. It sets aside those whose process is stopped, until that's continued.
 pub fn Table.next_woken(edit self) -> Thread? {
   claim if result is some(thread) {
-    (old self).is_woken(thread) and not @is_blocked(thread)
+    (old self).is_ready(thread) and not @is_blocked(thread)
   } else {
-    every thread: Thread { not @is_woken(thread) }
+    every thread: Thread { not @is_ready(thread) }
   }
 
   claim @keeps_waits_but(old self, result)
@@ -365,11 +418,28 @@ pub fn Table.next_woken(edit self) -> Thread? {
   claim terminates
   claim never allocates
 
+  spec before = (old self).entries.slots
   loop {
+    invariant @entries.slots.size == before.size and every i, slot in before {
+      now = @entries.slots[i]
+      now.is_like(slot)
+        or (slot.activity is :woken
+          and now.is_like(Slot { ..slot, activity: :held, queue_owner: now.queue_owner }))
+    }
+
+    invariant are_sound(@entries.slots, @epoch) and @entries.free == (old self).entries.free
+    decreases entries.ring_size(@entries.slots, nobody, :woken)
+
+    spec earlier = @entries.slots
     number = try @entries.dequeue_first(nobody, :woken)
+    proof thread_change_keeps_rules(earlier, @entries.slots, number, @epoch)
     process = @owner_of(number)
     if @entries.slots[process].stop is :not_stopped { return @thread_at(number) }
     @entries.enqueue(number, :held, process, :held)
+    proof {
+      thread_change_keeps_rules(earlier, @entries.slots, number, @epoch)
+      entries.ring_shrinks(earlier, @entries.slots, nobody, :woken, number)
+    }
   }
 }
 
@@ -384,6 +454,7 @@ pub fn Table.cancel_wait(edit self, thread: Thread) -> Bool {
 
   if not @is_blocked(thread) { return false }
   @entries.dequeue(thread.number, :running)
+  proof thread_change_keeps_rules((old self).entries.slots, @entries.slots, thread.number, @epoch)
   true
 }
 
@@ -568,16 +639,32 @@ fn Table.find_zombie(self, parent: Index, target: Target) -> Index? fails Refusa
 }
 
 // Puts a running thread to sleep. Its wait mustn't have an answer yet.
-inline fn Table.block(edit self, thread: Index, target: Target, hears_stops: Bool) {
-  awaited_group = if target is :group(group) { group.number } else { nobody }
-  @entries.set_awaited(thread, awaited_group, hears_stops)
-  match target {
-    :any_child | :group(_) =>
-      @entries.enqueue(thread, :awaiting_any, @owner_of(thread), :any_waiters)
-    :child(child) => @entries.enqueue(thread, :awaiting_one, child.number, :exit_waiters)
-  }
+inline fn block(
+  edit all: Entries,
+  thread: Index,
+  process: Index,
+  target: Target,
+  hears_stops: Bool,
+) {
+  proved require thread < all.slots.size and all.slots[thread].activity is :running
+  proved require nobody < process < all.slots.size
+  proved require if target is :child(child) { nobody < child.number < all.slots.size }
+  spec before = (old all).slots
+  claim entries.only_changed(
+    before,
+    all.slots,
+    thread,
+    asleep(before[thread], process, target, hears_stops),
+  )
+  claim all.free == (old all).free
+  claim never panics
 
-  proof thread_change_keeps_rules((old self).entries.slots, @entries.slots, thread, @epoch)
+  awaited_group = if target is :group(group) { group.number } else { nobody }
+  all.set_awaited(thread, awaited_group, hears_stops)
+  match target {
+    :any_child | :group(_) => all.enqueue(thread, :awaiting_any, process, :any_waiters)
+    :child(child) => all.enqueue(thread, :awaiting_one, child.number, :exit_waiters)
+  }
 }
 
 // Does the rest of an exit, and returns how many entries that frees. The adopter is nobody if there
@@ -589,7 +676,8 @@ inline fn bury(edit all: Entries, process: Index, status: Status, adopter: Index
   proved require adopter < all.slots.size and adopter != process
   proved require adopter != nobody or every slot in all.slots { not is_child_of(slot, process) }
   claim is_buried((old all).slots, all.slots, process, status, adopter)
-  claim all.free.size == (old all).free.size + result and result >= 0
+  claim all.free.size == (old all).free.size + result
+  claim 0 <= result <= entries.used_count((old all).slots)
   claim never panics except [advance]
   claim terminates
 
@@ -607,6 +695,19 @@ inline fn bury(edit all: Entries, process: Index, status: Status, adopter: Index
 // Removes a zombie, and returns how many entries that frees. Its own number is freed before its
 // group's, and either is kept while the group with that number lasts.
 inline fn release(edit all: Entries, zombie: Index) -> Int {
+  proved require zombie < all.slots.size and all.slots[zombie].kind is :zombie
+  proved require all.slots[zombie].activity is :absent
+  proved require nobody < all.slots[zombie].group < all.slots.size
+  spec before = (old all).slots
+  claim is_collected(before, all.slots, zombie)
+  claim result
+    == Int(all.slots[zombie].kind is :free) + Int(
+      before[before[zombie].group].kind is :reserved
+        and all.slots[before[zombie].group].kind is :free
+    )
+  claim all.free.size == (old all).free.size + result
+  claim never panics except [advance]
+
   group = all.slots[zombie].group
   all.set_group(zombie, nobody)
   all.retire(zombie, :zombies)
@@ -675,6 +776,7 @@ pub spec fn Table.has_issued(self, thread: Thread) -> Bool {
 spec fn Table.has_just_started(self, before: Table, thread: Thread, process: Process) -> Bool {
   before.find(thread.number) is none
     and before.find_thread(thread.number) is none
+    and before.find_group(thread.number) is none
     and not before.has_issued(thread)
     and @has_issued(thread)
     and @process_of(thread) == process
@@ -718,8 +820,18 @@ pub spec fn Table.awaited(self, thread: Thread) -> Target? {
   }
 }
 
+// Whether a thread is asleep in a wait that asked for stops.
+pub spec fn Table.hears_stops(self, thread: Thread) -> Bool {
+  @awaited(thread) is not none and @entries.slots[thread.number].hears_stops
+}
+
 pub spec fn Table.is_woken(self, thread: Thread) -> Bool {
   @is_blocked(thread) and @awaited(thread) is none
+}
+
+// Whether a thread is there for the scheduler to take.
+pub spec fn Table.is_ready(self, thread: Thread) -> Bool {
+  @is_woken(thread) and @process_of(thread) is some(process) and not @is_stopped(process)
 }
 
 // Every other thread has ended, has been woken, or is as it was.
@@ -728,14 +840,17 @@ spec fn Table.keeps_waits_but(self, before: Table, changed: Thread?) -> Bool {
     changed == other
       or @process_of(other) is none
       or (@is_blocked(other) == before.is_blocked(other)
-        and (@is_woken(other) or @awaited(other) == before.awaited(other)))
+        and (@is_woken(other)
+          or (@awaited(other) == before.awaited(other)
+            and @hears_stops(other) == before.hears_stops(other))))
   }
 }
 
 // No thread is left asleep once its wait has an answer.
 pub proof fn sleeper_has_to_wait(table: Table, thread: Thread) {
   claim if table.awaited(thread) is some(target) {
-    table.process_of(thread) is some(process) and table.has_to_wait(process, target)
+    table.process_of(thread) is some(process)
+      and table.has_to_wait(process, target, table.hears_stops(thread))
   }
 
   if table.process_of(thread) is some(process) { matches_are_in_slots(table, process) }
@@ -761,7 +876,11 @@ spec fn Table.has_just_collected(
     and before.status(exit.child) == exit.status
     and not before.has_expired(exit.child)
     and @has_expired(exit.child)
-    and @size == before.size - 1
+    and before.group_of(exit.child) is some(group)
+    and @size
+      == before.size
+        - Int(@find_group(exit.child.number) is none)
+        - Int(@has_just_freed(before, group))
     and @keeps_all_but(before, exit.child)
 }
 
@@ -778,10 +897,12 @@ pub spec fn Table.has_match(self, parent: Process, target: Target) -> Bool {
   any child: Process { @is_match(parent, target, child) }
 }
 
-// Whether a wait has no answer yet, since there are children that it's for and they're all living.
-pub spec fn Table.has_to_wait(self, parent: Process, target: Target) -> Bool {
+// Whether a wait has no answer yet, since there are children that it's for, they're all living, and
+// none has a stop that it would report.
+pub spec fn Table.has_to_wait(self, parent: Process, target: Target, hears_stops: Bool) -> Bool {
   @has_match(parent, target) and every child: Process {
-    not @is_match(parent, target, child) or @state(child) is :living
+    not @is_match(parent, target, child)
+      or (@state(child) is :living and not (hears_stops and @has_unreported_stop(child)))
   }
 }
 

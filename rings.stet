@@ -116,9 +116,18 @@ pub inline fn first(slots: [Slot], owner: Index, ring: Ring) -> Index {
 
 // Returns the member behind this one, or nobody if it's the last.
 pub inline fn after(slots: [Slot], owner: Index, ring: Ring, member: Index) -> Index {
-  proved require are_linked(slots), is_in(slots, member, owner, ring)
+  proved require are_linked(slots), is_in(slots, member, owner, ring), slots.size <= 1 << 32
+  claim result == nobody or is_in(slots, result, owner, ring)
+  claim every i, slot in slots {
+    if is_in(slots, i, owner, ring) {
+      slot.is_ahead_of(slots, result, ring)
+        == (i == member or slot.is_ahead_of(slots, member, ring))
+    }
+  }
+
   claim never panics
 
+  proof all_are_ranked(slots, owner, ring, member)
   next = slots[member].links[ring.link].next
   if next == first(slots, owner, ring) { nobody } else { next }
 }
@@ -268,22 +277,45 @@ pub spec fn is_in(slots: [Slot], member: Int, owner: Int, ring: Ring) -> Bool {
 }
 
 spec fn rank_of(slots: [Slot], member: Int, ring: Ring) -> Int {
-  if 0 <= member < slots.size { slots[member].links[ring.link].rank.value } else { 0 }
+  if 0 <= member < slots.size { slots[member].rank(ring) } else { 0 }
 }
 
-// Whether two slots differ in nothing but their heads and links.
+pub spec fn Slot.rank(self, ring: Ring) -> Int { @links[ring.link].rank.value }
+
+// Whether a walk through this slot's ring has passed it, once it has come to `member`. The walk
+// ends at nobody.
+pub spec fn Slot.is_ahead_of(self, slots: [Slot], member: Int, ring: Ring) -> Bool {
+  member == nobody or @rank(ring) < rank_of(slots, member, ring)
+}
+
+// This gets smaller with each step of a walk through a ring.
+pub spec fn way_left(slots: [Slot], member: Int, ring: Ring) -> Int {
+  if member == nobody { 0 } else { rank_limit(slots, ring) - rank_of(slots, member, ring) }
+}
+
+spec fn rank_limit(slots: [Slot], ring: Ring) -> Int {
+  claim every slot in slots { slot.rank(ring) < result }
+
+  last = slots.last() else return 0
+  max(rank_limit(slots[..slots.size - 1], ring), last.rank(ring) + 1)
+}
+
+// Whether two slots differ in nothing but their heads and links, and have the same turn in their
+// group.
 pub spec fn Slot.is_like(self, other: Slot) -> Bool {
   identical(self, Slot { ..other, heads: @heads, links: @links })
+    and @rank(:members) == other.rank(:members)
 }
 
 // One link has a new place. The other rings keep their members, and no link outside a ring changes.
 pub spec fn only_moved(before: [Slot], after: [Slot], member: Int, link: Int, to: Place?) -> Bool {
   after.size == before.size and every i in 0..before.size {
-    after[i].is_like(before[i]) and every each in 0..link_count {
+    after[i].is_like(Slot { ..before[i], links: after[i].links }) and every each in 0..link_count {
       if i == member and each == link {
         after[i].links[each].place == to
       } else {
         after[i].links[each].place == before[i].links[each].place
+          and after[i].links[each].rank == before[i].links[each].rank
           and (before[i].links[each].place is not none
             or after[i].links[each].next == before[i].links[each].next)
       }

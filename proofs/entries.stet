@@ -15,6 +15,7 @@ spec fn leaves_others(before: [Slot], after: [Slot], number: Int) -> Bool {
       or (after[i].is_like(before[i])
         and after[i].links[family].place == before[i].links[family].place
         and after[i].links[queue].place == before[i].links[queue].place
+        and after[i].links[membership].place == before[i].links[membership].place
         and (before[i].links[family].place is not none
           or after[i].links[family].next == before[i].links[family].next))
   }
@@ -65,9 +66,12 @@ proof fn push_free(before: [Slot], after: [Slot], number: Index, top: Index, fre
   claim is_free_stack(after, number, free + [number])
 }
 
-proof fn ring_shrinks(before: [Slot], after: [Slot], owner: Index, ring: Ring, number: Index) {
+pub proof fn ring_shrinks(before: [Slot], after: [Slot], owner: Index, ring: Ring, number: Index) {
   require after.size == before.size and number < before.size
-  require every i in 0..before.size { i == number or after[i].is_like(before[i]) }
+  require every i in 0..before.size {
+    i == number or belongs(after[i], owner, ring) == belongs(before[i], owner, ring)
+  }
+
   require belongs(before[number], owner, ring) and not belongs(after[number], owner, ring)
   claim 0 <= ring_size(after, owner, ring) < ring_size(before, owner, ring)
 }

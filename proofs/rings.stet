@@ -13,6 +13,59 @@ proof fn is_reached(slots: [Slot], owner: Index, ring: Ring, found: [Index], mem
   }
 }
 
+// No member has a lower rank than the head.
+proof fn head_is_ahead(slots: [Slot], owner: Index, ring: Ring, member: Index) {
+  require are_linked(slots), is_in(slots, member, owner, ring)
+  decreases rank_of(slots, member, ring)
+
+  spec head = slots[owner].heads[ring.head]
+  claim member == head or rank_of(slots, head, ring) < rank_of(slots, member, ring)
+
+  if member != head {
+    head_is_ahead(slots, owner, ring, slots[member].links[ring.link].previous)
+  }
+}
+
+// No two members share a rank, and none has a rank between those of two neighbors.
+proof fn are_ranked(slots: [Slot], owner: Index, ring: Ring, early: Index, late: Index) {
+  require are_linked(slots), is_in(slots, early, owner, ring), is_in(slots, late, owner, ring)
+  require early != late and rank_of(slots, early, ring) <= rank_of(slots, late, ring)
+  decreases rank_of(slots, early, ring) + rank_of(slots, late, ring)
+
+  spec next = slots[early].links[ring.link].next
+  claim next != slots[owner].heads[ring.head]
+  claim next == late or rank_of(slots, next, ring) < rank_of(slots, late, ring)
+
+  head_is_ahead(slots, owner, ring, early)
+  previous = slots[late].links[ring.link].previous
+  prove is_linked(slots, late, ring.link) and is_linked(slots, early, ring.link)
+  prove is_linked(slots, previous, ring.link)
+  if previous != early {
+    if rank_of(slots, early, ring) <= rank_of(slots, previous, ring) {
+      are_ranked(slots, owner, ring, early, previous)
+    } else {
+      are_ranked(slots, owner, ring, previous, early)
+    }
+  }
+}
+
+// A step from a member to the next one passes no other.
+proof fn all_are_ranked(slots: [Slot], owner: Index, ring: Ring, member: Index) {
+  require are_linked(slots), is_in(slots, member, owner, ring)
+
+  spec next = slots[member].links[ring.link].next
+  claim every i: Index {
+    if is_in(slots, i, owner, ring)
+        and i != member
+        and rank_of(slots, member, ring) <= rank_of(slots, i, ring) {
+      next != slots[owner].heads[ring.head]
+        and rank_of(slots, next, ring) <= rank_of(slots, i, ring)
+    }
+  } by {
+    are_ranked(slots, owner, ring, member, i)
+  }
+}
+
 // A member is its own neighbor exactly when the ring has no other.
 pub proof fn is_alone(slots: [Slot], owner: Index, ring: Ring, member: Index) {
   require are_linked(slots), is_in(slots, member, owner, ring)
@@ -144,6 +197,18 @@ pub proof fn head_is_member(slots: [Slot], owner: Index, ring: Ring) {
   claim head == nobody or is_in(slots, head, owner, ring)
   claim if head == nobody {
     every i in 0..slots.size { not is_in(slots, i, owner, ring) }
+  }
+}
+
+// A walk that starts at the head has passed no member.
+pub proof fn none_is_ahead_of_head(slots: [Slot], owner: Index, ring: Ring) {
+  require are_linked(slots), can_own(slots, owner, ring), slots.size <= 1 << 32
+  claim every i in 0..slots.size {
+    if is_in(slots, i, owner, ring) {
+      not slots[i].is_ahead_of(slots, slots[owner].heads[ring.head], ring)
+    }
+  } by {
+    head_is_ahead(slots, owner, ring, Index(i))
   }
 }
 
