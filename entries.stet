@@ -19,6 +19,7 @@ pub type Entries {
   claim @slots[first_number].kind is :living and @slots[first_number].parent == nobody
   claim rings.are_linked(@slots)
   claim are_filed(@slots)
+  claim are_told(@slots)
   claim is_free_stack(@slots, @first_free, @free)
   claim @free.size + used_count(@slots) == @slots.size - 1
   claim every pub method except [allocate, free_if_unused, end_thread, end_threads] {
@@ -482,6 +483,7 @@ pub inline fn Entries.enqueue(
   spec linked = @slots
   @slots[thread].activity = activity
   @slots[thread].queue_owner = owner
+  if ring is :any_waiters { @slots[owner].told_group = nobody }
   proof stay_whole(before, linked, @slots, thread, @first_free, @free)
 }
 
@@ -548,11 +550,18 @@ pub inline fn Entries.announce(edit self, child: Index) {
 
   // Threads that asked for this very child get to run before those that would take any.
   @wake_where(child, :exit_waiters, waiter => has_exited or waiter.hears_stops)
+  Slot { told_group, is_told_of_exit, .. } = @slots[parent]
+  if group != nobody and told_group == group and (is_told_of_exit or not has_exited) { return }
   @wake_where(
     parent,
     :any_waiters,
     waiter => (has_exited or waiter.hears_stops) and is_for(waiter, group),
   )
+
+  spec woken = @slots
+  @slots[parent].told_group = group
+  @slots[parent].is_told_of_exit = has_exited
+  proof stay_whole(woken, woken, @slots, parent, @first_free, @free)
 }
 
 // Whether a thread that didn't name a child would take one from this group.
@@ -785,6 +794,17 @@ spec fn is_filed(slot: Slot, number: Int) -> Bool {
     and if slot.kind is :free | :reserved {
       slot.is_like(Slot { ..emptied(slot), kind: slot.kind })
     }
+}
+
+// No thread is asleep for news that its process's waiters have already been told.
+spec fn are_told(slots: [Slot]) -> Bool {
+  every waiter in slots {
+    if waiter.activity is :awaiting_any
+        and slots.get(waiter.queue_owner) is some(owner)
+        and owner.told_group != nobody {
+      not ((owner.is_told_of_exit or waiter.hears_stops) and is_for(waiter, owner.told_group))
+    }
+  }
 }
 
 // The links from the top go through every free slot but slot 0, once each.

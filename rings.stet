@@ -102,6 +102,10 @@ pub data Slot {
   group: Index = nobody,
   // How often a group with this slot's number has been founded. One process may do that many times.
   group_generation: Int = 0,
+  // None of this process's `any_waiters` wants to hear of a stop in this group, or of an exit there
+  // if `is_told_of_exit`. That saves asking them all again for each member of a large job.
+  told_group: Index = nobody,
+  is_told_of_exit: Bool = false,
   // The first member of each Ring that this slot owns.
   heads: [Index; head_count] = [nobody; head_count],
   // Its neighbors in the rings that it's in. A free slot's family link has the next free one.
@@ -300,25 +304,31 @@ spec fn rank_limit(slots: [Slot], ring: Ring) -> Int {
   max(rank_limit(slots[..slots.size - 1], ring), last.rank(ring) + 1)
 }
 
-// Whether two slots differ in nothing but their heads and links, and have the same turn in their
-// group.
+// Whether two slots differ in nothing but their heads, their links and what their waiters have been
+// told, and have the same turn in their group.
 pub spec fn Slot.is_like(self, other: Slot) -> Bool {
-  identical(self, Slot { ..other, heads: @heads, links: @links })
-    and @rank(:members) == other.rank(:members)
+  identical(self, Slot {
+    ..other,
+    heads: @heads,
+    links: @links,
+    told_group: @told_group,
+    is_told_of_exit: @is_told_of_exit,
+  }) and @rank(:members) == other.rank(:members)
 }
 
 // One link has a new place. The other rings keep their members, and no link outside a ring changes.
 pub spec fn only_moved(before: [Slot], after: [Slot], member: Int, link: Int, to: Place?) -> Bool {
   after.size == before.size and every i in 0..before.size {
-    after[i].is_like(Slot { ..before[i], links: after[i].links }) and every each in 0..link_count {
-      if i == member and each == link {
-        after[i].links[each].place == to
-      } else {
-        after[i].links[each].place == before[i].links[each].place
-          and after[i].links[each].rank == before[i].links[each].rank
-          and (before[i].links[each].place is not none
-            or after[i].links[each].next == before[i].links[each].next)
+    identical(after[i], Slot { ..before[i], heads: after[i].heads, links: after[i].links })
+      and every each in 0..link_count {
+        if i == member and each == link {
+          after[i].links[each].place == to
+        } else {
+          after[i].links[each].place == before[i].links[each].place
+            and after[i].links[each].rank == before[i].links[each].rank
+            and (before[i].links[each].place is not none
+              or after[i].links[each].next == before[i].links[each].next)
+        }
       }
-    }
   }
 }

@@ -45,7 +45,9 @@ proof fn stay_whole(
   }
 
   require is_filed(after[number], number)
-  require before[number].kind is not :free and after[number].kind is not :free
+  require (before[number].kind is :free) == (after[number].kind is :free)
+  require before[number].kind is not :free
+    or after[number].links[family].next == before[number].links[family].next
   claim rings.are_linked(after), are_filed(after), is_free_stack(after, top, free)
   claim used_count(after) == used_count(before)
 

@@ -127,6 +127,31 @@ fn one_large_job(edit table: Table) {
   }
 }
 
+// Half of the table is one job, and half is threads of its parent that wait for another.
+fn busy_parent(edit table: Table) {
+  first = table.first_process()
+  shell = table.spawn(first)
+  (other, leader) = (table.spawn(shell), table.spawn(shell))
+  (other_job, job) = (table.found_group(other), table.found_group(leader))
+  for _ in 0..(table.capacity() - table.size) / 2 { table.join_group(table.spawn(shell), job) }
+  while table.size < table.capacity() {
+    check(
+      table.wait(table.spawn_thread(shell), :group(other_job)) == :blocked,
+      "each thread blocks",
+    )
+  }
+
+  table.stop_group(job)
+  table.end_group(job, 130)
+  check(table.next_woken() is none, "no wait for the other job is woken")
+  for child in table.members(job) {
+    check(table.try_wait(shell, :group(job)) == Exit { child, status: 130 }, "each member ended")
+  }
+
+  for process in [other, shell] { table.exit(process, status_of(process)) }
+  collect_all(edit table, first, 2)
+}
+
 fn time<E>(name: Str, capacity: Capacity, work: fn(edit Table) fails E) fails E {
   var table = Table.new(capacity)
   start = Clock.monotonic()
@@ -170,6 +195,11 @@ fn main() -> u8 {
     "stop, continue and end a job that fills the table",
     capacity,
     (edit table) => one_large_job(edit table),
+  )
+  time(
+    "stop and end a job whose parent has many waiters",
+    capacity,
+    (edit table) => busy_parent(edit table),
   )
   0
 }
