@@ -55,7 +55,6 @@ pub fn Entries.new(capacity: Int) -> Entries {
     free = proof_only(free + [first_free])
   }
 
-  prove every i in 2..slots.size { free[capacity - i] == i }
   Entries { slots, first_free, free }
 }
 
@@ -72,11 +71,7 @@ pub inline fn Entries.first(self, owner: Index, ring: Ring) -> Index {
 
   claim never panics
 
-  proof {
-    rings.head_is_member(@slots, owner, ring)
-    rings.none_is_ahead_of_head(@slots, owner, ring)
-    fields_name_members(@slots, owner, ring)
-  }
+  proof rings.none_is_ahead_of_head(@slots, owner, ring)
 
   rings.first(@slots, owner, ring)
 }
@@ -95,7 +90,6 @@ pub inline fn Entries.after(self, owner: Index, ring: Ring, member: Index) -> In
 
   claim never panics
 
-  proof fields_name_members(@slots, owner, ring)
   rings.after(@slots, owner, ring, member)
 }
 
@@ -588,7 +582,6 @@ pub inline fn Entries.wake_where(
 
   var thread = @first(owner, ring)
   while thread != nobody {
-    invariant @slots.size == before.size and @free == old @free
     invariant thread == nobody or (thread < before.size and belongs(before[thread], owner, ring))
     invariant every i, slot in before {
       is_woken =

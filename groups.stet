@@ -100,7 +100,6 @@ pub fn Table.end_group(edit self, group: Group, status: Status) fails Refusal {
   while member != nobody {
     invariant @is_walking(old self, group, member)
     invariant @has_ended_members(old self, group, status, member)
-    invariant @keeps_stops_but(old self, none)
     decreases rings.way_left((old self).entries.slots, member, :members)
 
     if @entries.slots[member].kind is :living { @exit(@process_at(member), status) }

@@ -198,14 +198,6 @@ proof fn waking_keeps_waits(before: Table, after: Table) {
   }
 
   claim after.keeps_waits_but(before, none)
-
-  prove every i, was in slots {
-    if was.activity is :awaiting_any and was.awaited_group != nobody {
-      was.awaited_group < slots.size and has_members(slots, was.awaited_group)
-    }
-  } by {
-    prove sleeps_soundly(slots, i)
-  }
 }
 
 // A thread's slot, once it has blocked for one of its process's children.

@@ -38,8 +38,6 @@ proof fn are_ranked(slots: [Slot], owner: Index, ring: Ring, early: Index, late:
 
   head_is_ahead(slots, owner, ring, early)
   previous = slots[late].links[ring.link].previous
-  prove is_linked(slots, late, ring.link) and is_linked(slots, early, ring.link)
-  prove is_linked(slots, previous, ring.link)
   if previous != early {
     if rank_of(slots, early, ring) <= rank_of(slots, previous, ring) {
       are_ranked(slots, owner, ring, early, previous)
@@ -127,7 +125,6 @@ proof fn stay_linked_with(before: [Slot], after: [Slot], owner: Index, ring: Rin
     every link in 0..link_count { is_linked(after, i, link) }
   } by {
     prove is_linked(before, i, link)
-    cases i == member and link == ring.link, head == nobody
   }
 }
 
@@ -177,15 +174,7 @@ proof fn stay_linked_without(
     prove is_linked(before, i, link)
     if before[i].links[link].place is some(place) {
       prove if place.owner == owner and place.ring.head == ring.head { place.ring == ring }
-      cases place.owner == owner and place.ring == ring
     }
-  }
-
-  prove every i in 0..after.size {
-    every each: Ring { has_head(after, i, each) }
-  } by {
-    prove has_head(before, i, each)
-    cases each
   }
 }
 
