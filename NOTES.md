@@ -1,7 +1,7 @@
 # Notes
 
 ## Open questions about the spec
-- **Which threads does a call involve?** Job control may take a step for each. We count all the threads of a child's parent that wait for any child or for a group, even those that the call doesn't wake. A call that reaches many children takes those steps for each of them. Avoiding that needs an index by both parent and group.
+- **May an exit take a step for each pair of an orphan's group and a waiter?** Job control may take a step for each child, member or thread involved. An exit takes more in one case: its orphans are stopped or zombies, they're in many groups, and their adopter has many threads waiting for other things. It then looks at those threads each time that the group changes from one orphan to the next. So does ending a group, for each of its exits. We've allowed that, since avoiding it needs an index by both parent and group.
 - **May a refusal's text change?** Old programs have to get the same answers, so `:first_process` still reads "the first process can't exit", even when it's a stop that was refused.
 
 ## Rules that must always hold

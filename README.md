@@ -1,5 +1,5 @@
 # proctable
-A fixed-size table of simulated processes and threads, for a kernel, an emulator or a sandbox. It handles creation, exit, waiting and the adoption of orphans, and its handles stay safe when process numbers are reused.
+A fixed-size table of simulated processes and threads, for a kernel, an emulator or a sandbox. It handles creation, exit, waiting, the adoption of orphans and job control, and its handles stay safe when process numbers are reused.
 
 Add it to a program with `stet add DIR local/proctable`, where DIR is this folder.
 
@@ -29,23 +29,61 @@ demo/main.stet is a longer example, with an adoption and a reused number. Build 
 ## Calls
 | Call | What it does |
 |-|-|
-| `Table.new(capacity)` | Allocates every entry, at 72 bytes each. The first process takes one. |
-| `spawn(parent)` | Creates a child process, with a main thread that shares its entry. |
+| `Table.new(capacity)` | Allocates every entry, at 112 bytes each. The first process takes one. |
+| `spawn(parent)` | Creates a child process in its parent's group, with a main thread that shares its entry. |
 | `spawn_thread(process)` | Adds a thread, which takes an entry. |
 | `exit(process, status)` | Ends a process and all of its threads. It stays as a zombie, and its children are adopted. |
 | `exit_thread(thread, status)` | Ends a thread. If it was the last, its process exits with that status. |
 | `set_volunteer(process, is_volunteer)` | Offers to adopt orphaned descendants, or withdraws the offer. |
-| `try_wait(parent, target)` | Collects `:any_child` or `:child(handle)`, or returns none if that's still living. |
+| `try_wait(parent, target)` | Collects `:any_child`, `:child(handle)` or a child in `:group(handle)`, or returns none if that's still living. |
 | `wait(thread, target)` | Does the same, but blocks the thread in place of returning none. |
-| `next_woken()` | Unblocks and returns a thread that should repeat its wait. |
+| `next_woken()` | Unblocks and returns a thread that should repeat its wait. It holds back those of a stopped process. |
 | `cancel_wait(thread)` | Unblocks a thread early, as a signal or a timeout would. |
 | `find(number)`, `find_thread(number)` | Returns a handle for whatever has that number now. |
 | `state`, `parent`, `children`, `zombies`, `threads`, `process_of`, `is_volunteer`, `is_blocked` | Look at a process or a thread. For an old handle they return none, false or an empty list. |
 
 A call that's refused fails with a `Refusal`, such as `:full` or `:no_such_child`. Keep handles and not numbers, since a number is reused at once. Use a handle only with the table that it came from. Another table can't tell it from one of its own, so there it may reach an unrelated process.
 
+## Job control
+Every process is in one group, so a shell can treat a pipeline as one job.
+
+```stet
+import local/proctable { Table }
+
+fn main() {
+  var table = Table.new(1024)
+  shell = table.spawn(table.first_process())
+  job = table.found_group(table.spawn(shell))
+  table.join_group(table.spawn(shell), job)
+
+  // Ctrl-Z
+  table.stop_group(job)
+  while table.try_wait_with_stops(shell, :group(job)) is some(:stopped(child)) {
+    Console.print("process {child.number} stopped")
+  }
+
+  // fg, and then Ctrl-C
+  table.resume_group(job)
+  table.end_group(job, 130)
+}
+```
+
+| Call | What it does |
+|-|-|
+| `found_group(process)` | Moves a process to the group that has its number, and starts that if there's none. |
+| `join_group(process, group)` | Moves a process to any group. |
+| `end_group(group, status)` | Ends each living member, in the order that they joined. |
+| `stop(process)`, `stop_group(group)` | Stops a process, or each living member. Spawns under it and new waits by it are then refused. |
+| `resume(process)`, `resume_group(group)` | Continues them. (`continue` is a keyword.) |
+| `try_wait_with_stops(parent, target)` | Like `try_wait`, but returns a `Report`: `:collected(exit)`, or if there's no zombie, `:stopped(child)`. |
+| `wait_with_stops(thread, target)` | Does the same, and has blocked the thread if it returns none. |
+| `find_group(number)` | Returns a handle for the group that has that number now. |
+| `group_of`, `members`, `is_stopped` | Look at a process or a group. For an old handle they return none, an empty list or false. |
+
+A group lasts until its last member leaves or is collected. Until then nothing new gets its number, which counts in `size` even once the founder has been collected. NOTES.md has the finer rules.
+
 ## Blocking a real task
-If each simulated thread is a task of yours, use `shared_table`, whose `wait` blocks the task. It needs `may use tasks` under the package's line in your package.stet. To share the table between cores, write `locked` in place of `shared`.
+If each simulated thread is a task of yours, use `shared_table`, whose `wait` and `wait_with_stops` block the task. It has the other calls of job control too. It needs `may use tasks` under the package's line in your package.stet. To share the table between cores, write `locked` in place of `shared`.
 
 ```stet
 import local/proctable/shared_table { SharedTable }
@@ -68,50 +106,69 @@ fn main() {
 ```
 
 ## Speed
-Spawning, waiting and collecting take constant time. An exit also takes a step for each of its threads, orphans and woken waiters. If it leaves orphans, it walks up to their adopter. That walk is remembered until any process with living children starts or stops being a volunteer, which includes a volunteer's exit.
+Without job control, spawning, waiting and collecting take constant time. An exit also takes a step for each of its threads, orphans and woken waiters. If it leaves orphans, it walks up to their adopter. That walk is remembered until any process with living children starts or stops being a volunteer, which includes a volunteer's exit.
 
 So a series of exits can take quadratic time. Each of these takes about 5 s when n is 32,768:
 - Ending a chain of n processes from the bottom up, while another process keeps changing its offer to adopt.
 - Ending a chain of n volunteers from the bottom up, if none of them collects its zombies.
 - Ending n children one at a time, while n threads of their parent keep waiting for any child.
 
-A whole life (spawn, block, exit, wake and collect) takes about 30 ns. Spawning 4 million children, and then ending and collecting them in random order, takes about 300 ns each. test/full_size.stet measures these.
+Job control never scans the table:
+- A wait for a group, or for any child's stop, may take a step for each of the caller's children. So hearing of n stopped children, one wait at a time, takes quadratic time.
+- A stop, a change of group or an exit may take a step for each of the parent's waiting threads, even those that it doesn't wake. If one waits for the group that was left, it may take a step for each sibling too.
+- A call on a group takes a step for each member, and looks at each parent's waiting threads once. Ending a group also does the rest of each member's exit.
+- Orphans that are stopped or zombies make an exit look at their adopter's waiting threads again, each time that the group changes from one orphan to the next. With 32,768 such groups and as many threads, that takes about 10 s. The same goes for the orphans of a group that's ended, if they're in other groups.
+- `next_woken` takes a step for each thread that it holds back, and so does continuing their process. In `shared_table`, continuing takes a step for each of the process's threads.
+
+A whole life (spawn, block, exit, wake and collect) takes about 45 ns. Spawning 4 million children, and then ending and collecting them in random order, takes about 300 ns each. Stopping, continuing and ending a job of that size takes about 200 ns a member. test/full_size.stet measures these.
 
 ## What's proved
-These hold for a `Table` of any capacity, after any calls. The claims are in proctable.stet, and those about a series of calls are in proved.stet.
+These hold for a `Table` of any capacity, after any calls. The claims are in proctable.stet, groups.stet and stops.stet, and those about a series of calls are in proved.stet.
 
 **Collecting**
-- `try_wait` and `wait` collect only a zombie whose current parent is the caller, and if they name a child, only that one. They're refused if the caller has no such child, or if the thread that calls `wait` has ended or is already blocked. Otherwise they collect one exactly when one is a zombie.
+- A wait of any kind collects only a zombie whose current parent is the caller. If it names a child or a group, it collects only that child or a member of that group. It's refused if the caller is stopped or has no such child, or if the thread that would block has ended or is already blocked. Otherwise it collects one exactly when one is a zombie.
 - A process that exits stays a zombie until it's collected, and the status collected is the one that it exited with.
 - Once a child has been collected, no later call collects it again, and its handle finds nothing and is refused, whoever gets its number.
 
 **Adoption**
 - When a process exits, by `exit` or by losing its last thread, each of its children goes to its nearest living volunteer ancestor, or else to the first process. That covers zombies, and adopters that were remembered.
-- Nothing else changes a process's parent. A new process isn't a volunteer, and only `set_volunteer` changes whether a living one is.
+- `end_group` changes the parents of just the children of the members that it ends. It does that by calling `exit`, but where they finally end up is only tested. Nothing else changes a process's parent. A new process isn't a volunteer, and only `set_volunteer` changes whether a living one is.
 - Every process but the first has a living parent, and no chain of parents is a cycle.
 
+**Groups**
+- Every process, living or zombie, is in one group. A child starts in its parent's, and only `join_group` and `found_group` move it. They move no other process.
+- Ending, stopping or continuing a group does that to every living member, and to no other process. It's refused just if the group has ended, or if it would end or stop the first process.
+- Once a group has ended, its handle finds no members, and joining, ending, stopping or continuing it is refused, whichever groups get its number later.
+
+**Stops**
+- A wait reports a stop only if it asked for stops and has no zombie to take, and then it does whenever a child that it's for has an unreported one. The caller is that child's current parent, and nothing is freed.
+- Once a stop has been reported, no later call reports it again, to any parent. A child only has a new one to report if it's continued and stopped again.
+- An unreported stop stays until it's reported, or the child is continued or exits. That includes an adoption.
+- The first process is never stopped.
+
 **Handles and entries**
-- A spawn takes a number that's free, and returns a handle that has never reached anything before. Under a living process, it's refused only if `size` has reached the capacity.
+- A spawn takes a number that no process, thread or group has, and returns a handle that has never reached anything before. Under a living process that isn't stopped, it's refused only if `size` has reached the capacity.
 - A thread ends only by `exit_thread` or its process's exit, and its handle then finds nothing for good.
-- The table never grows, and `size` counts just the entries that hold a process, a zombie or a thread of a living process.
-- `children`, `zombies` and `threads` list all that they should and nothing else, and `find` and `find_thread` return what has the number now.
+- The table never grows, and `size` counts just the entries that hold a process, a zombie, a thread of a living process or the number of a group that still has members.
+- `children`, `zombies`, `threads` and `members` list all that they should and nothing else, and `find`, `find_thread` and `find_group` return what has the number now.
 
 **Blocking**
-- A thread is only asleep while there are children that its wait is for, and they're all living.
-- It stays blocked until `next_woken` returns it, its wait is canceled or it ends. `next_woken` returns none only if no woken thread is left.
+- A thread is only asleep while there are children that its wait is for, they're all living, and none has a stop that it would report.
+- It stays blocked until `next_woken` returns it, its wait is canceled or it ends. `next_woken` never returns a thread of a stopped process, and returns none only if no other woken thread is left.
 
 **Every call**
 - A call that's refused changes nothing, and no call that changes the table allocates memory.
-- No call hangs, and none panics, even for a handle from another table. The one exception is a count that's checked at run time: it panics once one entry has been freed 2^63 times, or the volunteers have changed that often. Running out of memory isn't covered, in `Table.new` or in a call that returns a list.
+- No call hangs, and none panics, even for a handle from another table. The one exception is a count that's checked at run time: it panics once one entry has been freed 2^63 times, or a group has been founded with one number that often, or the volunteers have changed that often. Running out of memory isn't covered, in `Table.new` or in a call that returns a list.
 
-The proofs rest on three invariants. Each ring is one cycle (rings.stet), each entry is free or in just the rings that its fields name (entries.stet), and the processes form a tree whose remembered adopters are right (adopters.stet). Their lemmas are in proofs/. `stet check` still says that three loops in entries.stet may not end, since it leaves their `claim terminates` to `stet prove`.
+The proofs rest on four invariants. Each ring is one cycle (rings.stet), each entry is free or in just the rings that its fields name (entries.stet), the processes form a tree whose remembered adopters are right (adopters.stet), and each process is in a group whose number is in use (proofs/proctable.stet). Their lemmas are in proofs/. `stet check -v` still says that some loops may not end, since it leaves their `claim terminates` to `stet prove`.
 
 ## What's only tested
 A `Table` is compared with a plain model, after every step of generated and long random runs (tests/). That's the only check on these:
-- Order: which zombie `:any_child` takes, which woken thread comes next, and the order of the lists, which have no repeats.
+- Order: which zombie or stop a wait takes, which woken thread comes next, the order in which a call on a group reaches its members, and the order of the lists, which have no repeats.
+- Which process has the orphans once `end_group` has returned.
 - Which `Refusal` a refused call fails with.
 - That no thread is woken before its wait has an answer.
 
-That collecting never scans the table is tested by running 4 million entries. Which free number a spawn takes is only tested by examples.
+That collecting and job control never scan the table is tested by running 4 million entries. Which free number a spawn takes is only tested by examples.
 
-Nothing is proved about `shared_table` itself. Its calls are compared with a `Table`'s in random runs, and its blocking is tested by simulating competing tasks and cores. In generated scenes (tests/waiting_tasks.tests), waiting tasks are canceled, time out or are stopped by a panic, in any order with the exits that they wait for. Its index into the list of waiters is checked at run time.
+Nothing is proved about `shared_table` itself. Its calls are compared with a `Table`'s in random runs, and its blocking is tested by simulating competing tasks and cores. In generated scenes (tests/waiting_tasks.tests), waiting tasks are canceled, time out or are stopped by a panic, in any order with the exits that they wait for. In others (tests/job_tasks.tests), the waiting process and its children are stopped, continued, moved and ended. Its index into the list of waiters is checked at run time.
