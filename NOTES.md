@@ -1,8 +1,7 @@
 # Notes
 
 ## Open questions about the spec
-- **May an exit take a step for each pair of an orphan's group and a waiter?** Job control may take a step for each child, member or thread involved. An exit takes more in one case: its orphans are stopped or zombies, they're in many groups, and their adopter has many threads waiting for other things. It then looks at those threads each time that the group changes from one orphan to the next. So does ending a group, for each of its exits. We've allowed that, since avoiding it needs an index by both parent and group.
-- **May a refusal's text change?** Old programs have to get the same answers, so `:first_process` still reads "the first process can't exit", even when it's a stop that was refused.
+- **May a process be handed to itself, or to one of its descendants?** The ticket says that the new parent can be any living process. But these would make the process its own ancestor, since a hand-over may change no other parent. An exit's search for an adopter could then go round forever, or choose the process that's exiting, which breaks rules 8 and 3. So we refuse just these, with the new `:own_ancestor`, after the ticket's other checks. To swap a parent and its child, first hand the child to another process.
 
 ## Rules that must always hold
 1. An exit status is collected at most once, and only by the child's current parent.
@@ -10,12 +9,14 @@
 3. An orphan goes to its nearest living volunteer ancestor, or else to the first process.
 4. An old handle never reaches a newer process, thread or group with the same number.
 5. No thread is left asleep once its wait has an answer, except while its own process is stopped.
-6. The table never grows and never leaks an entry, and neither collecting a child nor job control ever scans it.
+6. The table never grows and never leaks an entry, and collecting a child, job control and hand-overs never scan it.
 7. A call that's refused changes nothing.
 8. No call on a `Table` panics or hangs, whatever handles it's given.
 9. A call on a group reaches only its current members.
 10. Each stop is reported at most once, and only to the child's current parent.
 11. The first process never exits and is never stopped.
+12. A hand-over changes no other process's parent.
+13. No process is its own ancestor.
 
 ## Other rules that a user would notice
 The owner has settled these:
@@ -24,7 +25,8 @@ The owner has settled these:
 - Only the chain of current parents counts as ancestors. Once a process has been adopted, the ancestors that it skipped can't get its orphans, even if they volunteer later.
 - A thread leaves no zombie. Only a process has an exit status and children, and any of its threads may wait for them.
 - A handle is only for its own table. Another table doesn't have to refuse it.
-- Exits may be as slow as README.md says.
+- Exits may be as slow as README.md says, including one whose orphans are in many groups.
+- `:first_process` reads "that can't be done to the first process", whichever call was refused.
 - Running out of memory while making a table may end the program.
 
 Processes and waits:
@@ -52,6 +54,13 @@ Stops:
 - If a woken thread's turn comes while its process is stopped, `next_woken` passes over it, and it stays blocked. When the process is continued, those threads go to the back of the line, in the same order.
 - A wait that asks to hear of stops reports one only if it has no zombie to take, and frees nothing. Of several, it takes that of the child that became the caller's first. A wait that doesn't ask never sees a stop.
 - An unreported stop goes with the child to its adopter, and is dropped if the child is continued or exits. Continues aren't reported.
+
+Hand-overs:
+- Any process but the first, living or zombie, can be handed to any living process but itself and its descendants, even one that's stopped or isn't a volunteer. Handing it to its current parent changes nothing.
+- It joins the back of the new parent's children or zombies, with its status or unreported stop. A stop that has been reported isn't reported again. It keeps all else, and no entry is taken or freed.
+- From then on, its orphans and those of its descendants find their adopter along the new chain of parents.
+- The process is checked first (`:no_such_process`, `:first_process`), and then the new parent (`:no_such_process`, `:has_exited`, `:own_ancestor`).
+- A hand-over wakes the old parent's threads that have nothing left to wait for: first those that named the process, then the others in the order that they blocked. Their repeated waits fail with `:no_such_child`, unless they have such a child again by then. After those, it wakes the new parent's threads that it answers.
 
 In `shared_table`:
 - A thread is blocked until its task's wait returns, even once it has been woken.
