@@ -71,7 +71,7 @@ Refusal is Shown {
       :no_such_process => "there is no such process"
       :no_such_thread => "there is no such thread"
       :has_exited => "the process has already exited"
-      :first_process => "the first process can't exit"
+      :first_process => "that can't be done to the first process"
       :no_such_child => "the process has no such child"
       :already_blocked => "the thread is already blocked"
       :no_such_group => "there is no such group"

@@ -72,6 +72,18 @@ test "the smallest table holds just the first process, which can't exit" {
   expect table.find(each(Int.min_value(), -1, 0, 2, 1 << 32, Int.max_value())) is none
 }
 
+test "the first process's refusal has one text, whichever call it was" {
+  var table = Table.new(1)
+  first = table.first_process()
+  group = table.found_group(first)
+  text = "that can't be done to the first process"
+  expect table.exit(first, 0) fails refusal and "{refusal}" == text
+  expect table.exit_thread(first.main_thread(), 0) fails refusal and "{refusal}" == text
+  expect table.stop(first) fails refusal and "{refusal}" == text
+  expect table.end_group(group, 0) fails refusal and "{refusal}" == text
+  expect table.stop_group(group) fails refusal and "{refusal}" == text
+}
+
 test "the first process adopts orphans, including zombies" {
   var table = Table.new(5)
   first = table.first_process()
