@@ -396,6 +396,39 @@ test "a wait that's canceled as its child stops leaves the stop" with Processes 
   expect Processes.try_wait_with_stops(first, :any_child) == Report.stopped(child)
 }
 
+test "hand-over case 8: continuing or ending a group reaches every member's task"
+    with Processes = new(8) {
+  first = Processes.first_process()
+  (a, b) = (Processes.spawn(first), Processes.spawn(first))
+  (w, x, y, z) = (Processes.spawn(a), Processes.spawn(a), Processes.spawn(b), Processes.spawn(b))
+  expect [a, b, w, x, y, z].map(process => process.number) == [2, 3, 4, 5, 6, 7]
+  group = Processes.found_group(a)
+  Processes.join_group(b, group)
+  threads = [a.main_thread(), b.main_thread()]
+  exits = [Exit { child: w, status: 1 }, Exit { child: y, status: 2 }]
+  start = Clock.monotonic()
+  _ = tasks.all(
+    () => tasks.each_index(2, at => tasks.limit_waits(1m, () => {
+      expect wait(Processes, threads[at], :any_child) == exits[at]
+      expect (Clock.monotonic() - start).seconds() == 2
+      expect wait(Processes, threads[at], :any_child) fails :no_such_thread
+      expect (Clock.monotonic() - start).seconds() == 3
+    })),
+    () => {
+      _ = tasks.sleep(1s)
+      Processes.exit(w, 1)
+      Processes.exit(y, 2)
+      Processes.stop_group(group)
+      _ = tasks.sleep(1s)
+      expect threads.all(thread => Processes.is_blocked(thread))
+      Processes.resume_group(group)
+      _ = tasks.sleep(1s)
+      expect threads.all(thread => Processes.is_blocked(thread))
+      Processes.end_group(group, 130)
+    },
+  )
+}
+
 // A call is refused in the same way by both tables, or else gets the same answer.
 fn expect_same<T: Equal + Owned>(real: fn() -> T fails Refusal, plain: fn() -> T fails Refusal) {
   expected = plain() catch refusal {
