@@ -352,7 +352,7 @@ pub inline fn Entries.make_zombie(edit self, process: Index, status: i32) {
 }
 
 // Moves one ring of orphans to the back of their adopter's, and wakes the threads that they answer.
-pub inline fn Entries.hand_over(edit self, from: Index, adopter: Index, ring: Ring) {
+pub inline fn Entries.adopt_orphans(edit self, from: Index, adopter: Index, ring: Ring) {
   proved require nobody < from < @slots.size and nobody < adopter < @slots.size and from != adopter
   proved require ring is :children | :zombies
   spec before = old @slots

@@ -685,8 +685,8 @@ inline fn bury(edit all: Entries, process: Index, status: Status, adopter: Index
   all.make_zombie(process, status)
   all.announce(process)
   if adopter != nobody {
-    all.hand_over(process, adopter, :children)
-    all.hand_over(process, adopter, :zombies)
+    all.adopt_orphans(process, adopter, :children)
+    all.adopt_orphans(process, adopter, :zombies)
   }
 
   freed
