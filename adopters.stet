@@ -56,8 +56,8 @@ pub fn find(edit entries: Entries, epoch: Int, process: Index) -> Index {
   adopter
 }
 
-// Call this when a process starts or stops being a living volunteer. Nothing else changes anyone's
-// adopter, since any other exit moves the orphans to the one that they already had.
+// Call this when a process starts or stops being a living volunteer. Only that and a hand-over
+// change anyone's adopter, since any other exit moves the orphans to the one that they already had.
 pub fn forget_below(entries: Entries, edit epoch: Int, process: Index) {
   proved require nobody < process < entries.slots.size
   claim epoch >= old epoch
@@ -66,6 +66,24 @@ pub fn forget_below(entries: Entries, edit epoch: Int, process: Index) {
   claim never panics except [advance]
 
   if entries.first(process, :children) != nobody { epoch = advance(epoch) }
+}
+
+// Call this when a process is handed to another parent. If it remembers no adopter, then none of
+// its descendants remembers one from above it, so the rest of the table can keep what it knows.
+pub fn forget_from(edit entries: Entries, edit epoch: Int, process: Index) {
+  if entries.slots[process].adopter_epoch != epoch { return }
+  forget_below(entries, edit epoch, process)
+  entries.remember_adopter(process, nobody, 0)
+}
+
+// Whether a living process is `top` or one of its descendants.
+pub fn is_at_or_below(entries: Entries, process: Index, top: Index) -> Bool {
+  // This saves the walk for most processes, however deep the other one is.
+  if entries.first(top, :children) == nobody { return process == top }
+
+  var ancestor = process
+  while ancestor != top and ancestor != first_number { ancestor = entries.slots[ancestor].parent }
+  ancestor == top
 }
 
 // Whatever is in use has a living parent that's less deep, apart from the first process.

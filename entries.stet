@@ -394,7 +394,8 @@ pub inline fn Entries.adopt_orphans(edit self, from: Index, adopter: Index, ring
   }
 }
 
-inline fn Entries.adopt(edit self, orphan: Index, adopter: Index, ring: Ring) {
+// Moves a process to the back of another parent's children or zombies, and wakes nobody.
+pub inline fn Entries.adopt(edit self, orphan: Index, adopter: Index, ring: Ring) {
   proved require orphan < @slots.size
     and nobody < adopter < @slots.size
     and ring is :children | :zombies

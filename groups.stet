@@ -146,14 +146,8 @@ inline fn regroup(edit all: Entries, process: Index, group: Index) -> Int {
   all.set_group(process, group)
   spec moved = all.slots
 
-  // A wait for the group that it left is answered, by a refusal, if no sibling is still there. The
-  // siblings are only searched if there is such a wait.
   parent = all.slots[process].parent
-  if parent != nobody
-      and all.find(parent, :any_waiters, waiter => waiter.awaited_group == left) is not none
-      and not has_child_in(all, parent, left) {
-    all.wake_where(parent, :any_waiters, waiter => waiter.awaited_group == left)
-  }
+  if parent != nobody { wake_if_deserted(edit all, parent, left) }
 
   spec told = all.slots
   prove told.size == moved.size and every i, slot in moved {
@@ -174,6 +168,17 @@ inline fn regroup(edit all: Entries, process: Index, group: Index) -> Int {
 
   prove is_last_member(before, process, left) == every slot in announced { slot.group != left }
   all.free_if_unused(left)
+}
+
+// A parent's wait for a group is answered, by a refusal, once it has no living child left there.
+// Its children are only searched if there is such a wait.
+inline fn wake_if_deserted(edit all: Entries, parent: Index, group: Index) {
+  proved require nobody < parent < all.slots.size
+
+  if all.find(parent, :any_waiters, waiter => waiter.awaited_group == group) is not none
+      and not has_child_in(all, parent, group) {
+    all.wake_where(parent, :any_waiters, waiter => waiter.awaited_group == group)
+  }
 }
 
 // Whether a process has a living child in a group.

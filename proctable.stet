@@ -5,7 +5,7 @@
 
 pub module
 
-part groups, stops, proofs/proctable
+part groups, stops, hand_overs, proofs/proctable
 
 // This makes a method that's added later prove its indexes too.
 must only panic explicitly
@@ -63,6 +63,7 @@ pub type Refusal =
   | already_blocked
   | no_such_group
   | stopped
+  | own_ancestor
 
 Refusal is Shown {
   fn text(self) -> Text {
@@ -76,6 +77,7 @@ Refusal is Shown {
       :already_blocked => "the thread is already blocked"
       :no_such_group => "there is no such group"
       :stopped => "the process is stopped"
+      :own_ancestor => "the process would be its own ancestor"
     }
   }
 }
@@ -99,13 +101,14 @@ pub type Table {
   claim are_grouped(@entries.slots)
   // The first process is never stopped.
   claim @entries.slots[first_number].stop is :not_stopped
-  // No other call starts, ends, adopts or collects a process, or changes its offer to adopt. Each
-  // of these says just what it does.
+  // No other call starts, ends or collects a process, or changes its parent or its offer to adopt.
+  // Each of these says just what it does.
   claim every pub method except [
     spawn,
     exit,
     exit_thread,
     end_group,
+    hand_over,
     set_volunteer,
     try_wait,
     wait,
