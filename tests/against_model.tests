@@ -26,6 +26,7 @@ type Step =
   | resume(Pick)
   | stop_group(Pick)
   | resume_group(Pick)
+  | hand_over(Pick, Pick)
 
 // `processes`, `threads` and `groups` have the real handle for each of the model's ids.
 type Pair {
@@ -193,6 +194,11 @@ fn Pair.run(edit self, step: Step) -> Bool {
       plain = refusal_of(() => @model.resume_group(id))
       real = refusal_of(() => @table.resume_group(@groups[id]))
     }
+    :hand_over(pick, parent_pick) => {
+      (id, parent) = (@process_id(pick), @process_id(parent_pick))
+      plain = refusal_of(() => @model.hand_over(id, parent))
+      real = refusal_of(() => @table.hand_over(@processes[id], @processes[parent]))
+    }
   }
 
   expect real == plain
@@ -351,6 +357,19 @@ test "they agree through long runs with job control" {
   expect accepted > 200 and pair.groups.size > pair.model.capacity
 }
 
+test "they agree through long runs with hand-overs" {
+  set_time_limit(120s)
+  var rng = random.new(each(0..10)), pair = Pair.new(each(5, 16)), handed = 0
+  for _ in 0..500 {
+    _ = pair.run(pair.likely_step(edit rng))
+    _ = pair.run(pair.likely_job_step(edit rng))
+    (process, new_parent) = (pair.likely_process(edit rng), pair.likely_process(edit rng))
+    handed += Int(pair.run(:hand_over(process, new_parent)))
+  }
+
+  expect handed > 50
+}
+
 // Remembered adopters matter most in a deep tree, which the runs above seldom build.
 test "they agree on every five exits and changes of volunteer in a chain" {
   set_time_limit(120s)
@@ -370,10 +389,26 @@ fn explore(pair: Pair, steps_left: Int) {
   }
 }
 
+// A chain of processes 1 to 7 starts with a volunteer, and process 8 is another beside it. The
+// first exit has adopters remembered, and the second shows whether the hand-over left a stale one.
+test "they agree on every hand-over between two exits in a chain" {
+  set_time_limit(120s)
+  var pair = Pair.new(9)
+  for parent in [0, 1, 2, 3, 4, 5, 6, 0] { expect pair.run(:spawn(Pick(parent))) }
+  expect pair.run(:set_volunteer(1, true)) and pair.run(:set_volunteer(8, true))
+  expect pair.run(:set_volunteer(3, each(false, true)))
+  expect pair.run(:exit(Pick(each(1..8))))
+  if pair.run(:hand_over(Pick(each(1..9)), Pick(each(0..9)))) {
+    for id in Pick(1)..=8 {
+      var next = copy pair
+      _ = next.run(:exit(id))
+    }
+  }
+}
+
 // Several threads of one parent are seldom asleep at once in the runs above. Here the first process
 // has a thread for each kind of wait, and a child whose own children it may adopt.
-test "they agree on every three changes under a parent with many waiters" {
-  set_time_limit(120s)
+fn pair_with_many_waiters() -> Pair {
   var pair = Pair.new(16)
   family: List<Step> = [
     :spawn(0),
@@ -394,7 +429,12 @@ test "they agree on every three changes under a parent with many waiters" {
   }
 
   expect pair.run(:wait(2, :group(1), true))
-  explore_jobs(pair, 3)
+  pair
+}
+
+test "they agree on every three changes under a parent with many waiters" {
+  set_time_limit(120s)
+  explore_jobs(pair_with_many_waiters(), 3)
 }
 
 fn explore_jobs(pair: Pair, steps_left: Int) {
@@ -411,5 +451,33 @@ fn explore_jobs(pair: Pair, steps_left: Int) {
   for step in steps {
     var next = copy pair
     if next.run(step) { explore_jobs(next, steps_left - 1) }
+  }
+}
+
+test "they agree on every three hand-overs, stops and exits among many waiters" {
+  set_time_limit(120s)
+  var pair = pair_with_many_waiters()
+
+  // Unlike the first process, this parent can lose its last child.
+  targets: List<Picked> = [:any_child, :child(3), :group(0)]
+  for picked in targets {
+    expect pair.run(:spawn_thread(2))
+      and pair.run(:wait(Pick(pair.threads.size - 1), picked, false))
+  }
+
+  explore_hand_overs(pair, 3)
+}
+
+fn explore_hand_overs(pair: Pair, steps_left: Int) {
+  if steps_left == 0 { return }
+  var steps = List<Step>()
+  for id in Pick(1)..=4 {
+    steps.extend([:exit(id), :stop(id)])
+    for new_parent in Pick(0)..=4 { steps.push(:hand_over(id, new_parent)) }
+  }
+
+  for step in steps {
+    var next = copy pair
+    if next.run(step) { explore_hand_overs(next, steps_left - 1) }
   }
 }

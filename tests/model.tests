@@ -14,7 +14,7 @@ pub data Record {
   is_volunteer: Bool = false,
   is_stopped: Bool = false,
   is_stop_reported: Bool = false,
-  // When it was last born, adopted or ended, which gives a parent's children their order.
+  // When it was last born, adopted, handed over or ended, which orders a parent's children.
   since: Int = 0,
 }
 
@@ -110,6 +110,16 @@ pub fn Model.exit(edit self, id: Id, status: Status) {
     @join(orphan, volunteers.first() else 0)
     @wake_answered()
   }
+}
+
+pub fn Model.hand_over(edit self, id: Id, new_parent: Id) {
+  if @processes[id].state is none { fail Refusal.no_such_process }
+  if id == 0 { fail Refusal.first_process }
+  @check_living(new_parent)
+  if new_parent == id or @ancestors(new_parent).has(id) { fail Refusal.own_ancestor }
+  if @processes[id].parent == new_parent { return }
+  @join(id, new_parent)
+  @wake_answered()
 }
 
 // Those that named a child come first, and then those that have no child left.
