@@ -90,6 +90,12 @@ pub fn SharedTable.set_volunteer(edit self, process: Process, is_volunteer: Bool
   @table.set_volunteer(process, is_volunteer)
 }
 
+pub fn SharedTable.hand_over(edit self, process: Process, new_parent: Process) fails Refusal
+    uses tasks {
+  @table.hand_over(process, new_parent)
+  @wake_tasks()
+}
+
 pub fn SharedTable.try_wait(edit self, parent: Process, target: Target) -> Exit? fails Refusal {
   @table.try_wait(parent, target)
 }

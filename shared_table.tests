@@ -396,6 +396,73 @@ test "a wait that's canceled as its child stops leaves the stop" with Processes 
   expect Processes.try_wait_with_stops(first, :any_child) == Report.stopped(child)
 }
 
+test "hand-over case 7: a sleeping task gets a zombie" with Processes = new(8) {
+  first = Processes.first_process()
+  (p, q) = (Processes.spawn(first), Processes.spawn(first))
+  (a, _) = (Processes.spawn(p), Processes.spawn(q))
+  Processes.exit(a, 5)
+  (exit, _) = tasks.all(
+    () => wait(Processes, q.main_thread(), :any_child),
+    () => {
+      _ = tasks.sleep(1s)
+      expect Processes.is_blocked(q.main_thread())
+      Processes.hand_over(a, q)
+    },
+  )
+
+  expect exit == Exit { child: a, status: 5 }
+}
+
+test "a task is refused once its child is handed away, even if that had woken it"
+    with Processes = new(8) {
+  first = Processes.first_process()
+  p = Processes.spawn(first)
+  a = Processes.spawn(p)
+  target = each<Target>(:any_child, :child(a), :group(Processes.found_group(a)))
+  exits_first = each(false, true)
+  _ = tasks.all(
+    () => {
+      expect wait(Processes, p.main_thread(), target) fails :no_such_child
+    },
+    () => {
+      _ = tasks.sleep(1s)
+      if exits_first { Processes.exit(a, 5) }
+      Processes.hand_over(a, first)
+    },
+  )
+
+  if not exits_first { Processes.exit(a, 5) }
+  expect Processes.try_wait(first, :child(a)) == Exit { child: a, status: 5 }
+}
+
+// Two supervisors collect their workers, which exit while they're being swapped.
+fn play_swap(supervisors: [Process], workers: [Process], player: Int) {
+  side = player % 2
+  match player {
+    0..=1 => Collected.add(reap(LockedProcesses, supervisors[side].main_thread()))
+    2..=3 => LockedProcesses.exit(workers[side], Status(side))
+    else => LockedProcesses.hand_over(
+      workers[side],
+      supervisors[1 - side],
+    ) catch :no_such_process {}
+  }
+}
+
+test "competing cores collect the status of each handed-over child exactly once" {
+  simulate(only: [], () => with LockedProcesses = new(5), Collected = Statuses {} {
+    supervisors = List.filled_by(2, _ => LockedProcesses.spawn(LockedProcesses.first_process()))
+    workers = supervisors.map(supervisor => LockedProcesses.spawn(supervisor))
+    cores.each(6, player => play_swap(supervisors, workers, player))
+
+    // A worker may arrive after its new supervisor has run out of children, and stopped waiting.
+    for supervisor in supervisors {
+      Collected.add(reap(LockedProcesses, supervisor.main_thread()))
+    }
+
+    expect Collected.sorted() == [0, 1] and LockedProcesses.size() == 3
+  })
+}
+
 test "hand-over case 8: continuing or ending a group reaches every member's task"
     with Processes = new(8) {
   first = Processes.first_process()
@@ -467,7 +534,7 @@ test "each call does what the plain table's does" with Processes = new(8) {
   var processes: List<Process> = [plain.first_process()]
   var threads: List<Thread> = [plain.first_process().main_thread()]
   var groups: List<Group> = [plain.found_group(plain.first_process())]
-  has_jobs = each(false, true)
+  (has_jobs, has_hand_overs) = each((false, false), (true, false), (true, true))
   for step in 0..if has_jobs { 900 } else { 300 } {
     // Most picks are of whatever has a number now, and the rest may be stale.
     number = rng.below(9)
@@ -524,6 +591,14 @@ test "each call does what the plain table's does" with Processes = new(8) {
       else => expect_same(
         () => hear_a_second(Processes, parent.main_thread(), target),
         () => hear_briefly(edit plain, parent.main_thread(), target),
+      )
+    }
+
+    if has_hand_overs {
+      new_parent = plain.find(rng.below(9)) else processes[rng.below(processes.size)]
+      expect_same(
+        () => Processes.hand_over(process, new_parent),
+        () => plain.hand_over(process, new_parent),
       )
     }
 

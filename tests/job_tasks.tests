@@ -1,5 +1,6 @@
 // Plays generated scenes, in which a shell's tasks wait on a shared table while the shell and its
-// children are stopped, continued, moved and ended. Events of the same second happen in any order.
+// children are stopped, continued, moved, handed over and ended. Events of the same second happen
+// in any order.
 import proctable { Exit, Group, Process, Refusal, Report, Target, Thread }
 import sim
 import tasks
@@ -27,6 +28,8 @@ type Action =
   | end_group(Pick)
   | stop_group(Pick)
   | resume_group(Pick)
+  | hand_away(Pick)
+  | hand_back(Pick)
 
 data Event { action: Action, at: Second }
 
@@ -71,14 +74,16 @@ fn Family.target(self, picked: Picked) -> Target {
   }
 }
 
-// The children that a wait is for, if they haven't been collected.
+// The children that a wait is for, if they haven't been collected or handed away.
 fn Family.matches(self, picked: Picked) -> List<Process> {
   @children.filter(
-    child => Processes.group_of(child) is some(group) and match picked {
-      :any_child => true
-      :child(pick) => child == @children[pick]
-      :group(pick) => group == @groups[pick]
-    }
+    child => Processes.parent(child) == @shell
+      and Processes.group_of(child) is some(group)
+      and match picked {
+        :any_child => true
+        :child(pick) => child == @children[pick]
+        :group(pick) => group == @groups[pick]
+      }
   )
 }
 
@@ -148,6 +153,8 @@ fn Family.act(self, action: Action) {
     :end_group(pick) => Processes.end_group(@groups[pick], 7)
     :stop_group(pick) => Processes.stop_group(@groups[pick])
     :resume_group(pick) => Processes.resume_group(@groups[pick])
+    :hand_away(pick) => Processes.hand_over(@children[pick], Processes.first_process())
+    :hand_back(pick) => Processes.hand_over(@children[pick], @shell)
   }
 }
 
