@@ -152,6 +152,42 @@ fn busy_parent(edit table: Table) {
   collect_all(edit table, first, 2)
 }
 
+// Every other worker is a zombie by the time that it's handed over.
+fn replaced_supervisor(edit table: Table) {
+  first = table.first_process()
+  (retiring, replacement) = (table.spawn(first), table.spawn(first))
+  workers = spawn_children(edit table, retiring)
+  for at, worker in workers {
+    if at % 2 == 0 { table.exit(worker, status_of(worker)) }
+    table.hand_over(worker, replacement)
+    if at % 2 == 1 { table.exit(worker, status_of(worker)) }
+  }
+
+  collect_all(edit table, replacement, workers.size)
+  for process in [retiring, replacement] { table.exit(process, status_of(process)) }
+  collect_all(edit table, first, 2)
+}
+
+// A chain is built by hand-overs, and then all of it is handed to and fro.
+fn handed_chain(edit table: Table) {
+  first = table.first_process()
+  volunteer = table.spawn(first)
+  table.set_volunteer(volunteer, true)
+  line = spawn_children(edit table, first)
+  for i in 1..line.size { table.hand_over(line[i], line[i - 1]) }
+  table.hand_over(line[0], line[line.size - 1]) catch :own_ancestor {}
+  check(table.parent(line[0]) == first, "the chain doesn't become a cycle")
+  for _ in line {
+    table.hand_over(line[0], first)
+    table.hand_over(line[0], volunteer)
+  }
+
+  for process in reverse line { table.exit(process, status_of(process)) }
+  collect_all(edit table, volunteer, line.size)
+  table.exit(volunteer, status_of(volunteer))
+  collect_all(edit table, first, 1)
+}
+
 fn time<E>(name: Str, capacity: Capacity, work: fn(edit Table) fails E) fails E {
   var table = Table.new(capacity)
   start = Clock.monotonic()
@@ -200,6 +236,16 @@ fn main() -> u8 {
     "stop and end a job whose parent has many waiters",
     capacity,
     (edit table) => busy_parent(edit table),
+  )
+  time(
+    "hand a full table of workers to a new supervisor",
+    capacity,
+    (edit table) => replaced_supervisor(edit table),
+  )
+  time(
+    "build a chain by hand-overs, and move it",
+    capacity,
+    (edit table) => handed_chain(edit table),
   )
   0
 }
