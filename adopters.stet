@@ -3,31 +3,59 @@
 part proofs/adopters
 
 import ./entries { Entries, advance, first_number }
-import ./rings { Index, Slot, nobody }
+import ./rings { Index, Level, Slot, nobody }
+
+// A process is deeper than its parent, so no chain of parents is a cycle. Only proofs have these
+// numbers. They're kept outside the slots, so that a whole family's can change at no cost.
+pub type Depths { levels: ProofOnly<List<Level>> }
+
+Depths is Equal {
+  fn equals(self, _other: Depths) -> Bool { true }
+}
+
+pub fn Depths.new() -> Depths { Depths { levels: proof_only([]) } }
+
+pub spec fn Depths.at(self, process: Int) -> Int { @levels.get(process)?.value else 0 }
+
+// Returns the depths once a new process has been put below its parent.
+pub fn Depths.with_child(self, slots: [Slot], child: Index, parent: Index) -> Depths {
+  claim every i in 0..slots.size {
+    result.at(i) == if i == child { @at(parent) + 1 } else { @at(i) }
+  }
+
+  Depths {
+    levels: proof_only(
+      range_list(0, slots.size)
+        .map(i => Level { value: if i == child { @at(parent) + 1 } else { @at(i) } })
+    ),
+  }
+}
 
 // Returns the nearest volunteer above a process, or else the first process. Every ancestor is
 // living, since a process gives up its children as it exits. Those that the search passes remember
 // the answer, or else ending a deep chain from the bottom up would take quadratic time.
-pub fn find(edit entries: Entries, epoch: Int, process: Index) -> Index {
-  proved require is_tree(entries.slots), is_descendant(entries.slots, process)
+pub fn find(edit entries: Entries, depths: Depths, epoch: Int, process: Index) -> Index {
+  proved require is_tree(entries.slots, depths), is_descendant(entries.slots, process)
   proved require are_remembered(entries.slots, epoch)
   spec before = (old entries).slots
-  claim result == nearest(before, process)
+  claim result == nearest(before, depths, process)
   claim only_remembered(before, entries.slots) and entries.free == (old entries).free
   claim are_remembered(entries.slots, epoch)
   claim entries.slots[process].adopter_epoch == epoch and entries.slots[process].adopter == result
   claim never panics
   claim terminates
 
-  proof all_remembered_are_nearest(before, epoch)
+  proof all_remembered_are_nearest(before, depths, epoch)
   var top = process
   while entries.slots[top].adopter_epoch != epoch {
-    invariant is_descendant(before, top) and nearest(before, top) == nearest(before, process)
-    invariant search_end(before, epoch, top) == search_end(before, epoch, process)
-    invariant are_right_so_far(before, entries.slots, epoch, nobody)
-    invariant entries.slots[top].adopter_epoch != epoch or search_end(before, epoch, top) == top
+    invariant is_descendant(before, top)
+      and nearest(before, depths, top) == nearest(before, depths, process)
+    invariant search_end(before, depths, epoch, top) == search_end(before, depths, epoch, process)
+    invariant are_right_so_far(before, depths, entries.slots, epoch, nobody)
+    invariant entries.slots[top].adopter_epoch != epoch
+      or search_end(before, depths, epoch, top) == top
     invariant entries.slots[top].adopter_epoch == epoch or identical(entries.slots, before)
-    decreases (before[top].depth.value(), Int(entries.slots[top].adopter_epoch != epoch))
+    decreases (depths.at(top), Int(entries.slots[top].adopter_epoch != epoch))
 
     parent = entries.slots[top].parent
     if parent == first_number or entries.slots[parent].is_volunteer {
@@ -42,17 +70,17 @@ pub fn find(edit entries: Entries, epoch: Int, process: Index) -> Index {
   // This retraces the search's steps, so it meets `top` before any ancestor that adopts.
   var passed = process
   while passed != top {
-    invariant is_descendant(before, passed) and nearest(before, passed) == adopter
-    invariant search_end(before, epoch, passed) == top
-    invariant are_right_so_far(before, entries.slots, epoch, passed)
+    invariant is_descendant(before, passed) and nearest(before, depths, passed) == adopter
+    invariant search_end(before, depths, epoch, passed) == top
+    invariant are_right_so_far(before, depths, entries.slots, epoch, passed)
     invariant passed == process or entries.slots[process].adopter_epoch == epoch
-    decreases before[passed].depth.value()
+    decreases depths.at(passed)
 
     entries.remember_adopter(passed, adopter, epoch)
     passed = entries.slots[passed].parent
   }
 
-  proof right_is_remembered(before, entries.slots, epoch, top)
+  proof right_is_remembered(before, depths, entries.slots, epoch, top)
   adopter
 }
 
@@ -86,14 +114,19 @@ pub fn is_at_or_below(entries: Entries, process: Index, top: Index) -> Bool {
   ancestor == top
 }
 
-// Whatever is in use has a living parent that's less deep, apart from the first process.
-pub spec fn is_tree(slots: [Slot]) -> Bool {
+// Whatever is in use has a living parent, apart from the first process.
+pub spec fn have_parents(slots: [Slot]) -> Bool {
   first_number < slots.size <= 1 << 32 and every i in first_number + 1..slots.size {
     slot = slots[i]
     slot.kind is :free | :reserved
-      or (nobody < slot.parent < slots.size
-        and slots[slot.parent].kind is :living
-        and 0 <= slots[slot.parent].depth.value() < slot.depth.value())
+      or (nobody < slot.parent < slots.size and slots[slot.parent].kind is :living)
+  }
+}
+
+// Each process's parent is less deep than it is, so every chain of parents ends at the first.
+pub spec fn is_tree(slots: [Slot], depths: Depths) -> Bool {
+  have_parents(slots) and every i in first_number + 1..slots.size {
+    if slots[i].kind is :living | :zombie { 0 <= depths.at(slots[i].parent) < depths.at(i) }
   }
 }
 
@@ -107,14 +140,14 @@ pub spec fn adopts(slots: [Slot], number: Int) -> Bool {
 }
 
 // What `find` would return if nothing were remembered.
-pub spec fn nearest(slots: [Slot], process: Index) -> Index {
-  require is_tree(slots), is_descendant(slots, process)
-  decreases slots[process].depth.value()
+pub spec fn nearest(slots: [Slot], depths: Depths, process: Index) -> Index {
+  require is_tree(slots, depths), is_descendant(slots, process)
+  decreases depths.at(process)
   claim nobody < result < slots.size and slots[result].kind is :living and adopts(slots, result)
-  claim 0 <= slots[result].depth.value() < slots[process].depth.value()
+  claim 0 <= depths.at(result) < depths.at(process)
 
   parent = slots[process].parent
-  if adopts(slots, parent) { parent } else { nearest(slots, parent) }
+  if adopts(slots, parent) { parent } else { nearest(slots, depths, parent) }
 }
 
 // A remembered adopter is the process's parent, if that adopts, or else what the parent remembers.

@@ -181,7 +181,6 @@ pub inline fn Entries.allocate(edit self, kind: Kind, parent: Index, ring: Ring)
         kind,
         activity: :running,
         parent,
-        depth: before[parent].depth.below(),
       })
   } else {
     identical(self, old self) and every i in 1..before.size { before[i].kind is not :free }
@@ -199,7 +198,6 @@ pub inline fn Entries.allocate(edit self, kind: Kind, parent: Index, ring: Ring)
   @slots[number].kind = kind
   @slots[number].activity = :running
   @slots[number].parent = parent
-  @slots[number].depth = @slots[parent].depth.below()
   proof {
     rings.stay_linked(linked, @slots)
     stay_filed(before, @slots, number)

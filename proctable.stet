@@ -10,7 +10,7 @@ part groups, stops, hand_overs, proofs/proctable
 // This makes a method that's added later prove its indexes too.
 must only panic explicitly
 
-import ./adopters
+import ./adopters { Depths }
 import ./entries { Entries, advance, answers, belongs, first_number, has_news, is_for, woken_if }
 import ./rings { Index, Slot, Stop, nobody }
 
@@ -84,6 +84,7 @@ Refusal is Shown {
 
 pub type Table {
   entries: Entries,
+  depths: Depths,
   // Advancing this makes every slot forget its adopter. It starts above a new slot's epoch.
   epoch: Int = 1,
   // How many entries are in use, counting zombies, every thread but the main ones, and the groups
@@ -93,7 +94,7 @@ pub type Table {
   // No entry leaks: the size counts just the ones that hold a process, a thread or a group.
   claim @size == entries.used_count(@entries.slots)
   // Every process but the first has a living parent, and a remembered adopter is never stale.
-  claim adopters.is_tree(@entries.slots) and @entries.slots[first_number].depth.value() == 0
+  claim adopters.is_tree(@entries.slots, @depths) and @depths.at(first_number) == 0
   claim @epoch > 0 and adopters.are_remembered(@entries.slots, @epoch)
   // A process has a thread exactly while it's living, and no thread sleeps through its answer.
   claim are_threads_sound(@entries.slots)
@@ -161,7 +162,7 @@ pub fn Table.new(capacity: Capacity) -> Table {
 
   var all = Entries.new(capacity)
   all.set_group(first_number, first_number)
-  Table { entries: all, size: 1 }
+  Table { entries: all, depths: Depths.new(), size: 1 }
 }
 
 pub fn Table.capacity(self) -> Int {
@@ -198,6 +199,7 @@ pub fn Table.spawn(edit self, parent: Process) -> Process fails Refusal {
   @check_running(parent)
   number = @entries.allocate(:living, parent.number, :children) else fail :full
   @entries.set_group(number, @entries.slots[parent.number].group)
+  @depths = @depths.with_child(@entries.slots, number, parent.number)
   @size += 1
   proof spawn_keeps_rules((old self).entries.slots, @entries.slots, number, @epoch)
   @process_at(number)
@@ -246,7 +248,7 @@ pub fn Table.exit(edit self, process: Process, status: Status) fails Refusal {
   if number == first_number { fail :first_process }
 
   has_orphans = @entries.has_children(number)
-  adopter = if has_orphans { adopters.find(edit @entries, @epoch, number) } else { nobody }
+  adopter = if has_orphans { adopters.find(edit @entries, @depths, @epoch, number) } else { nobody }
   proof remembering_keeps_rules((old self).entries.slots, @entries.slots)
   proof adopter_is_nearest(old self, process)
   spec before = @entries.slots
@@ -734,7 +736,7 @@ pub spec fn Table.adopter(self, process: Process) -> Process {
 }
 
 spec fn Table.depth(self, process: Process) -> Int {
-  if @state(process) is none { 0 } else { @entries.slots[process.number].depth.value() }
+  if @state(process) is none { 0 } else { @depths.at(process.number) }
 }
 
 // The process is now a zombie with this status, and its adopter has every child that it had. No

@@ -64,19 +64,6 @@ Link is Equal {
   fn equals(self, other: Link) -> Bool { @previous == other.previous and @next == other.next }
 }
 
-// A process is deeper than its parent, so no chain of parents is a cycle. This takes no space.
-pub type Depth { level: ProofOnly<Level> = proof_only(Level {}) }
-
-Depth is Equal {
-  fn equals(self, _other: Depth) -> Bool { true }
-}
-
-pub spec fn Depth.value(self) -> Int { @level.value }
-
-pub inline fn Depth.below(self) -> Depth {
-  Depth { level: proof_only(Level { value: @level.value + 1 }) }
-}
-
 pub data Slot {
   // How often this slot has been released. With 63 bits, it can't run out in centuries.
   generation: Int = 0,
@@ -84,7 +71,6 @@ pub data Slot {
   activity: Activity = :absent,
   // A process's parent, or the process that an extra thread belongs to.
   parent: Index = nobody,
-  depth: Depth = Depth {},
   // The owner of the ring that this slot's thread is blocked in.
   queue_owner: Index = nobody,
   // The group that a sleeping thread's wait is for, if it's for one, and whether it asked for

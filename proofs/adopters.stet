@@ -1,60 +1,72 @@
 part of adopters
 
 // Where the walk up from a process stops.
-spec fn search_end(slots: [Slot], epoch: Int, process: Index) -> Index {
-  require is_tree(slots), is_descendant(slots, process)
-  decreases slots[process].depth.value()
+spec fn search_end(slots: [Slot], depths: Depths, epoch: Int, process: Index) -> Index {
+  require is_tree(slots, depths), is_descendant(slots, process)
+  decreases depths.at(process)
 
   parent = slots[process].parent
   if slots[process].adopter_epoch == epoch or adopts(slots, parent) {
     process
   } else {
-    search_end(slots, epoch, parent)
+    search_end(slots, depths, epoch, parent)
   }
 }
 
 // Each remembered adopter is right, and so are those above it, unless `next` is about to remember.
-spec fn are_right_so_far(before: [Slot], after: [Slot], epoch: Int, next: Index) -> Bool {
-  require is_tree(before), after.size == before.size
+spec fn are_right_so_far(
+  before: [Slot],
+  depths: Depths,
+  after: [Slot],
+  epoch: Int,
+  next: Index,
+) -> Bool {
+  require is_tree(before, depths), after.size == before.size
 
   every i in 0..after.size {
     parent = before[i].parent
     after[i].adopter_epoch <= epoch
       and if is_descendant(before, i) and after[i].adopter_epoch == epoch {
-        after[i].adopter == nearest(before, u32(i))
+        after[i].adopter == nearest(before, depths, u32(i))
           and (adopts(before, parent) or parent == next or after[parent].adopter_epoch == epoch)
       }
   }
 }
 
-proof fn remembered_is_nearest(slots: [Slot], epoch: Int, process: Index) {
-  require is_tree(slots), are_remembered(slots, epoch), is_descendant(slots, process)
+proof fn remembered_is_nearest(slots: [Slot], depths: Depths, epoch: Int, process: Index) {
+  require is_tree(slots, depths), are_remembered(slots, epoch), is_descendant(slots, process)
   require slots[process].adopter_epoch == epoch
-  decreases slots[process].depth.value()
-  claim slots[process].adopter == nearest(slots, process)
+  decreases depths.at(process)
+  claim slots[process].adopter == nearest(slots, depths, process)
 
   parent = slots[process].parent
-  if not adopts(slots, parent) { remembered_is_nearest(slots, epoch, parent) }
+  if not adopts(slots, parent) { remembered_is_nearest(slots, depths, epoch, parent) }
 }
 
-proof fn all_remembered_are_nearest(slots: [Slot], epoch: Int) {
-  require is_tree(slots), are_remembered(slots, epoch)
-  claim are_right_so_far(slots, slots, epoch, nobody)
+proof fn all_remembered_are_nearest(slots: [Slot], depths: Depths, epoch: Int) {
+  require is_tree(slots, depths), are_remembered(slots, epoch)
+  claim are_right_so_far(slots, depths, slots, epoch, nobody)
 
   prove every i in 0..slots.size {
     if is_descendant(slots, i) and slots[i].adopter_epoch == epoch {
-      slots[i].adopter == nearest(slots, u32(i))
+      slots[i].adopter == nearest(slots, depths, u32(i))
     }
   } by {
     if is_descendant(slots, i) and slots[i].adopter_epoch == epoch {
-      remembered_is_nearest(slots, epoch, u32(i))
+      remembered_is_nearest(slots, depths, epoch, u32(i))
     }
   }
 }
 
-proof fn right_is_remembered(before: [Slot], after: [Slot], epoch: Int, top: Index) {
-  require is_tree(before), only_remembered(before, after)
-  require are_right_so_far(before, after, epoch, top),
+proof fn right_is_remembered(
+  before: [Slot],
+  depths: Depths,
+  after: [Slot],
+  epoch: Int,
+  top: Index,
+) {
+  require is_tree(before, depths), only_remembered(before, after)
+  require are_right_so_far(before, depths, after, epoch, top),
     top < after.size and after[top].adopter_epoch == epoch
   claim are_remembered(after, epoch)
 }

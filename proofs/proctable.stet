@@ -60,7 +60,7 @@ spec fn has_members(slots: [Slot], group: Int) -> Bool {
 
 // The rules that a table keeps about its slots.
 spec fn are_sound(slots: [Slot], epoch: Int) -> Bool {
-  adopters.is_tree(slots)
+  adopters.have_parents(slots)
     and slots[nobody].kind is :free
     and slots[first_number].kind is :living
     and slots[first_number].parent == nobody
@@ -101,11 +101,11 @@ spec fn is_buried(
 }
 
 proof fn remembering_keeps_rules(before: [Slot], after: [Slot]) {
-  require adopters.is_tree(before),
+  require adopters.have_parents(before),
     are_threads_sound(before),
     are_grouped(before),
     adopters.only_remembered(before, after)
-  claim adopters.is_tree(after), are_threads_sound(after), are_grouped(after)
+  claim adopters.have_parents(after), are_threads_sound(after), are_grouped(after)
 }
 
 proof fn exit_keeps_rules(
@@ -118,20 +118,20 @@ proof fn exit_keeps_rules(
   next_epoch: Int,
 ) {
   require are_sound(before, epoch)
-  require adopters.is_descendant(before, process),
-    is_buried(before, after, process, status, adopter)
+  require adopters.is_descendant(before, process), before[process].parent != process
+  require is_buried(before, after, process, status, adopter)
   require (every slot in before { not is_child_of(slot, process) })
     or (adopter < before.size
       and before[adopter].kind is :living
       and adopters.adopts(before, adopter)
-      and 0 <= before[adopter].depth.value() < before[process].depth.value()
+      and adopter != process
       and before[process].adopter_epoch == epoch
       and before[process].adopter == adopter)
   require next_epoch >= epoch
   require next_epoch > epoch
     or not before[process].is_volunteer
     or every slot in before { not belongs(slot, process, :children) }
-  claim adopters.is_tree(after)
+  claim adopters.have_parents(after)
   claim adopters.are_remembered(after, next_epoch)
   claim are_threads_sound(after)
   claim are_grouped(after)
@@ -149,7 +149,6 @@ proof fn spawn_keeps_rules(before: [Slot], after: [Slot], number: Index, epoch: 
     and new.adopter_epoch == 0
     and new.stop is :not_stopped
   require nobody < new.parent < before.size and before[new.parent].kind is :living
-  require 0 <= before[new.parent].depth.value() < new.depth.value()
   require new.group == if new.kind is :living { before[new.parent].group } else { nobody }
 
   claim are_sound(after, epoch)
@@ -414,7 +413,7 @@ proof fn adopter_is_nearest(table: Table, process: Process) {
   require table.state(process) is :living and process.number != first_number
   decreases table.depth(process)
   claim table.adopter(process)
-    == table.process_at(adopters.nearest(table.entries.slots, process.number))
+    == table.process_at(adopters.nearest(table.entries.slots, table.depths, process.number))
 
   parent = table.process_at(table.entries.slots[process.number].parent)
   if not adopters.adopts(table.entries.slots, parent.number) { adopter_is_nearest(table, parent) }
