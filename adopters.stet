@@ -31,6 +31,31 @@ pub fn Depths.with_child(self, slots: [Slot], child: Index, parent: Index) -> De
   }
 }
 
+// Returns the depths once a process and its descendants have been put below a new parent.
+pub fn Depths.with_moved(self, slots: [Slot], process: Index, new_parent: Index) -> Depths {
+  proved require is_tree(slots, self)
+  claim every i in 0..slots.size { result.at(i) == @once_moved(slots, process, new_parent, i) }
+
+  Depths {
+    levels: proof_only(
+      range_list(0, slots.size)
+        .map(i => Level { value: @once_moved(slots, process, new_parent, i) })
+    ),
+  }
+}
+
+pub spec fn Depths.once_moved(
+  self,
+  slots: [Slot],
+  top: Index,
+  new_parent: Index,
+  process: Int,
+) -> Int {
+  require is_tree(slots, self)
+
+  @at(process) + if leads_up_to(slots, self, process, top) { @at(new_parent) + 1 } else { 0 }
+}
+
 // Returns the nearest volunteer above a process, or else the first process. Every ancestor is
 // living, since a process gives up its children as it exits. Those that the search passes remember
 // the answer, or else ending a deep chain from the bottom up would take quadratic time.
@@ -99,18 +124,42 @@ pub fn forget_below(entries: Entries, edit epoch: Int, process: Index) {
 // Call this when a process is handed to another parent. If it remembers no adopter, then none of
 // its descendants remembers one from above it, so the rest of the table can keep what it knows.
 pub fn forget_from(edit entries: Entries, edit epoch: Int, process: Index) {
+  proved require have_parents(entries.slots), epoch > 0, are_remembered(entries.slots, epoch)
+  proved require nobody < process < entries.slots.size
+    and entries.slots[process].kind is :living | :zombie
+  claim only_remembered((old entries).slots, entries.slots) and entries.free == (old entries).free
+  claim epoch > 0 and are_remembered(entries.slots, epoch)
+  claim entries.slots[process].adopter_epoch != epoch
+  claim never panics except [advance]
+
   if entries.slots[process].adopter_epoch != epoch { return }
   forget_below(entries, edit epoch, process)
   entries.remember_adopter(process, nobody, 0)
 }
 
 // Whether a living process is `top` or one of its descendants.
-pub fn is_at_or_below(entries: Entries, process: Index, top: Index) -> Bool {
+pub fn is_at_or_below(entries: Entries, depths: Depths, process: Index, top: Index) -> Bool {
+  proved require is_tree(entries.slots, depths), nobody < top < entries.slots.size
+  proved require process < entries.slots.size and entries.slots[process].kind is :living
+  spec slots = entries.slots
+  claim result == leads_up_to(slots, depths, process, top)
+  claim never panics
+  claim terminates
+
+  proof ancestor_has_child(entries.slots, depths, process, top)
+
   // This saves the walk for most processes, however deep the other one is.
   if entries.first(top, :children) == nobody { return process == top }
 
   var ancestor = process
-  while ancestor != top and ancestor != first_number { ancestor = entries.slots[ancestor].parent }
+  while ancestor != top and ancestor != first_number {
+    invariant ancestor < slots.size and slots[ancestor].kind is :living
+    invariant leads_up_to(slots, depths, ancestor, top) == leads_up_to(slots, depths, process, top)
+    decreases depths.at(ancestor)
+
+    ancestor = entries.slots[ancestor].parent
+  }
+
   ancestor == top
 }
 
@@ -137,6 +186,15 @@ pub spec fn is_descendant(slots: [Slot], number: Int) -> Bool {
 
 pub spec fn adopts(slots: [Slot], number: Int) -> Bool {
   number == first_number or (0 <= number < slots.size and slots[number].is_volunteer)
+}
+
+// Whether the chain of parents from a process has `top` in it, counting that process.
+pub spec fn leads_up_to(slots: [Slot], depths: Depths, process: Int, top: Index) -> Bool {
+  require is_tree(slots, depths)
+  decreases depths.at(process)
+
+  has_parent = first_number < process < slots.size and slots[process].kind is :living | :zombie
+  process == top or (has_parent and leads_up_to(slots, depths, slots[process].parent, top))
 }
 
 // What `find` would return if nothing were remembered.

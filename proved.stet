@@ -21,6 +21,7 @@ pub type Call =
   | resume_group(Group)
   | try_wait_with_stops(Process, Target)
   | wait_with_stops(Thread, Target)
+  | hand_over(Process, Process)
 
 // Once a child has been collected, no later call collects it again, and its handles find nothing.
 pub fn collected_is_gone_for_good(
@@ -243,6 +244,7 @@ fn make_call(edit table: Table, call: Call) -> Report? {
       :resume_group(group) => table.resume_group(group)
       :try_wait_with_stops(parent, target) => return table.try_wait_with_stops(parent, target)
       :wait_with_stops(thread, target) => return table.wait_with_stops(thread, target)
+      :hand_over(process, new_parent) => table.hand_over(process, new_parent)
     }
   } catch _ {}
 

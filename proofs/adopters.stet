@@ -70,3 +70,15 @@ proof fn right_is_remembered(
     top < after.size and after[top].adopter_epoch == epoch
   claim are_remembered(after, epoch)
 }
+
+proof fn ancestor_has_child(slots: [Slot], depths: Depths, process: Index, top: Index) {
+  require is_tree(slots, depths), process < slots.size and slots[process].kind is :living
+  decreases depths.at(process)
+  claim if process != top and leads_up_to(slots, depths, process, top) {
+    any slot in slots { slot.kind is :living and slot.parent == top }
+  }
+
+  if is_descendant(slots, process) {
+    ancestor_has_child(slots, depths, slots[process].parent, top)
+  }
+}

@@ -409,6 +409,84 @@ proof fn stop_change_keeps_rules(
   claim are_sound(after, epoch)
 }
 
+// Whether a thread has nothing left to wait for, once this process has gone to another parent.
+spec fn is_left_without(slots: [Slot], process: Index, waiter: Slot) -> Bool {
+  require process < slots.size
+
+  Slot { kind, parent, .. } = slots[process]
+  is_only_child = every i, slot in slots { i == process or not belongs(slot, parent, :children) }
+  kind is :living
+    and (belongs(waiter, process, :exit_waiters)
+      or (is_only_child and belongs(waiter, parent, :any_waiters))
+      or is_deserted(slots, process, waiter))
+}
+
+// What handing a process to a different parent does to each slot.
+spec fn is_reparented(before: [Slot], after: [Slot], process: Index, new_parent: Index) -> Bool {
+  require process < before.size
+
+  after.size == before.size and every i, was in before {
+    is_answered =
+      is_left_without(before, process, was) or answers(before[process], process, new_parent, was)
+    parent = if i == process { new_parent } else { was.parent }
+    after[i].is_like(Slot { ..woken_if(is_answered, was), parent })
+  }
+}
+
+proof fn reparenting_keeps_rules(
+  before: [Slot],
+  after: [Slot],
+  process: Index,
+  new_parent: Index,
+  epoch: Int,
+) {
+  require are_sound(before, epoch)
+  require first_number < process < before.size and before[process].kind is :living | :zombie
+  require new_parent < before.size and before[new_parent].kind is :living
+  require before[process].parent != new_parent and before[process].adopter_epoch != epoch
+  require is_reparented(before, after, process, new_parent)
+  claim adopters.have_parents(after)
+  claim adopters.are_remembered(after, epoch)
+  claim are_threads_sound(after)
+  claim are_grouped(after)
+}
+
+proof fn reparenting_keeps_tree(
+  table: Table,
+  after: [Slot],
+  depths: Depths,
+  process: Index,
+  new_parent: Index,
+) {
+  spec before = table.entries.slots
+
+  require after.size == before.size, adopters.have_parents(after), process > first_number
+  require new_parent < before.size and before[new_parent].kind is :living
+  require not adopters.leads_up_to(before, table.depths, new_parent, process)
+  require every i, was in before {
+    after[i].kind == was.kind
+      and after[i].parent == (if i == process { new_parent } else { was.parent })
+      and depths.at(i) == table.depths.once_moved(before, process, new_parent, i)
+  }
+
+  claim adopters.is_tree(after, depths) and depths.at(first_number) == 0
+
+  prove every i in first_number + 1..before.size {
+    if before[i].kind is :living | :zombie { 0 <= depths.at(after[i].parent) < depths.at(i) }
+  } by {
+    cases i == process
+  }
+}
+
+proof fn ancestors_are_in_slots(table: Table, process: Process, top: Process) {
+  require table.state(process) is :living and table.state(top) is not none
+  decreases table.depth(process)
+  claim table.is_at_or_below(process, top)
+    == adopters.leads_up_to(table.entries.slots, table.depths, process.number, top.number)
+
+  if table.parent(process) is some(parent) { ancestors_are_in_slots(table, parent, top) }
+}
+
 proof fn adopter_is_nearest(table: Table, process: Process) {
   require table.state(process) is :living and process.number != first_number
   decreases table.depth(process)
