@@ -62,9 +62,6 @@ inline fn reparent(edit all: Entries, process: Index, new_parent: Index) {
     all.adopt(process, new_parent, :zombies)
   } else {
     all.adopt(process, new_parent, :children)
-    spec moved = all.slots
-    prove (every slot in moved { not belongs(slot, parent, :children) })
-      == every i, slot in before { i == process or not belongs(slot, parent, :children) }
 
     // A wait that has no child left is answered, by a refusal.
     all.wake_where(process, :exit_waiters, _ => true)

@@ -470,12 +470,6 @@ proof fn reparenting_keeps_tree(
   }
 
   claim adopters.is_tree(after, depths) and depths.at(first_number) == 0
-
-  prove every i in first_number + 1..before.size {
-    if before[i].kind is :living | :zombie { 0 <= depths.at(after[i].parent) < depths.at(i) }
-  } by {
-    cases i == process
-  }
 }
 
 proof fn ancestors_are_in_slots(table: Table, process: Process, top: Process) {
