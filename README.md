@@ -35,6 +35,7 @@ demo/main.stet is a longer example, with an adoption and a reused number. Build 
 | `exit(process, status)` | Ends a process and all of its threads. It stays as a zombie, and its children are adopted. |
 | `exit_thread(thread, status)` | Ends a thread. If it was the last, its process exits with that status. |
 | `set_volunteer(process, is_volunteer)` | Offers to adopt orphaned descendants, or withdraws the offer. |
+| `hand_over(process, new_parent)` | Gives a living process or a zombie a new parent, as a debugger or a new supervisor needs. |
 | `try_wait(parent, target)` | Collects `:any_child`, `:child(handle)` or a child in `:group(handle)`, or returns none if that's still living. |
 | `wait(thread, target)` | Does the same, but blocks the thread in place of returning none. |
 | `next_woken()` | Unblocks and returns a thread that should repeat its wait. It holds back those of a stopped process. |
@@ -82,8 +83,13 @@ fn main() {
 
 A group lasts until its last member leaves or is collected. Until then nothing new gets its number, which counts in `size` even once the founder has been collected. NOTES.md has the finer rules.
 
+## Handing a child to another parent
+After `table.hand_over(worker, debugger)`, only the debugger hears of the worker's stops and its exit. The worker joins the back of the debugger's children or zombies, with its status or unreported stop, and keeps all else. If a thread of the old parent has nothing left to wait for, it's woken, and its wait fails with `:no_such_child`.
+
+The new parent can be any living process but the worker itself and its descendants. Those are refused with `:own_ancestor`, since the parents would form a cycle. So a debugger that attaches to its own parent has to be handed to another process first.
+
 ## Blocking a real task
-If each simulated thread is a task of yours, use `shared_table`, whose `wait` and `wait_with_stops` block the task. It has the other calls of job control too. It needs `may use tasks` under the package's line in your package.stet. To share the table between cores, write `locked` in place of `shared`.
+If each simulated thread is a task of yours, use `shared_table`, whose `wait` and `wait_with_stops` block the task. It has `hand_over` and the other calls of job control too. It needs `may use tasks` under the package's line in your package.stet. To share the table between cores, write `locked` in place of `shared`.
 
 ```stet
 import local/proctable/shared_table { SharedTable }
@@ -106,7 +112,7 @@ fn main() {
 ```
 
 ## Speed
-Without job control, spawning, waiting and collecting take constant time. An exit also takes a step for each of its threads, orphans and woken waiters. If it leaves orphans, it walks up to their adopter. That walk is remembered until any process with living children starts or stops being a volunteer, which includes a volunteer's exit.
+Without job control, spawning, waiting and collecting take constant time. An exit also takes a step for each of its threads, orphans and woken waiters. If it leaves orphans, it walks up to their adopter. That walk is remembered until any process with living children starts or stops being a volunteer, which includes a volunteer's exit. Handing such a process over may make the table forget too.
 
 So a series of exits can take quadratic time. Each of these takes about 5 s when n is 32,768:
 - Ending a chain of n processes from the bottom up, while another process keeps changing its offer to adopt.
@@ -120,10 +126,12 @@ Job control never scans the table:
 - Orphans that are stopped or zombies make an exit look at their adopter's waiting threads again, each time that the group changes from one orphan to the next. With 32,768 such groups and as many threads, that takes about 10 s. The same goes for the orphans of a group that's ended, if they're in other groups.
 - `next_woken` takes a step for each thread that it holds back, and so does continuing their process. In `shared_table`, continuing takes a step for each of the process's threads.
 
-A whole life (spawn, block, exit, wake and collect) takes about 45 ns. Spawning 4 million children, and then ending and collecting them in random order, takes about 300 ns each. Stopping, continuing and ending a job of that size takes about 200 ns a member. test/full_size.stet measures these.
+A hand-over may take a step for each waiting thread of the two parents. If one of the old parent's waits for the process's group, it may take a step for each sibling too. If the process has living children, it takes a step for each of the new parent's ancestors, to rule out a cycle.
+
+A whole life (spawn, block, exit, wake and collect) takes about 45 ns. Spawning 4 million children, and then ending and collecting them in random order, takes about 300 ns each. Stopping, continuing and ending a job of that size takes about 200 ns a member. Spawning as many workers, handing them over, and ending and collecting them takes about 100 ns each. test/full_size.stet measures these.
 
 ## What's proved
-These hold for a `Table` of any capacity, after any calls. The claims are in proctable.stet, groups.stet and stops.stet, and those about a series of calls are in proved.stet.
+These hold for a `Table` of any capacity, after any calls. The claims are in proctable.stet, groups.stet, stops.stet and hand_overs.stet, and those about a series of calls are in proved.stet.
 
 **Collecting**
 - A wait of any kind collects only a zombie whose current parent is the caller. If it names a child or a group, it collects only that child or a member of that group. It's refused if the caller is stopped or has no such child, or if the thread that would block has ended or is already blocked. Otherwise it collects one exactly when one is a zombie.
@@ -132,8 +140,13 @@ These hold for a `Table` of any capacity, after any calls. The claims are in pro
 
 **Adoption**
 - When a process exits, by `exit` or by losing its last thread, each of its children goes to its nearest living volunteer ancestor, or else to the first process. That covers zombies, and adopters that were remembered.
-- `end_group` changes the parents of just the children of the members that it ends. It does that by calling `exit`, but where they finally end up is only tested. Nothing else changes a process's parent. A new process isn't a volunteer, and only `set_volunteer` changes whether a living one is.
+- `end_group` changes the parents of just the children of the members that it ends. It does that by calling `exit`, but where they finally end up is only tested. Apart from `hand_over`, nothing else changes a process's parent. A new process isn't a volunteer, and only `set_volunteer` changes whether a living one is.
 - Every process but the first has a living parent, and no chain of parents is a cycle.
+
+**Hand-overs**
+- A hand-over gives the process its new parent, and changes no other process's parent. Every process keeps its handle, status, group, threads, stop and offer to adopt, and `size` stays the same. Handing a process to its current parent changes nothing.
+- It's refused just if the process has been collected or is the first, or if the new parent isn't living, or is that process or one of its descendants.
+- The other rules here hold across hand-overs too. So the process's status, and each of its stops, is reported at most once and only to its parent at that time, and no thread of either parent sleeps through its answer.
 
 **Groups**
 - Every process, living or zombie, is in one group. A child starts in its parent's, and only `join_group` and `found_group` move it. They move no other process.
@@ -143,7 +156,7 @@ These hold for a `Table` of any capacity, after any calls. The claims are in pro
 **Stops**
 - A wait reports a stop only if it asked for stops and has no zombie to take, and then it does whenever a child that it's for has an unreported one. The caller is that child's current parent, and nothing is freed.
 - Once a stop has been reported, no later call reports it again, to any parent. A child only has a new one to report if it's continued and stopped again.
-- An unreported stop stays until it's reported, or the child is continued or exits. That includes an adoption.
+- An unreported stop stays until it's reported, or the child is continued or exits. That includes an adoption or a hand-over.
 - The first process is never stopped.
 
 **Handles and entries**
@@ -158,7 +171,7 @@ These hold for a `Table` of any capacity, after any calls. The claims are in pro
 
 **Every call**
 - A call that's refused changes nothing, and no call that changes the table allocates memory.
-- No call hangs, and none panics, even for a handle from another table. The one exception is a count that's checked at run time: it panics once one entry has been freed 2^63 times, or a group has been founded with one number that often, or the volunteers have changed that often. Running out of memory isn't covered, in `Table.new` or in a call that returns a list.
+- No call hangs, and none panics, even for a handle from another table. The one exception is a count that's checked at run time: it panics once one entry has been freed 2^63 times, or a group has been founded with one number that often, or there have been that many changes of volunteer and hand-overs. Running out of memory isn't covered, in `Table.new` or in a call that returns a list.
 
 The proofs rest on four invariants. Each ring is one cycle (rings.stet), each entry is free or in just the rings that its fields name (entries.stet), the processes form a tree whose remembered adopters are right (adopters.stet), and each process is in a group whose number is in use (proofs/proctable.stet). Their lemmas are in proofs/. `stet check -v` still says that some loops may not end, since it leaves their `claim terminates` to `stet prove`.
 
@@ -169,6 +182,6 @@ A `Table` is compared with a plain model, after every step of generated and long
 - Which `Refusal` a refused call fails with.
 - That no thread is woken before its wait has an answer.
 
-That collecting and job control never scan the table is tested by running 4 million entries. Which free number a spawn takes is only tested by examples.
+That collecting, job control and hand-overs never scan the table is tested by running 4 million entries. Which free number a spawn takes is only tested by examples.
 
-Nothing is proved about `shared_table` itself. Its calls are compared with a `Table`'s in random runs, and its blocking is tested by simulating competing tasks and cores. In generated scenes (tests/waiting_tasks.tests), waiting tasks are canceled, time out or are stopped by a panic, in any order with the exits that they wait for. In others (tests/job_tasks.tests), the waiting process and its children are stopped, continued, moved and ended. Its index into the list of waiters is checked at run time.
+Nothing is proved about `shared_table` itself. Its calls are compared with a `Table`'s in random runs, and its blocking is tested by simulating competing tasks and cores. In generated scenes (tests/waiting_tasks.tests), waiting tasks are canceled, time out or are stopped by a panic, in any order with the exits that they wait for. In others (tests/job_tasks.tests), the waiting process and its children are stopped, continued, moved and ended, and the children are handed away and back. Its index into the list of waiters is checked at run time.
