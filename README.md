@@ -131,21 +131,25 @@ A hand-over may take a step for each waiting thread of the two parents. If one o
 A whole life (spawn, block, exit, wake and collect) takes about 45 ns. Spawning 4 million children, and then ending and collecting them in random order, takes about 300 ns each. Stopping, continuing and ending a job of that size takes about 200 ns a member. Spawning as many workers, handing them over, and ending and collecting them takes about 100 ns each. test/full_size.stet measures these.
 
 ## What's proved
-These hold for a `Table` of any capacity, after any calls. The claims are in proctable.stet, groups.stet, stops.stet and hand_overs.stet, and those about a series of calls are in proved.stet.
+These hold for a `Table` of any capacity, after any calls. They don't cover `shared_table`, or the order in which children and threads are served, which are only tested. The rules about old handles are for handles that came from the same table.
+
+The claims are in proctable.stet, groups.stet, stops.stet and hand_overs.stet, and those about a series of calls are in proved.stet.
 
 **Collecting**
-- A wait of any kind collects only a zombie whose current parent is the caller. If it names a child or a group, it collects only that child or a member of that group. It's refused if the caller is stopped or has no such child, or if the thread that would block has ended or is already blocked. Otherwise it collects one exactly when one is a zombie.
+- A wait of any kind collects only a zombie whose current parent is the caller. If it names a child or a group, it collects only that child or a member of that group. It's refused if the caller is stopped or has no such child, or if the thread that would block has ended or is already blocked. Otherwise it collects a child whenever one that it's waiting for is a zombie.
 - A process that exits stays a zombie until it's collected, and the status collected is the one that it exited with.
 - Once a child has been collected, no later call collects it again, and its handle finds nothing and is refused, whoever gets its number.
 
 **Adoption**
-- When a process exits, by `exit` or by losing its last thread, each of its children goes to its nearest living volunteer ancestor, or else to the first process. That covers zombies, and adopters that were remembered.
-- `end_group` changes the parents of just the children of the members that it ends. It does that by calling `exit`, but where they finally end up is only tested. Apart from `hand_over`, nothing else changes a process's parent. A new process isn't a volunteer, and only `set_volunteer` changes whether a living one is.
+- When a process exits, by `exit` or by losing its last thread, each of its children, living or zombie, goes to its nearest living volunteer ancestor, or else to the first process. Only the chain of current parents counts as ancestors, so a hand-over or an earlier adoption can change who that is.
+- When `end_group` ends a group's members, their children get new parents, and no other process does. That each goes to its nearest volunteer is only tested.
+- A process's parent changes only when that parent exits, or by `hand_over`.
+- A new process isn't a volunteer, and only `set_volunteer` changes whether a living one is.
 - Every process but the first has a living parent, and no chain of parents is a cycle.
 
 **Hand-overs**
 - A hand-over gives the process its new parent, and changes no other process's parent. Every process keeps its handle, status, group, threads, stop and offer to adopt, and `size` stays the same. Handing a process to its current parent changes nothing.
-- It's refused just if the process has been collected or is the first, or if the new parent isn't living, or is that process or one of its descendants.
+- It's refused if the process has been collected or is the first process. It's also refused if the new parent isn't living, or is the process itself or one of its descendants. Every other hand-over succeeds.
 - The other rules here hold across hand-overs too. So the process's status, and each of its stops, is reported at most once and only to its parent at that time, and no thread of either parent sleeps through its answer.
 
 **Groups**
@@ -154,7 +158,7 @@ These hold for a `Table` of any capacity, after any calls. The claims are in pro
 - Once a group has ended, its handle finds no members, and joining, ending, stopping or continuing it is refused, whichever groups get its number later.
 
 **Stops**
-- A wait reports a stop only if it asked for stops and has no zombie to take, and then it does whenever a child that it's for has an unreported one. The caller is that child's current parent, and nothing is freed.
+- A stop is reported only to the child's current parent, and only by a wait that asked for stops and has no zombie to take. Such a wait always reports one if a child that it's waiting for has an unreported stop. Nothing is freed.
 - Once a stop has been reported, no later call reports it again, to any parent. A child only has a new one to report if it's continued and stopped again.
 - An unreported stop stays until it's reported, or the child is continued or exits. That includes an adoption or a hand-over.
 - The first process is never stopped.
@@ -166,12 +170,13 @@ These hold for a `Table` of any capacity, after any calls. The claims are in pro
 - `children`, `zombies`, `threads` and `members` list all that they should and nothing else, and `find`, `find_thread` and `find_group` return what has the number now.
 
 **Blocking**
-- A thread is only asleep while there are children that its wait is for, they're all living, and none has a stop that it would report.
-- It stays blocked until `next_woken` returns it, its wait is canceled or it ends. `next_woken` never returns a thread of a stopped process, and returns none only if no other woken thread is left.
+- A blocked thread is woken as soon as its wait has an answer: a zombie to collect, a stop that it asked to hear of, or no child left to wait for.
+- Woken or not, it stays blocked until `next_woken` returns it, its wait is canceled or it ends.
+- `next_woken` never returns a thread of a stopped process. It returns none only if no running process has a woken thread.
 
 **Every call**
 - A call that's refused changes nothing, and no call that changes the table allocates memory.
-- No call hangs, and none panics, even for a handle from another table. The one exception is a count that's checked at run time: it panics once one entry has been freed 2^63 times, or a group has been founded with one number that often, or there have been that many changes of volunteer and hand-overs. Running out of memory isn't covered, in `Table.new` or in a call that returns a list.
+- No call hangs, and none panics, even for a handle from another table. The one exception is that a call panics if one of the table's counts would reach 2^63. It counts how often each entry is freed, how often a group is founded with each number, and changes of volunteer together with hand-overs. Running out of memory isn't covered, in `Table.new` or in a call that returns a list.
 
 The proofs rest on four invariants. Each ring is one cycle (rings.stet), each entry is free or in just the rings that its fields name (entries.stet), the processes form a tree whose remembered adopters are right (adopters.stet), and each process is in a group whose number is in use (proofs/proctable.stet). Their lemmas are in proofs/. `stet check -v` still says that some loops may not end, since it leaves their `claim terminates` to `stet prove`.
 
