@@ -17,6 +17,7 @@
 11. The first process never exits and is never stopped.
 12. A hand-over changes no other process's parent.
 13. No process is its own ancestor.
+14. Continuing a running process changes nothing, and no continue changes the order in which a process's waits are woken.
 
 ## Other rules that a user would notice
 The owner has settled these:
@@ -65,5 +66,7 @@ Hand-overs:
 In `shared_table`:
 - A thread is blocked until its task's wait returns, even once it has been woken.
 - A task that's already waiting when its process is stopped sleeps on until that's continued, even if it had been woken, unless it's canceled or its thread ends.
+- A continue wakes no task of a running process. Of a stopped one's, it wakes those whose waits have been answered, in the order that they were. After them, it lets a task go on if the stop came as its wait began, before it had looked for an answer.
+- Nothing is reserved for a woken task, so one that runs sooner may overtake it. That includes one that was woken before a stop, and still hasn't run by the continue.
 - A task that's canceled or past its deadline collects nothing and hears of no stop, even if one is ready, and its thread is unblocked. To poll, use `try_wait` or `try_wait_with_stops`.
 - If a panic or a limit ends a task that's waiting, its thread is unblocked, and can wait again. A status or a stop that the task had already taken is gone with it.

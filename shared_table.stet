@@ -9,14 +9,18 @@ import ./proctable {
 }
 
 // There's a waiter for each thread's number.
-pub port type SharedTable { table: Table, waiters: List<Waiter> }
+pub port type SharedTable { table: Table, waiters: List<Waiter>, last_turn: Int = 0 }
 
 type Waiter {
   wakeup: tasks.Notify,
   // While a task is inside `wait`, this is its unit of work. A panic or a limit can stop that
   // without telling the table, so the wait only counts while the unit is running.
   unit: tasks.UnitId? = none,
+  // Waits are numbered in the order that the table wakes them. One that hasn't been woken is last.
+  turn: Int = no_turn,
 }
+
+const no_turn = Int.max_value()
 
 // The task was canceled, or passed its deadline, before its wait had taken an answer.
 pub data Canceled {}
@@ -134,13 +138,17 @@ pub fn SharedTable.stop_group(edit self, group: Group) fails Refusal uses tasks 
 }
 
 pub fn SharedTable.resume(edit self, process: Process) fails Refusal uses tasks {
+  was_stopped = @table.is_stopped(process)
   @table.resume(process)
-  @wake_tasks_of([process])
+  if was_stopped { @wake_tasks_of(process) }
 }
 
 pub fn SharedTable.resume_group(edit self, group: Group) fails Refusal uses tasks {
-  @table.resume_group(group)
-  @wake_tasks_of(@table.members(group))
+  members = @table.members(group)
+  if members.is_empty() { fail :no_such_group }
+  for member in members {
+    if @table.is_stopped(member) { @resume(member) }
+  }
 }
 
 pub fn SharedTable.size(self) -> Size { @table.size }
@@ -178,6 +186,7 @@ internal fn SharedTable.begin_wait(edit self, thread: Thread) -> tasks.Notify fa
   // A task that was stopped may have left its wait behind.
   _ = @table.cancel_wait(thread)
   @waiters[thread.number].unit = tasks.current_unit()
+  @waiters[thread.number].turn = no_turn
   @waiters[thread.number].wakeup
 }
 
@@ -214,14 +223,28 @@ fn SharedTable.dismiss_waiter(edit self, thread: Thread) uses tasks {
 }
 
 fn SharedTable.wake_tasks(edit self) uses tasks {
-  while @table.next_woken() is some(thread) { @waiters[thread.number].wakeup.wake_all() }
+  while @table.next_woken() is some(thread) {
+    @give_turn(thread)
+    @waiters[thread.number].wakeup.wake_all()
+  }
 }
 
-// Call this once these processes have been continued. If one was stopped just after its task was
-// woken, that task has gone back to sleep, and next_woken won't return its thread again.
-fn SharedTable.wake_tasks_of(edit self, processes: [Process]) uses tasks {
-  @wake_tasks()
-  for process in processes {
-    for thread in @table.threads(process) { @waiters[thread.number].wakeup.wake_all() }
+// Call this once a stopped process has been continued. It wakes each task whose thread isn't asleep
+// in the table, since next_woken won't return that. The stop may have come just after the task was
+// woken, or before it had first looked for an answer.
+fn SharedTable.wake_tasks_of(edit self, process: Process) uses tasks {
+  while @table.next_woken() is some(thread) { @give_turn(thread) }
+  var due = List<Waiter>()
+  for thread in @table.threads(process) {
+    waiter = @waiters[thread.number]
+    if waiter.unit is not none and not @table.is_blocked(thread) { due.push(waiter) }
   }
+
+  due.sort_by_int(waiter => waiter.turn)
+  for waiter in due { waiter.wakeup.wake_all() }
+}
+
+fn SharedTable.give_turn(edit self, thread: Thread) {
+  @last_turn += 1
+  @waiters[thread.number].turn = @last_turn
 }
