@@ -35,6 +35,8 @@ type Pair {
   processes: List<Process>,
   threads: List<Thread>,
   groups: List<Group>,
+  // The blocked threads that have been woken, in the order that they were. No continue changes it.
+  wakes: List<Id> = [],
 }
 
 fn Pair.new(capacity: Int) -> Pair {
@@ -204,7 +206,29 @@ fn Pair.run(edit self, step: Step) -> Bool {
   expect real == plain
   if real is not none { expect @table == before }
   @expect_agreement()
+  @expect_threads_in_turn()
   real is none
+}
+
+// Whatever has been stopped and continued, the scheduler gets each process's threads in the order
+// that they were woken. This doesn't rely on where the model puts the threads that it passed over.
+fn Pair.expect_threads_in_turn(edit self) {
+  woken = @model.woken + @model.passed_over
+  @wakes.retain(id => woken.has(id))
+  for id in woken { @wakes.push_unique(id) }
+  if @wakes.size < 2 { return }
+
+  var table = copy @table, left = @wakes.map(id => @threads[id])
+  for thread in left {
+    table.resume(table.process_of(thread) else panic("a thread has ended"))
+  }
+
+  while table.next_woken() is some(thread) {
+    expect left.first_where(other => table.process_of(other) == table.process_of(thread)) == thread
+    left.retain(other => other != thread)
+  }
+
+  expect left.is_empty()
 }
 
 fn Pair.report_of(self, heard: Heard) -> Report {
@@ -479,5 +503,30 @@ fn explore_hand_overs(pair: Pair, steps_left: Int) {
   for step in steps {
     var next = copy pair
     if next.run(step) { explore_hand_overs(next, steps_left - 1) }
+  }
+}
+
+// Process 1 has three threads, and the first process has two. Each waits for a child of its own.
+test "they agree on every six exits, stops, continues and turns of the scheduler" {
+  set_time_limit(120s)
+  var pair = Pair.new(10)
+  family: List<Step> = [:spawn(0), :spawn_thread(1), :spawn_thread(1), :spawn_thread(0)]
+  for step in family { expect pair.run(step) }
+  for thread in Pick(0)..=4 {
+    expect pair.run(:spawn(Pick(pair.model.threads[thread].process)))
+      and pair.run(:wait(thread, :child(thread + 2), false))
+  }
+
+  explore_continues(pair, 6)
+}
+
+fn explore_continues(pair: Pair, steps_left: Int) {
+  if steps_left == 0 { return }
+  var steps: List<Step> = [:next_woken, :stop(1), :resume(1)]
+  for id in Pick(2)..=6 { steps.push(:exit(id)) }
+  for step in steps {
+    var next = copy pair
+    _ = next.run(step)
+    if next.table != pair.table { explore_continues(next, steps_left - 1) }
   }
 }
