@@ -52,7 +52,7 @@ Stops:
 - Stopping a stopped process, or continuing a running one, changes nothing.
 - A stopped process is still living. It keeps its children, and can adopt, volunteer, change group, lose threads and be ended. A zombie isn't stopped.
 - Spawns under a stopped process and new waits by it are refused with `:stopped`, which comes before `:full`, `:already_blocked` and `:no_such_child`. That includes the repeated wait of a thread that `next_woken` returned before the stop.
-- If a woken thread's turn comes while its process is stopped, `next_woken` passes over it, and it stays blocked. When the process is continued, those threads go to the back of the line, in the same order.
+- If a woken thread's turn comes while its process is stopped, `next_woken` passes over it, and it stays blocked. When the process is continued, those threads go to the back of the line, in the same order. If another of its threads is still in line, they go to the front instead, to stay ahead of that.
 - A wait that asks to hear of stops reports one only if it has no zombie to take, and frees nothing. Of several, it takes that of the child that became the caller's first. A wait that doesn't ask never sees a stop.
 - An unreported stop goes with the child to its adopter, and is dropped if the child is continued or exits. Continues aren't reported.
 

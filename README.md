@@ -124,7 +124,7 @@ Job control never scans the table:
 - A stop, a change of group or an exit may take a step for each of the parent's waiting threads, even those that it doesn't wake. If one waits for the group that was left, it may take a step for each sibling too.
 - A call on a group takes a step for each member, and looks at each parent's waiting threads once. Ending a group also does the rest of each member's exit.
 - Orphans that are stopped or zombies make an exit look at their adopter's waiting threads again, each time that the group changes from one orphan to the next. With 32,768 such groups and as many threads, that takes about 10 s. The same goes for the orphans of a group that's ended, if they're in other groups.
-- `next_woken` takes a step for each thread that it holds back, and so does continuing their process. In `shared_table`, continuing a stopped process takes a step for each of its threads, and sorts the tasks that it wakes.
+- `next_woken` takes a step for each thread that it holds back, and so does continuing their process. That may also take a step for each of its threads, but no more than there are woken threads in line. In `shared_table`, continuing a stopped process takes a step for each of its threads, and sorts the tasks that it wakes.
 
 A hand-over may take a step for each waiting thread of the two parents. If one of the old parent's waits for the process's group, it may take a step for each sibling too. If the process has living children, it takes a step for each of the new parent's ancestors, to rule out a cycle.
 

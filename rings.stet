@@ -104,6 +104,14 @@ pub inline fn first(slots: [Slot], owner: Index, ring: Ring) -> Index {
   slots[owner].heads[ring.head]
 }
 
+// Returns nobody if the ring is empty.
+pub inline fn last(slots: [Slot], owner: Index, ring: Ring) -> Index {
+  proved require are_linked(slots), can_own(slots, owner, ring)
+
+  head = first(slots, owner, ring)
+  if head == nobody { nobody } else { slots[head].links[ring.link].previous }
+}
+
 // Returns the member behind this one, or nobody if it's the last.
 pub inline fn after(slots: [Slot], owner: Index, ring: Ring, member: Index) -> Index {
   proved require are_linked(slots), is_in(slots, member, owner, ring), slots.size <= 1 << 32
@@ -144,6 +152,22 @@ pub inline fn push_back(edit slots: [Slot], owner: Index, ring: Ring, member: In
   slots[last].links[ring.link].next = member
   slots[head].links[ring.link].previous = member
   proof stay_linked_with(old slots, slots, owner, ring, member)
+}
+
+pub inline fn push_front(edit slots: [Slot], owner: Index, ring: Ring, member: Index) {
+  proved require are_linked(slots), can_own(slots, owner, ring)
+  proved require nobody < member < slots.size and slots[member].links[ring.link].place is none
+  claim only_moved(old slots, slots, member, ring.link, Place { owner, ring })
+  claim are_linked(slots)
+  claim never panics
+
+  // In a cycle, the front is just behind the back.
+  push_back(edit slots, owner, ring, member)
+  spec pushed = slots
+  head = first(slots, owner, ring)
+  slots[member].links[ring.link].rank =
+    proof_only(Level { value: slots[head].links[ring.link].rank.value - 1 })
+  slots[owner].heads[ring.head] = member
 }
 
 pub inline fn remove(edit slots: [Slot], owner: Index, ring: Ring, member: Index) {
@@ -245,7 +269,6 @@ spec fn is_linked(slots: [Slot], member: Int, link: Int) -> Bool {
     and is_in(slots, previous, owner, ring)
     and slots[previous].links[link].next == member
     and slots[owner].heads[ring.head] != nobody
-    and rank.value >= 0
     and (next == slots[owner].heads[ring.head] or rank.value < slots[next].links[link].rank.value)
 }
 

@@ -186,7 +186,8 @@ pub fn Model.resume(edit self, id: Id) {
   @processes[id].is_stopped = false
   @processes[id].is_stop_reported = false
   own = @threads_of(id)
-  @woken.append(@passed_over.filter(thread => own.has(thread)))
+  held = @passed_over.filter(thread => own.has(thread))
+  @woken = if @woken.any(thread => own.has(thread)) { held + @woken } else { @woken + held }
   @passed_over.retain(thread => not own.has(thread))
 }
 
