@@ -306,6 +306,18 @@ pub spec fn way_left(slots: [Slot], member: Int, ring: Ring) -> Int {
   if member == nobody { 0 } else { rank_limit(slots, ring) - rank_of(slots, member, ring) }
 }
 
+// This gets smaller with each step of a walk toward a ring's front.
+spec fn way_back(slots: [Slot], member: Int, ring: Ring) -> Int {
+  rank_of(slots, member, ring) - rank_floor(slots, ring)
+}
+
+spec fn rank_floor(slots: [Slot], ring: Ring) -> Int {
+  claim every slot in slots { result <= slot.rank(ring) }
+
+  last = slots.last() else return 0
+  min(rank_floor(slots[..slots.size - 1], ring), last.rank(ring))
+}
+
 spec fn rank_limit(slots: [Slot], ring: Ring) -> Int {
   claim every slot in slots { slot.rank(ring) < result }
 

@@ -5,7 +5,7 @@ proof fn is_reached(slots: [Slot], owner: Index, ring: Ring, found: [Index], mem
   require are_linked(slots), is_in(slots, member, owner, ring)
   require found.has(slots[owner].heads[ring.head])
   require every i in found { i < slots.size and found.has(slots[i].links[ring.link].next) }
-  decreases rank_of(slots, member, ring)
+  decreases way_back(slots, member, ring)
   claim found.has(member)
 
   if member != slots[owner].heads[ring.head] {
@@ -16,7 +16,7 @@ proof fn is_reached(slots: [Slot], owner: Index, ring: Ring, found: [Index], mem
 // No member has a lower rank than the head.
 proof fn head_is_ahead(slots: [Slot], owner: Index, ring: Ring, member: Index) {
   require are_linked(slots), is_in(slots, member, owner, ring)
-  decreases rank_of(slots, member, ring)
+  decreases way_back(slots, member, ring)
 
   spec head = slots[owner].heads[ring.head]
   claim member == head or rank_of(slots, head, ring) < rank_of(slots, member, ring)
@@ -30,7 +30,7 @@ proof fn head_is_ahead(slots: [Slot], owner: Index, ring: Ring, member: Index) {
 proof fn are_ranked(slots: [Slot], owner: Index, ring: Ring, early: Index, late: Index) {
   require are_linked(slots), is_in(slots, early, owner, ring), is_in(slots, late, owner, ring)
   require early != late and rank_of(slots, early, ring) <= rank_of(slots, late, ring)
-  decreases rank_of(slots, early, ring) + rank_of(slots, late, ring)
+  decreases way_back(slots, early, ring) + way_back(slots, late, ring)
 
   spec next = slots[early].links[ring.link].next
   claim next != slots[owner].heads[ring.head]
