@@ -161,6 +161,7 @@ The claims are in proctable.stet, groups.stet, stops.stet and hand_overs.stet, a
 - A stop is reported only to the child's current parent, and only by a wait that asked for stops and has no zombie to take. Such a wait always reports one if a child that it's waiting for has an unreported stop. Nothing is freed.
 - Once a stop has been reported, no later call reports it again, to any parent. A child only has a new one to report if it's continued and stopped again.
 - An unreported stop stays until it's reported, or the child is continued or exits. That includes an adoption or a hand-over.
+- Continuing a running process changes nothing, and nor does continuing a group that has no stopped member.
 - The first process is never stopped.
 
 **Handles and entries**
