@@ -675,10 +675,11 @@ test "each call does what the plain table's does" with Processes = new(8) {
       )
     }
 
-    expect Processes.size() == plain.size
+    expect Processes.size() == plain.size and Processes.capacity() == plain.capacity()
     for each_number in 0..=9 {
       expect Processes.find(each_number) == plain.find(each_number)
       if plain.find(each_number) is some(found) { processes.push_unique(found) }
+      expect Processes.find_thread(each_number) == plain.find_thread(each_number)
       if plain.find_thread(each_number) is some(found) { threads.push_unique(found) }
       expect Processes.find_group(each_number) == plain.find_group(each_number)
       if plain.find_group(each_number) is some(found) { groups.push_unique(found) }
@@ -688,10 +689,14 @@ test "each call does what the plain table's does" with Processes = new(8) {
       expect Processes.state(known) == plain.state(known)
       expect Processes.parent(known) == plain.parent(known)
       expect Processes.children(known) == plain.children(known)
+      expect Processes.zombies(known) == plain.zombies(known)
+      expect Processes.threads(known) == plain.threads(known)
+      expect Processes.is_volunteer(known) == plain.is_volunteer(known)
       expect Processes.group_of(known) == plain.group_of(known)
       expect Processes.is_stopped(known) == plain.is_stopped(known)
     }
 
+    for known in threads { expect Processes.process_of(known) == plain.process_of(known) }
     for known in groups { expect Processes.members(known) == plain.members(known) }
   }
 
