@@ -86,10 +86,12 @@ A group lasts until its last member leaves or is collected. Until then nothing n
 ## Handing a child to another parent
 After `table.hand_over(worker, debugger)`, only the debugger hears of the worker's stops and its exit. The worker joins the back of the debugger's children or zombies, with its status or unreported stop, and keeps all else. If a thread of the old parent has nothing left to wait for, it's woken, and its wait fails with `:no_such_child`.
 
+To replace a supervisor, hand over its `zombies` as well as its `children`, which are only the living ones. Whatever is left when it exits goes to its adopter.
+
 The new parent can be any living process but the worker itself and its descendants. Those are refused with `:own_ancestor`, since the parents would form a cycle. So a debugger that attaches to its own parent has to be handed to another process first.
 
 ## Blocking a real task
-If each simulated thread is a task of yours, use `shared_table`, whose `wait` and `wait_with_stops` block the task. It has `hand_over` and the other calls of job control too. It needs `may use tasks` under the package's line in your package.stet. To share the table between cores, write `locked` in place of `shared`.
+If each simulated thread is a task of yours, use `shared_table`, whose `wait` and `wait_with_stops` block the task. It has `hand_over`, the calls of job control and every look-up too. It needs `may use tasks` under the package's line in your package.stet. To share the table between cores, write `locked` in place of `shared`.
 
 ```stet
 import local/proctable/shared_table { SharedTable }

@@ -151,6 +151,8 @@ pub fn SharedTable.resume_group(edit self, group: Group) fails Refusal uses task
   }
 }
 
+pub fn SharedTable.capacity(self) -> Int { @table.capacity() }
+
 pub fn SharedTable.size(self) -> Size { @table.size }
 
 pub fn SharedTable.state(self, process: Process) -> State? { @table.state(process) }
@@ -159,7 +161,17 @@ pub fn SharedTable.find(self, number: Int) -> Process? { @table.find(number) }
 
 pub fn SharedTable.parent(self, process: Process) -> Process? { @table.parent(process) }
 
+pub fn SharedTable.is_volunteer(self, process: Process) -> Bool { @table.is_volunteer(process) }
+
 pub fn SharedTable.children(self, parent: Process) -> List<Process> { @table.children(parent) }
+
+pub fn SharedTable.zombies(self, parent: Process) -> List<Process> { @table.zombies(parent) }
+
+pub fn SharedTable.find_thread(self, number: Int) -> Thread? { @table.find_thread(number) }
+
+pub fn SharedTable.process_of(self, thread: Thread) -> Process? { @table.process_of(thread) }
+
+pub fn SharedTable.threads(self, process: Process) -> List<Thread> { @table.threads(process) }
 
 pub fn SharedTable.group_of(self, process: Process) -> Group? { @table.group_of(process) }
 

@@ -696,7 +696,10 @@ test "each call does what the plain table's does" with Processes = new(8) {
       expect Processes.is_stopped(known) == plain.is_stopped(known)
     }
 
-    for known in threads { expect Processes.process_of(known) == plain.process_of(known) }
+    for known in threads {
+      expect Processes.process_of(known) == plain.process_of(known)
+    }
+
     for known in groups { expect Processes.members(known) == plain.members(known) }
   }
 
