@@ -38,7 +38,7 @@ demo/main.stet is a longer example, with an adoption and a reused number. Build 
 | `hand_over(process, new_parent)` | Gives a living process or a zombie a new parent, as a debugger or a new supervisor needs. |
 | `try_wait(parent, target)` | Collects `:any_child`, `:child(handle)` or a child in `:group(handle)`, or returns none if that's still living. |
 | `wait(thread, target)` | Does the same, but blocks the thread in place of returning none. |
-| `next_woken()` | Unblocks and returns a thread that should repeat its wait. It holds back those of a stopped process. |
+| `next_woken()` | Unblocks and returns a thread that should repeat its wait. It holds back those of a stopped process. A thread that it has returned is yours to keep, even if its process is then stopped (see Job control). |
 | `cancel_wait(thread)` | Unblocks a thread early, as a signal or a timeout would. |
 | `find(number)`, `find_thread(number)` | Returns a handle for whatever has that number now. |
 | `state`, `parent`, `children`, `zombies`, `threads`, `process_of`, `is_volunteer`, `is_blocked` | Look at a process or a thread. For an old handle they return none, false or an empty list. |
@@ -81,10 +81,14 @@ fn main() {
 | `find_group(number)` | Returns a handle for the group that has that number now. |
 | `group_of`, `members`, `is_stopped` | Look at a process or a group. For an old handle they return none, an empty list or false. |
 
+**A stop can make your scheduler lose a thread.** Once `next_woken` has returned a thread, the table no longer counts it as waiting. If its process is stopped before it repeats its wait, that's refused with `:stopped`, and `next_woken` won't return it after the continue. Such a thread is the scheduler's to keep, and to run again once its process is continued. Until then, its zombie stays. `shared_table` does this for you.
+
 A group lasts until its last member leaves or is collected. Until then nothing new gets its number, which counts in `size` even once the founder has been collected. NOTES.md has the finer rules.
 
 ## Handing a child to another parent
 After `table.hand_over(worker, debugger)`, only the debugger hears of the worker's stops and its exit. The worker joins the back of the debugger's children or zombies, with its status or unreported stop, and keeps all else. If a thread of the old parent has nothing left to wait for, it's woken, and its wait fails with `:no_such_child`.
+
+**A debugger's exit can leave a process stopped, with nobody told.** The process doesn't go back to its earlier parent, but to the debugger's adopter, like any orphan. It stays stopped, and a stop that the debugger has heard of isn't reported again. So whoever ends a debugger should first continue the process, and hand it back.
 
 To replace a supervisor, hand over its `zombies` as well as its `children`, which are only the living ones. Whatever is left when it exits goes to its adopter.
 
@@ -110,6 +114,19 @@ fn main() {
 
     Console.print("the child exited with {exit.status}")
   }
+}
+```
+
+**A limit can lose a status.** A status leaves the table as soon as a wait takes it, and the table can't know whether the caller has used it. If a limit on processor time or memory, or a panic, ends the task just then, that status is gone with the task, even if its very next step would have recorded it. That goes for every kind of wait, and for the report of a stop too. A cancel or a deadline doesn't end a task, so the wait either returns its answer or takes none.
+
+When no status may be lost, collect in a task that's under no limit, such as one of `main`'s own, and not in a server's request or a limited `tasks.isolated` call. Record each status there. Put whatever may panic or needs a limit in a `tasks.isolated` call that comes afterward:
+
+```stet fragment
+exit = shared_table.wait(Processes, thread, :any_child)
+exits.push(exit)
+limits = tasks.Limits { cpu: :total(1s) }
+tasks.isolated(limits: limits, () => write_report(exit)) catch tasks.StopReport(_) {
+  Log.line("process {exit.child.number} has no report")
 }
 ```
 

@@ -411,6 +411,10 @@ pub fn Table.wait(edit self, thread: Thread, target: Target) -> Waited fails Ref
 
 // Unblocks and returns the next thread that should repeat its wait, in the order that they were
 // woken. It sets aside those whose process is stopped, until that's continued.
+//
+// Careful: if a thread's process is stopped after this has returned it, its wait is refused, and
+// this won't return it again. The scheduler has to keep it, and run it once its process is
+// continued.
 pub fn Table.next_woken(edit self) -> Thread? {
   claim if result is some(thread) {
     (old self).is_ready(thread) and not @is_blocked(thread)

@@ -37,6 +37,9 @@ pub fn new(capacity: Capacity) -> SharedTable uses tasks {
 // Blocks until the target has exited, and collects it. Fails with :no_such_thread if the thread is
 // ended meanwhile, and with :no_such_child if nothing is left to wait for. If its process is
 // stopped meanwhile, it sleeps on until that's continued. A wait that fails has collected nothing.
+//
+// Careful: if a limit or a panic ends the task just after any kind of wait has taken an answer,
+// that answer is lost. If none may be, collect and record it outside any limit, as README.md shows.
 pub fn wait(table: port SharedTable, thread: Thread, target: Target) -> Exit
     fails Refusal | Canceled uses tasks {
   wait_for_answer(table, thread, () => table.collect_or_block(thread, target))
@@ -100,6 +103,7 @@ pub fn SharedTable.hand_over(edit self, process: Process, new_parent: Process) f
   @wake_tasks()
 }
 
+// As with `wait`, an answer is lost if a limit or a panic ends the task before it has used that.
 pub fn SharedTable.try_wait(edit self, parent: Process, target: Target) -> Exit? fails Refusal {
   @table.try_wait(parent, target)
 }

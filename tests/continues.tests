@@ -1,5 +1,5 @@
-// A continue mustn't change which wait gets a status. Tests with a number are the cases that the
-// owner gave. Their tasks are on one core, and run in the order that they're woken.
+// Examples of what a continue wakes. Those with a number are the cases that the owner gave. Their
+// tasks are on one core, and run in the order that they're woken.
 import proctable { Exit, Process, Report, Table, Thread }
 import sim
 import tasks
@@ -111,4 +111,20 @@ test "a thread that was held back stays ahead of its process's others in the pla
   expect table.next_woken() == t
   expect table.wait_with_stops(t, :child(a)) == Report.collected(Exit { child: a, status: 7 })
   expect table.next_woken() == p.main_thread() and table.next_woken() is none
+}
+
+test "continue case 6: the scheduler keeps the thread" {
+  var table = Table.new(8)
+  p = table.spawn(table.first_process())
+  c = table.spawn(p)
+  thread = p.main_thread()
+  expect table.wait(thread, :any_child) == :blocked
+  table.exit(c, 5)
+  expect table.next_woken() == thread
+
+  table.stop(p)
+  expect table.wait(thread, :any_child) fails :stopped
+  table.resume(p)
+  expect table.next_woken() is none
+  expect table.wait(thread, :any_child) == :collected(Exit { child: c, status: 5 })
 }

@@ -176,3 +176,18 @@ test "the old parent's threads are woken once they have nothing left to wait for
   expect table.next_woken() == for_any and table.next_woken() is none
   expect table.wait(for_any, :any_child) fails :no_such_child
 }
+
+test "continue case 7: a debugger exits" {
+  var table = Table.new(8)
+  first = table.first_process()
+  (s, d) = (table.spawn(first), table.spawn(first))
+  table.set_volunteer(s, true)
+  w = table.spawn(s)
+  table.hand_over(w, d)
+  table.stop(w)
+  expect table.try_wait_with_stops(d, :any_child) == Report.stopped(w)
+
+  table.exit(d, 0)
+  expect table.parent(w) == first and table.is_stopped(w)
+  expect table.try_wait_with_stops(first, :child(w)) is none
+}
