@@ -1,7 +1,7 @@
 # Notes
 
 ## Open questions about the spec
-- **May a process be handed to itself, or to one of its descendants?** The ticket says that the new parent can be any living process. But these would make the process its own ancestor, since a hand-over may change no other parent. An exit's search for an adopter could then go round forever, or choose the process that's exiting, which breaks rules 8 and 3. So we refuse just these, with the new `:own_ancestor`, after the ticket's other checks. To swap a parent and its child, first hand the child to another process.
+- **Does rule 14 hold for the plain table's line too?** The ticket only reports the shared table, and says that other answers stay. But a plain continue could put a thread that `next_woken` had passed over behind a later one of the same process, which then took its status. We read "no continue changes the order" as covering that, so in just that case the thread goes to the front of the line. To notice it, a continue that releases threads may take a step for each of the process's threads, as README.md says.
 
 ## Rules that must always hold
 1. An exit status is collected at most once, and only by the child's current parent.
@@ -29,6 +29,8 @@ The owner has settled these:
 - Exits may be as slow as README.md says, including one whose orphans are in many groups.
 - `:first_process` reads "that can't be done to the first process", whichever call was refused.
 - Running out of memory while making a table may end the program.
+- Handing a process to itself or to one of its descendants is refused.
+- An answer that a task has taken is gone with it, a thread that `next_woken` has returned is the scheduler's to keep, and a debugger's exit doesn't hand a process back. README.md warns of all three.
 
 Processes and waits:
 - The first process has the number 1. Processes, threads and groups share one range of numbers, up to the capacity, and the number that was freed last is reused first.
