@@ -163,7 +163,6 @@ pub inline fn push_front(edit slots: [Slot], owner: Index, ring: Ring, member: I
 
   // In a cycle, the front is just behind the back.
   push_back(edit slots, owner, ring, member)
-  spec pushed = slots
   head = first(slots, owner, ring)
   slots[member].links[ring.link].rank =
     proof_only(Level { value: slots[head].links[ring.link].rank.value - 1 })

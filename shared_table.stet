@@ -147,6 +147,7 @@ pub fn SharedTable.resume(edit self, process: Process) fails Refusal uses tasks 
   if was_stopped { @wake_tasks_of(process) }
 }
 
+// This goes member by member, so that all of one's tasks are woken before the next one's.
 pub fn SharedTable.resume_group(edit self, group: Group) fails Refusal uses tasks {
   members = @table.members(group)
   if members.is_empty() { fail :no_such_group }
