@@ -1,3 +1,6 @@
+// Examples of collecting, of numbers and handles, of threads and of refusals. The other features
+// have a file each in tests/.
+
 test "a zombie keeps its status until its parent collects it, once" {
   var table = Table.new(4)
   first = table.first_process()
@@ -84,68 +87,6 @@ test "the first process's refusal has one text, whichever call it was" {
   expect table.stop_group(group) fails refusal and "{refusal}" == text
 }
 
-test "the first process adopts orphans, including zombies" {
-  var table = Table.new(5)
-  first = table.first_process()
-  grandparent = table.spawn(first)
-  parent = table.spawn(grandparent)
-  living = table.spawn(parent)
-  finished = table.spawn(parent)
-  table.exit(finished, 3)
-  table.exit(parent, 0)
-  expect table.parent(living) == first and table.children(first) == [grandparent, living]
-  expect table.try_wait(parent, :child(finished)) fails :has_exited
-  expect table.try_wait(first, :any_child) == Exit { child: finished, status: 3 }
-}
-
-// Returns a table with a chain of processes, from the first process down.
-fn chain(length: Capacity) -> (Table, List<Process>) {
-  var table = Table.new(length)
-  var line: List<Process> = [table.first_process()]
-  for i in 1..length { line.push(table.spawn(line[i - 1])) }
-  (table, line)
-}
-
-test "an orphan goes to the nearest volunteer above its parent" {
-  var (table, line) = chain(6)
-  for i in [1, 2, 4, 5] { table.set_volunteer(line[i], true) }
-  table.exit(line[4], 0)
-  expect table.parent(line[5]) == line[2]
-
-  // The adopter's own exit passes its orphans on.
-  table.exit(line[2], 0)
-  expect table.children(line[1]) == [line[3], line[5]] and not table.is_volunteer(line[2])
-}
-
-test "a volunteer that withdraws keeps those it has adopted, and gets no more" {
-  var (table, line) = chain(5)
-  table.set_volunteer(line[1], true)
-  table.exit(line[2], 0)
-  table.set_volunteer(line[1], false)
-  table.exit(line[3], 0)
-  expect table.parent(line[3]) == line[1] and table.parent(line[4]) == line[0]
-}
-
-test "an ancestor that an adoption skipped is no longer an ancestor" {
-  var (table, line) = chain(5)
-  table.exit(line[2], 0)
-  table.set_volunteer(line[1], true)
-  table.exit(line[3], 0)
-  expect table.parent(line[4]) == line[0]
-}
-
-test "a volunteer's offer passes to neither its child nor the next holder of its number" {
-  var table = Table.new(4)
-  first = table.first_process()
-  volunteer = table.spawn(first)
-  table.set_volunteer(volunteer, true)
-  expect table.is_volunteer(volunteer) and not table.is_volunteer(table.spawn(volunteer))
-  table.exit(volunteer, 0)
-  _ = table.try_wait(first, :child(volunteer))
-  later = table.spawn(first)
-  expect later.number == volunteer.number and not table.is_volunteer(later)
-}
-
 test "a process lives until its last thread ends, and takes that one's status" {
   var table = Table.new(4)
   first = table.first_process()
@@ -185,76 +126,4 @@ test "the first process keeps its last thread, and a thread isn't a child" {
   table.exit_thread(first.main_thread(), 0)
   expect table.exit_thread(helper, 0) fails :first_process
   expect table.threads(first) == [helper]
-}
-
-test "a blocked thread is woken by the child that it waits for, and by no other" {
-  var table = Table.new(3)
-  first = table.first_process()
-  thread = first.main_thread()
-  child = table.spawn(first)
-  other = table.spawn(first)
-  expect table.wait(thread, :child(child)) == :blocked
-  expect table.wait(thread, :any_child) fails :already_blocked
-
-  table.exit(other, 1)
-  expect table.next_woken() is none and table.is_blocked(thread)
-  table.exit(child, 2)
-  expect table.next_woken() == thread and table.next_woken() is none
-  expect table.wait(thread, :child(child)) == :collected(Exit { child, status: 2 })
-}
-
-test "two threads are woken for one child, and only one collects it" {
-  var table = Table.new(3)
-  first = table.first_process()
-  helper = table.spawn_thread(first)
-  child = table.spawn(first)
-  expect table.wait(helper, :any_child) == :blocked
-  expect table.wait(first.main_thread(), :child(child)) == :blocked
-  table.exit(child, 5)
-  expect table.next_woken() == first.main_thread() and table.next_woken() == helper
-  expect table.wait(first.main_thread(), :child(child)) == :collected(Exit { child, status: 5 })
-  expect table.wait(helper, :any_child) fails :no_such_child
-}
-
-test "adopting a zombie wakes the adopter" {
-  var (table, line) = chain(4)
-  expect table.wait(line[0].main_thread(), :any_child) == :blocked
-  table.exit(line[3], 3)
-  expect table.next_woken() is none
-  table.exit(line[2], 2)
-  expect table.next_woken() == line[0].main_thread()
-  expect table.try_wait(line[0], :any_child) == Exit { child: line[3], status: 3 }
-}
-
-test "no status is lost when its waiter is killed after the wake" {
-  var (table, line) = chain(3)
-  expect table.wait(line[1].main_thread(), :any_child) == :blocked
-  table.exit(line[2], 2)
-  table.exit(line[1], 1)
-  expect table.next_woken() is none
-  expect table.try_wait(line[0], :child(line[2])) == Exit { child: line[2], status: 2 }
-}
-
-test "a canceled wait isn't woken" {
-  var (table, line) = chain(2)
-  thread = line[0].main_thread()
-  expect table.wait(thread, :any_child) == :blocked
-  expect table.cancel_wait(thread) and not table.cancel_wait(thread)
-  table.exit(line[1], 0)
-  expect table.next_woken() is none and table.state(line[1]) == :zombie
-}
-
-test "an adopter that was found earlier isn't used once the volunteers have changed" {
-  var (table, line) = chain(9)
-  table.set_volunteer(line[1], true)
-  table.exit(line[7], 0)
-  expect table.parent(line[8]) == line[1]
-
-  table.set_volunteer(line[3], true)
-  table.exit(line[6], 0)
-  expect table.parent(line[7]) == line[3]
-
-  if each(true, false) { table.exit(line[3], 0) } else { table.set_volunteer(line[3], false) }
-  table.exit(line[5], 0)
-  expect table.parent(line[6]) == line[1]
 }
