@@ -1,6 +1,6 @@
 // Examples of what a continue wakes. Those with a number are the cases that the owner gave. Their
 // tasks are on one core, and run in the order that they're woken.
-import proctable { Exit, Process, Report, Table, Thread }
+import proctable { Exit, Process, Thread }
 import sim
 import tasks
 import ../shared_table { Canceled, SharedTable }
@@ -87,44 +87,4 @@ test "continue case 3: stopped after the exit" with Processes = shared_table.new
   })
 
   expect for_a == Exit { child: a, status: 7 } and for_any == Exit { child: b, status: 8 }
-}
-
-test "a thread that was held back stays ahead of its process's others in the plain table" {
-  var table = Table.new(8)
-  first = table.first_process()
-  (p, other) = (table.spawn(first), table.spawn(first))
-  (a, t) = (table.spawn(p), table.spawn_thread(p))
-  expect table.wait(p.main_thread(), :any_child) == :blocked
-  expect table.wait_with_stops(t, :child(a)) is none
-  expect table.wait(first.main_thread(), :child(other)) == :blocked
-
-  // T is passed over, and the main thread's turn doesn't come before the continue.
-  table.stop(a)
-  table.exit(other, 0)
-  exits_early = each(false, true)
-  if exits_early { table.exit(a, 7) }
-  table.stop(p)
-  expect table.next_woken() == first.main_thread()
-  if not exits_early { table.exit(a, 7) }
-  table.resume(p)
-
-  expect table.next_woken() == t
-  expect table.wait_with_stops(t, :child(a)) == Report.collected(Exit { child: a, status: 7 })
-  expect table.next_woken() == p.main_thread() and table.next_woken() is none
-}
-
-test "continue case 6: the scheduler keeps the thread" {
-  var table = Table.new(8)
-  p = table.spawn(table.first_process())
-  c = table.spawn(p)
-  thread = p.main_thread()
-  expect table.wait(thread, :any_child) == :blocked
-  table.exit(c, 5)
-  expect table.next_woken() == thread
-
-  table.stop(p)
-  expect table.wait(thread, :any_child) fails :stopped
-  table.resume(p)
-  expect table.next_woken() is none
-  expect table.wait(thread, :any_child) == :collected(Exit { child: c, status: 5 })
 }

@@ -1,8 +1,7 @@
-// Examples of handing a process to another parent. Those with a number are the cases that the owner
-// gave. Cases 7 and 8 are in shared_table.tests.
+// Examples of handing a process to another parent.
 import proctable { Exit, Report, Table }
 
-test "case 1: a debugger attaches" {
+test "only the new parent can collect a child that was handed over" {
   var table = Table.new(8)
   first = table.first_process()
   (s, d) = (table.spawn(first), table.spawn(first))
@@ -18,7 +17,7 @@ test "case 1: a debugger attaches" {
   expect table.size == 3
 }
 
-test "case 2: a zombie joins the line" {
+test "a zombie goes to the back of its new parent's zombies" {
   var table = Table.new(8)
   first = table.first_process()
   (p, q) = (table.spawn(first), table.spawn(first))
@@ -32,7 +31,7 @@ test "case 2: a zombie joins the line" {
   expect table.try_wait(q, :any_child) == Exit { child: c, status: 3 }
 }
 
-test "case 3: stops come along" {
+test "the new parent hears of a stop only if it hasn't been reported" {
   var table = Table.new(8)
   first = table.first_process()
   (s, d) = (table.spawn(first), table.spawn(first))
@@ -52,7 +51,7 @@ test "case 3: stops come along" {
   expect table.children(d) == [k, a, b] and table.is_stopped(a) and table.is_stopped(b)
 }
 
-test "case 4: all else is kept" {
+test "a process keeps its children, threads, group and offer, and needs no free entry" {
   var table = Table.new(6)
   first = table.first_process()
   (p, q) = (table.spawn(first), table.spawn(first))
@@ -70,7 +69,7 @@ test "case 4: all else is kept" {
   expect group.number == 4 and table.members(group) == [a, x] and table.size == 6
 }
 
-test "case 5: there and back" {
+test "a child keeps its place if it's handed to its own parent, but not if it's handed back" {
   var table = Table.new(8)
   first = table.first_process()
   (p, q) = (table.spawn(first), table.spawn(first))
@@ -83,7 +82,7 @@ test "case 5: there and back" {
   expect table.children(p) == [b, a] and table.children(q) == []
 }
 
-test "case 6: refusals" {
+test "a hand-over checks the process before the new parent" {
   var table = Table.new(8)
   first = table.first_process()
   (p, z, o) = (table.spawn(first), table.spawn(first), table.spawn(first))
@@ -177,7 +176,7 @@ test "the old parent's threads are woken once they have nothing left to wait for
   expect table.wait(for_any, :any_child) fails :no_such_child
 }
 
-test "continue case 7: a debugger exits" {
+test "when a debugger exits, its process goes to its adopter and stays stopped" {
   var table = Table.new(8)
   first = table.first_process()
   (s, d) = (table.spawn(first), table.spawn(first))

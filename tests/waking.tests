@@ -1,5 +1,5 @@
 // Examples of which blocked threads the scheduler is given, and in what order.
-import proctable { Exit, Table }
+import proctable { Exit, Report, Table }
 import ./helpers { chain }
 
 test "a blocked thread is woken by the child that it waits for, and by no other" {
@@ -57,4 +57,96 @@ test "a canceled wait isn't woken" {
   expect table.cancel_wait(thread) and not table.cancel_wait(thread)
   table.exit(line[1], 0)
   expect table.next_woken() is none and table.state(line[1]) == :zombie
+}
+
+test "a stopped process can't spawn or wait, and its woken thread is held until it's continued" {
+  var table = Table.new(8)
+  p = table.spawn(table.first_process())
+  c = table.spawn(p)
+  thread = p.main_thread()
+  expect table.wait(thread, :child(c)) == :blocked
+  if each(true, false) {
+    table.stop(p)
+    table.exit(c, 5)
+  } else {
+    table.exit(c, 5)
+    table.stop(p)
+  }
+
+  expect table.next_woken() is none and table.is_blocked(thread)
+  expect table.try_wait(p, :child(c)) fails :stopped
+  expect table.spawn(p) fails :stopped
+  expect table.spawn_thread(p) fails :stopped
+
+  table.resume(p)
+  expect table.next_woken() == thread and table.next_woken() is none
+  expect table.wait(thread, :child(c)) == :collected(Exit { child: c, status: 5 })
+}
+
+test "a stopped process's woken threads let others by, and keep their own order" {
+  var table = Table.new(8)
+  first = table.first_process()
+  parent = table.spawn(first)
+  helper = table.spawn_thread(parent)
+  (child, other) = (table.spawn(parent), table.spawn(first))
+  expect table.wait(parent.main_thread(), :any_child) == :blocked
+  expect table.wait(helper, :child(child)) == :blocked
+  expect table.wait(first.main_thread(), :child(other)) == :blocked
+  table.exit(child, 0)
+  table.exit(other, 0)
+  table.stop(parent)
+  expect table.next_woken() == first.main_thread() and table.next_woken() is none
+  table.resume(parent)
+  expect table.next_woken() == helper and table.next_woken() == parent.main_thread()
+}
+
+test "a held thread stays ahead of its process's others" {
+  var table = Table.new(8)
+  first = table.first_process()
+  (p, other) = (table.spawn(first), table.spawn(first))
+  (a, t) = (table.spawn(p), table.spawn_thread(p))
+  expect table.wait(p.main_thread(), :any_child) == :blocked
+  expect table.wait_with_stops(t, :child(a)) is none
+  expect table.wait(first.main_thread(), :child(other)) == :blocked
+
+  // T is passed over, and the main thread's turn doesn't come before the continue.
+  table.stop(a)
+  table.exit(other, 0)
+  exits_early = each(false, true)
+  if exits_early { table.exit(a, 7) }
+  table.stop(p)
+  expect table.next_woken() == first.main_thread()
+  if not exits_early { table.exit(a, 7) }
+  table.resume(p)
+
+  expect table.next_woken() == t
+  expect table.wait_with_stops(t, :child(a)) == Report.collected(Exit { child: a, status: 7 })
+  expect table.next_woken() == p.main_thread() and table.next_woken() is none
+}
+
+test "continuing a process doesn't wake a thread that has no answer" {
+  var table = Table.new(8)
+  parent = table.spawn(table.first_process())
+  _ = table.spawn(parent)
+  expect table.wait(parent.main_thread(), :any_child) == :blocked
+  table.stop(parent)
+  expect table.wait(parent.main_thread(), :any_child) fails :stopped
+  table.resume(parent)
+  expect table.next_woken() is none and table.is_blocked(parent.main_thread())
+}
+
+test "a thread that the scheduler was given before a stop isn't given to it again" {
+  var table = Table.new(8)
+  p = table.spawn(table.first_process())
+  c = table.spawn(p)
+  thread = p.main_thread()
+  expect table.wait(thread, :any_child) == :blocked
+  table.exit(c, 5)
+  expect table.next_woken() == thread
+
+  table.stop(p)
+  expect table.wait(thread, :any_child) fails :stopped
+  table.resume(p)
+  expect table.next_woken() is none
+  expect table.wait(thread, :any_child) == :collected(Exit { child: c, status: 5 })
 }
