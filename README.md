@@ -209,4 +209,4 @@ A `Table` is compared with a plain model, after every step of generated and long
 
 That collecting, job control and hand-overs never scan the table is tested by running 4 million entries. Which free number a spawn takes is only tested by examples.
 
-Nothing is proved about `shared_table` itself. Its calls are compared with a `Table`'s in random runs, and its blocking is tested by simulating competing tasks and cores. In generated scenes (tests/waiting_tasks.tests), waiting tasks are canceled, time out or are stopped by a panic, in any order with the exits that they wait for. In others (tests/job_tasks.tests), the waiting process and its children are stopped, continued, moved and ended, and the children are handed away and back. In a third kind (tests/waking_order.tests), each process's tasks have to get the answers that its threads would in a `Table`, in the same order. Its index into the list of waiters, and its count of wakes, are checked at run time.
+Nothing is proved about `shared_table` itself. Its calls are compared with a `Table`'s in random runs, and its blocking is tested by simulating competing tasks and cores. In generated scenes (tests/shared/waiting_tasks.tests), waiting tasks are canceled, time out or are stopped by a panic, in any order with the exits that they wait for. In others (tests/shared/job_tasks.tests), the waiting process and its children are stopped, continued, moved and ended, and the children are handed away and back. In a third kind (tests/shared/waking_order.tests), each process's tasks have to get the answers that its threads would in a `Table`, in the same order. Its index into the list of waiters, and its count of wakes, are checked at run time.

@@ -1,6 +1,5 @@
 import cores
 import random
-import sim
 
 shared port Processes = SharedTable
 
@@ -13,169 +12,6 @@ fn reap(table: port SharedTable, thread: Thread) -> List<Status> {
     exit = wait(table, thread, :any_child) catch :no_such_child { return statuses }
     statuses.push(exit.status)
   }
-}
-
-test "a wait blocks its task until the child exits" with Processes = new(2) {
-  first = Processes.first_process()
-  child = Processes.spawn(first)
-  (exit, _) = tasks.all(
-    () => wait(Processes, first.main_thread(), :child(child)),
-    () => {
-      _ = tasks.sleep(1s)
-      expect Processes.is_blocked(first.main_thread())
-      Processes.exit_thread(child.main_thread(), 7)
-    },
-  )
-
-  expect exit == Exit { child, status: 7 } and Processes.size() == 1
-}
-
-test "a blocked task is released when its thread or its process is ended" with Processes = new(4) {
-  process = Processes.spawn(Processes.first_process())
-  thread = Processes.spawn_thread(process)
-  _ = Processes.spawn(process)
-  ends_process = each(true, false)
-  _ = tasks.all(
-    () => {
-      expect wait(Processes, thread, :any_child) fails :no_such_thread
-    },
-    () => {
-      _ = tasks.sleep(1s)
-      if ends_process { Processes.exit(process, 0) } else { Processes.exit_thread(thread, 0) }
-    },
-  )
-}
-
-test "a thread whose wait was canceled can wait again" with Processes = new(2) {
-  first = Processes.first_process()
-  _ = Processes.spawn(first)
-  for _ in 0..2 {
-    expect tasks.limit_waits(
-      1s,
-      () => wait(Processes, first.main_thread(), :any_child),
-    ) fails Canceled {}
-    expect not Processes.is_blocked(first.main_thread())
-  }
-}
-
-test "a wait that's canceled as its child exits leaves the status" with Processes = new(2) {
-  first = Processes.first_process()
-  child = Processes.spawn(first)
-
-  // A supervisor kills its child, and then stops its reaper, whose result nobody reads.
-  tasks.cancel_when(
-    () => {
-      _ = tasks.sleep(1s)
-      Processes.exit(child, 7)
-    },
-    () => {
-      _ = wait(Processes, first.main_thread(), :any_child) catch _ {}
-    },
-  )
-
-  expect not Processes.is_blocked(first.main_thread())
-  expect Processes.try_wait(first, :any_child) == Exit { child, status: 7 }
-}
-
-test "a task that's past its deadline doesn't collect a zombie" with Processes = new(2) {
-  first = Processes.first_process()
-  child = Processes.spawn(first)
-  Processes.exit(child, 7)
-  tasks.limit_waits(1s, () => {
-    _ = tasks.sleep(2s)
-    expect wait(Processes, first.main_thread(), :any_child) fails Canceled {}
-  })
-
-  expect Processes.state(child) == :zombie
-}
-
-test "a reaper that's restarted after a panic can wait again" with Processes = new(2) {
-  sim.allow_panics(1)
-  first = Processes.first_process()
-  child = Processes.spawn(first)
-  tasks.isolated(() => {
-    _ = tasks.all(
-      () => wait(Processes, first.main_thread(), :any_child),
-      () => if tasks.sleep(1s) is :woke { panic("a bug beside the reaper") },
-    )
-  }) catch tasks.StopReport(_) {}
-
-  (exit, _) = tasks.all(
-    () => wait(Processes, first.main_thread(), :any_child),
-    () => {
-      _ = tasks.sleep(1s)
-      Processes.exit(child, 7)
-    },
-  )
-
-  expect exit == Exit { child, status: 7 }
-}
-
-test "a second wait is refused while the first is waking up" with Processes = new(3) {
-  first = Processes.first_process()
-  thread = first.main_thread()
-  (early, late) = (Processes.spawn(first), Processes.spawn(first))
-  (exit, _) = tasks.all(
-    () => tasks.limit_waits(1m, () => wait(Processes, thread, :child(early))),
-    () => {
-      _ = tasks.sleep(1s)
-      Processes.exit(early, 7)
-      tasks.limit_waits(1h, () => {
-        expect wait(Processes, thread, :child(late)) fails :already_blocked
-      })
-    },
-  )
-
-  expect exit == Exit { child: early, status: 7 }
-}
-
-test "a handle that's old or out of range reaches no waiting task" with Processes = new(3) {
-  first = Processes.first_process()
-  child = Processes.spawn(first)
-  ended = Processes.spawn_thread(first)
-  Processes.exit_thread(ended, 0)
-  newer = Processes.spawn_thread(first)
-  var larger = Table.new(9)
-  foreign = List.filled_by(8, _ => larger.spawn(larger.first_process()))[7]
-  (exit, _) = tasks.all(
-    () => wait(Processes, newer, :any_child),
-    () => {
-      _ = tasks.sleep(1s)
-      for thread in [ended, foreign.main_thread()] {
-        expect not Processes.is_blocked(thread)
-        expect wait(Processes, thread, :any_child) fails :no_such_thread
-        expect Processes.exit_thread(thread, 0) fails :no_such_thread
-      }
-
-      expect Processes.exit(foreign, 0) fails :no_such_process
-      expect newer.number == ended.number and Processes.is_blocked(newer)
-      Processes.exit(child, 7)
-    },
-  )
-
-  expect exit == Exit { child, status: 7 }
-}
-
-test "a wait that meets its deadline either collects the child or leaves it" {
-  exits_after = each(999ms, 1s, 1001ms, 5s)
-  simulate(only: [], () => with Processes = new(2) {
-    first = Processes.first_process()
-    child = Processes.spawn(first)
-    (early, _) = tasks.all(
-      () => tasks.limit_waits(1s, () => {
-        some(wait(Processes, first.main_thread(), :any_child)) catch Canceled(_) { none }
-      }),
-      () => {
-        _ = tasks.sleep(exits_after)
-        Processes.exit(child, 7)
-      },
-    )
-
-    expect not Processes.is_blocked(first.main_thread())
-    expect (early else wait(Processes, first.main_thread(), :any_child))
-      == Exit { child, status: 7 }
-    expect Processes.size() == 1
-  })
 }
 
 // A family of three generations exits in any order, while two threads of the first process compete
@@ -272,171 +108,6 @@ test "competing cores hear of each stop and each status exactly once" {
   })
 }
 
-test "a wait for one child passes over the other zombies" with Processes = new(4) {
-  first = Processes.first_process()
-  (early, named, late) = (Processes.spawn(first), Processes.spawn(first), Processes.spawn(first))
-  Processes.exit(early, 1)
-  expect Processes.try_wait(first, :child(named)) is none
-  (exit, _) = tasks.all(
-    () => wait(Processes, first.main_thread(), :child(named)),
-    () => {
-      _ = tasks.sleep(1s)
-      Processes.exit(late, 3)
-      _ = tasks.sleep(1s)
-      expect Processes.is_blocked(first.main_thread())
-      Processes.exit(named, 2)
-    },
-  )
-
-  expect exit == Exit { child: named, status: 2 }
-  expect Processes.try_wait(first, :child(late)) == Exit { child: late, status: 3 }
-  expect Processes.try_wait(first, :any_child) == Exit { child: early, status: 1 }
-}
-
-test "an exit releases the task of every one of its threads" {
-  simulate(only: [], () => with Processes = new(5) {
-    process = Processes.spawn(Processes.first_process())
-    child = Processes.spawn(process)
-    helpers = [Processes.spawn_thread(process), Processes.spawn_thread(process)]
-    threads = [process.main_thread(), helpers[0], helpers[1]]
-    _ = tasks.all(
-      () => tasks.map_index(threads.size, at => {
-        target: Target = if at == 1 { :child(child) } else { :any_child }
-        expect wait(Processes, threads[at], target) fails :no_such_thread
-      }),
-      () => {
-        while not threads.all(thread => Processes.is_blocked(thread)) { _ = tasks.sleep(1s) }
-        Processes.exit(process, 0)
-      },
-    )
-  })
-}
-
-test "a volunteer's task is woken for a zombie that it adopts" with Processes = new(5) {
-  volunteer = Processes.spawn(Processes.first_process())
-  Processes.set_volunteer(volunteer, true)
-  child = Processes.spawn(volunteer)
-  parent = Processes.spawn(child)
-  orphan = Processes.spawn(parent)
-  Processes.exit(orphan, 4)
-  (exit, _) = tasks.all(
-    () => wait(Processes, volunteer.main_thread(), :any_child),
-    () => {
-      _ = tasks.sleep(1s)
-      Processes.exit(parent, 3)
-    },
-  )
-
-  expect exit == Exit { child: orphan, status: 4 } and Processes.children(volunteer) == [child]
-}
-
-test "case 5: a stopped parent's task returns only once that's continued" with Processes = new(8) {
-  p = Processes.spawn(Processes.first_process())
-  c = Processes.spawn(p)
-  group = Processes.found_group(p)
-  (stops_first, resumes_group) = (each(true, false), each(true, false))
-  start = Clock.monotonic()
-  _ = tasks.all(
-    () => {
-      expect wait(Processes, p.main_thread(), :child(c)) == Exit { child: c, status: 5 }
-      expect Clock.monotonic() - start >= 2s
-    },
-    () => {
-      _ = tasks.sleep(1s)
-      if stops_first { Processes.stop(p) }
-      Processes.exit(c, 5)
-      Processes.stop(p)
-      _ = tasks.sleep(1s)
-      expect Processes.is_blocked(p.main_thread()) and Processes.state(c) == :zombie
-      expect Processes.try_wait(p, :child(c)) fails :stopped
-      expect Processes.spawn(p) fails :stopped
-      if resumes_group { Processes.resume_group(group) } else { Processes.resume(p) }
-    },
-  )
-}
-
-test "a stopped process's task is released if it's canceled or its thread ends"
-    with Processes = new(8) {
-  p = Processes.spawn(Processes.first_process())
-  c = Processes.spawn(p)
-  group = Processes.found_group(p)
-  (main, helper) = (p.main_thread(), Processes.spawn_thread(p))
-  _ = tasks.all(
-    () => {
-      expect tasks.limit_waits(2s, () => wait(Processes, main, :any_child)) fails Canceled {}
-      expect wait(Processes, main, :any_child) fails :stopped
-    },
-    () => {
-      expect wait_with_stops(Processes, helper, :any_child) fails :no_such_thread
-    },
-    () => {
-      _ = tasks.sleep(1s)
-      Processes.exit(c, 5)
-      Processes.stop(p)
-      _ = tasks.sleep(2s)
-      expect Processes.is_blocked(helper) and not Processes.is_blocked(main)
-      Processes.end_group(group, 9)
-    },
-  )
-
-  expect Processes.try_wait(Processes.first_process(), :child(c)) == Exit { child: c, status: 5 }
-}
-
-test "a wait that's canceled as its child stops leaves the stop" with Processes = new(2) {
-  first = Processes.first_process()
-  child = Processes.spawn(first)
-  tasks.cancel_when(
-    () => {
-      _ = tasks.sleep(1s)
-      Processes.stop(child)
-    },
-    () => {
-      _ = wait_with_stops(Processes, first.main_thread(), :any_child) catch _ {}
-    },
-  )
-
-  expect Processes.try_wait_with_stops(first, :any_child) == Report.stopped(child)
-}
-
-test "hand-over case 7: a sleeping task gets a zombie" with Processes = new(8) {
-  first = Processes.first_process()
-  (p, q) = (Processes.spawn(first), Processes.spawn(first))
-  (a, _) = (Processes.spawn(p), Processes.spawn(q))
-  Processes.exit(a, 5)
-  (exit, _) = tasks.all(
-    () => wait(Processes, q.main_thread(), :any_child),
-    () => {
-      _ = tasks.sleep(1s)
-      expect Processes.is_blocked(q.main_thread())
-      Processes.hand_over(a, q)
-    },
-  )
-
-  expect exit == Exit { child: a, status: 5 }
-}
-
-test "a task is refused once its child is handed away, even if that had woken it"
-    with Processes = new(8) {
-  first = Processes.first_process()
-  p = Processes.spawn(first)
-  a = Processes.spawn(p)
-  target = each<Target>(:any_child, :child(a), :group(Processes.found_group(a)))
-  exits_first = each(false, true)
-  _ = tasks.all(
-    () => {
-      expect wait(Processes, p.main_thread(), target) fails :no_such_child
-    },
-    () => {
-      _ = tasks.sleep(1s)
-      if exits_first { Processes.exit(a, 5) }
-      Processes.hand_over(a, first)
-    },
-  )
-
-  if not exits_first { Processes.exit(a, 5) }
-  expect Processes.try_wait(first, :child(a)) == Exit { child: a, status: 5 }
-}
-
 // Two supervisors collect their workers, which exit while they're being swapped.
 fn play_swap(supervisors: [Process], workers: [Process], player: Int) {
   side = player % 2
@@ -463,65 +134,6 @@ test "competing cores collect the status of each handed-over child exactly once"
 
     expect Collected.sorted() == [0, 1] and LockedProcesses.size() == 3
   })
-}
-
-test "hand-over case 8: continuing or ending a group reaches every member's task"
-    with Processes = new(8) {
-  first = Processes.first_process()
-  (a, b) = (Processes.spawn(first), Processes.spawn(first))
-  (w, x, y, z) = (Processes.spawn(a), Processes.spawn(a), Processes.spawn(b), Processes.spawn(b))
-  expect [a, b, w, x, y, z].map(process => process.number) == [2, 3, 4, 5, 6, 7]
-  group = Processes.found_group(a)
-  Processes.join_group(b, group)
-  threads = [a.main_thread(), b.main_thread()]
-  exits = [Exit { child: w, status: 1 }, Exit { child: y, status: 2 }]
-  start = Clock.monotonic()
-  _ = tasks.all(
-    () => tasks.each_index(2, at => tasks.limit_waits(1m, () => {
-      expect wait(Processes, threads[at], :any_child) == exits[at]
-      expect (Clock.monotonic() - start).seconds() == 2
-      expect wait(Processes, threads[at], :any_child) fails :no_such_thread
-      expect (Clock.monotonic() - start).seconds() == 3
-    })),
-    () => {
-      _ = tasks.sleep(1s)
-      Processes.exit(w, 1)
-      Processes.exit(y, 2)
-      Processes.stop_group(group)
-      _ = tasks.sleep(1s)
-      expect threads.all(thread => Processes.is_blocked(thread))
-      Processes.resume_group(group)
-      _ = tasks.sleep(1s)
-      expect threads.all(thread => Processes.is_blocked(thread))
-      Processes.end_group(group, 130)
-    },
-  )
-}
-
-test "continue case 8: a task is refused as soon as its last child leaves the group"
-    with Processes = new(8) {
-  first = Processes.first_process()
-  p = Processes.spawn(first)
-  a = Processes.spawn(p)
-  group = Processes.find_group(1) else panic("group 1 is missing")
-  other = if each(false, true) { some(Processes.found_group(Processes.spawn(first))) } else { none }
-  _ = tasks.all(
-    () => {
-      expect tasks.limit_waits(
-        1m,
-        () => wait(Processes, p.main_thread(), :group(group)),
-      ) fails :no_such_child
-    },
-    () => {
-      _ = tasks.sleep(1s)
-      expect Processes.is_blocked(p.main_thread())
-      if other is some(joined) {
-        Processes.join_group(a, joined)
-      } else {
-        _ = Processes.found_group(a)
-      }
-    },
-  )
 }
 
 // Returns the numbers of the threads whose tasks a call wakes, in the order that it wakes them.

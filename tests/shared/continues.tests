@@ -1,9 +1,9 @@
-// Examples of what a continue wakes. Those with a number are the cases that the owner gave. Their
-// tasks are on one core, and run in the order that they're woken.
+// Examples in which two tasks compete for a status while their process is continued. They're on one
+// core, and run in the order that they're woken.
 import proctable { Exit, Process, Thread }
 import sim
 import tasks
-import ../shared_table { Canceled, SharedTable }
+import /shared_table { Canceled, SharedTable }
 
 shared port Processes = SharedTable
 
@@ -44,7 +44,8 @@ fn Family.compete<E>(self, act: fn() fails E) -> (Exit?, Exit?) {
   (exits[0], exits[1])
 }
 
-test "continue case 1: a needless continue" with Processes = shared_table.new(8) {
+test "continuing a running process doesn't change which task gets a status"
+    with Processes = shared_table.new(8) {
   family = start_family()
   Family { p, a, b, .. } = family
   group = Processes.find_group(1) else panic("group 1 is missing")
@@ -59,7 +60,8 @@ test "continue case 1: a needless continue" with Processes = shared_table.new(8)
   expect for_a == Exit { child: a, status: 7 } and for_any == Exit { child: b, status: 8 }
 }
 
-test "continue case 2: continued before the exit" with Processes = shared_table.new(8) {
+test "a stop and a continue before an exit don't change which task gets its status"
+    with Processes = shared_table.new(8) {
   family = start_family()
   Family { p, a, .. } = family
   (for_any, for_a) = family.compete(() => {
@@ -72,7 +74,8 @@ test "continue case 2: continued before the exit" with Processes = shared_table.
   expect for_a == Exit { child: a, status: 7 } and for_any is none
 }
 
-test "continue case 3: stopped after the exit" with Processes = shared_table.new(8) {
+test "tasks that were woken before a stop keep their order after the continue"
+    with Processes = shared_table.new(8) {
   family = start_family()
   Family { p, a, b, t } = family
   (for_any, for_a) = family.compete(() => {

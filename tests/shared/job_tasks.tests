@@ -1,10 +1,10 @@
 // Plays generated scenes, in which a shell's tasks wait on a shared table while the shell and its
 // children are stopped, continued, moved, handed over and ended. Events of the same second happen
 // in any order.
-import proctable { Exit, Group, Process, Refusal, Report, Target, Thread }
+import proctable { Group, Process, Refusal, Report, Target, Thread }
 import sim
 import tasks
-import ../shared_table { Canceled, SharedTable }
+import /shared_table { Canceled, SharedTable }
 
 shared port Processes = SharedTable
 

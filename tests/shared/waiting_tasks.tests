@@ -3,7 +3,7 @@
 import proctable { Exit, Process, Refusal, Status, Target, Thread }
 import sim
 import tasks
-import ../shared_table { Canceled, SharedTable }
+import /shared_table { Canceled, SharedTable }
 
 shared port Processes = SharedTable
 

@@ -5,7 +5,7 @@ import proctable { Group, Process, Refusal, Report, Table, Target, Thread }
 import random
 import sim
 import tasks
-import ../shared_table { Canceled, SharedTable }
+import /shared_table { SharedTable }
 
 shared port Processes = SharedTable
 
