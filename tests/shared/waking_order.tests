@@ -6,6 +6,7 @@ import random
 import sim
 import tasks
 import /shared_table { SharedTable }
+import ./diary { Diary }
 
 shared port Processes = SharedTable
 
@@ -27,13 +28,7 @@ type Answer = heard(Report) | refused(Refusal)
 
 data Ending { thread: Thread, second: Int, answer: Answer }
 
-type Diary { endings: List<Ending> = [] }
-
-fn Diary.add(edit self, ending: Ending) { @endings.push(ending) }
-
-fn Diary.all(self) -> List<Ending> { @endings }
-
-shared port Endings = Diary { add, all }
+shared port Endings = Diary<Ending> { add, all }
 
 const capacity = 16
 
@@ -156,7 +151,7 @@ fn make_shared_call(call: Call) {
 
 fn play_shared(scene: Scene) -> List<Ending> {
   start = Clock.monotonic()
-  with Endings = Diary {} {
+  with Endings = Diary<Ending> {} {
     _ = tasks.all(
       () => tasks.each_index(scene.waits.size, at => tasks.limit_waits(1m, () => {
         _ = tasks.sleep(1ms * at)
