@@ -1,5 +1,6 @@
 #!/bin/sh
-# The shared table has every look-up that the plain one has. shared_table.tests compares the answers.
+# The shared table has every look-up that the plain one has.
+# tests/shared/against_plain.tests compares the answers.
 set -eu
 
 names=$(sed -n 's/^pub fn Table\.\([a-z_]*\)(self.*/\1/p' ./*.stet)

@@ -1,5 +1,5 @@
 // What several files of tests share.
-import proctable { Capacity, Process, Table }
+import proctable { Capacity, Process, Report, Table, Target, Thread }
 
 // Returns a table with a chain of processes, from the first process down.
 pub fn chain(length: Capacity) -> (Table, List<Process>) {
@@ -7,4 +7,15 @@ pub fn chain(length: Capacity) -> (Table, List<Process>) {
   var line: List<Process> = [table.first_process()]
   for i in 1..length { line.push(table.spawn(line[i - 1])) }
   (table, line)
+}
+
+// Makes either kind of blocking wait. Returns none if the thread is now blocked.
+pub fn hear_or_block(
+  edit table: Table,
+  thread: Thread,
+  target: Target,
+  hears_stops: Bool,
+) -> Report? {
+  if hears_stops { return table.wait_with_stops(thread, target) }
+  if table.wait(thread, target) is :collected(exit) { :collected(exit) } else { none }
 }
