@@ -1,10 +1,11 @@
 // Plays generated scenes, in which a shell's tasks wait on a shared table while the shell and its
 // children are stopped, continued, moved, handed over and ended. Events of the same second happen
 // in any order.
-import proctable { Group, Process, Refusal, Report, Target, Thread }
+import proctable { Group, Process, Refusal, Target }
 import sim
 import tasks
 import /shared_table { Canceled, SharedTable }
+import ./calls { hear }
 
 shared port Processes = SharedTable
 
@@ -99,7 +100,7 @@ fn Family.play_wait(self, id: Int, wait: Wait) {
   _ = tasks.sleep(1s * wait.starts_at + 1s)
   was_stopped = Processes.is_stopped(@shell)
   Cast.set_waiting(id, true)
-  report = hear(thread, @target(wait.picked), wait.hears_stops) catch failure {
+  report = hear(Processes, thread, @target(wait.picked), wait.hears_stops) catch failure {
     expect match failure {
       Canceled(_) => tasks.is_canceled() and not was_stopped
       Refusal(:stopped) => was_stopped
@@ -119,14 +120,6 @@ fn Family.play_wait(self, id: Int, wait: Wait) {
       Cast.set_unreported(child, false)
     }
   }
-}
-
-fn hear(thread: Thread, target: Target, hears_stops: Bool) -> Report {
-  if hears_stops {
-    return shared_table.wait_with_stops(Processes, thread, target)
-  }
-
-  :collected(shared_table.wait(Processes, thread, target))
 }
 
 fn Family.play_event(self, event: Event) {

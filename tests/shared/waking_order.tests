@@ -1,25 +1,18 @@
 // Plays drawn scenes on both tables, and expects each process's waits to end in the same order, in
 // the same second and with the same answers. The plain table's scheduler runs threads in the order
 // that they're woken, and that's how a test runs its tasks too.
-import proctable { Group, Process, Refusal, Report, Table, Target, Thread }
+import proctable { Process, Refusal, Report, Table, Target, Thread }
 import random
 import sim
 import tasks
 import /shared_table { SharedTable }
+import ../helpers { hear_or_block }
+import ./calls { Call, call_plain, call_shared, hear }
 import ./diary { Diary }
 
 shared port Processes = SharedTable
 
 data Wait { thread: Thread, target: Target, hears_stops: Bool }
-
-type Call =
-  | exit(Process)
-  | stop(Process)
-  | resume(Process)
-  | stop_group(Group)
-  | resume_group(Group)
-  | found_group(Process)
-  | hand_over(Process, Process)
 
 // The waits begin in this order. Then each second has a burst of calls, with no task in between.
 data Scene { waits: List<Wait>, bursts: List<List<Call>> }
@@ -69,7 +62,7 @@ fn draw_scene(edit rng: random.Rng, plain: Table, parents: [Process]) -> Scene {
     parent = parents[rng.below(2)]
     child = plain.children(parent)[rng.below(4)]
     match rng.below(14) {
-      0..=2 => Call.exit(child)
+      0..=2 => Call.exit(child, 7)
       3 => :stop(child)
       4 => :found_group(child)
       5 => :hand_over(child, parents[rng.below(2)])
@@ -85,28 +78,11 @@ fn draw_scene(edit rng: random.Rng, plain: Table, parents: [Process]) -> Scene {
 
 // Returns none if the thread is now blocked.
 fn repeat_wait(edit table: Table, wait: Wait) -> Answer? {
-  {
-    if wait.hears_stops {
-      return :heard(try table.wait_with_stops(wait.thread, wait.target))
-    }
-
-    :collected(exit) = table.wait(wait.thread, wait.target) else return none
-    some(Answer.heard(:collected(exit)))
-  } catch refusal {
-    some(Answer.refused(refusal))
+  report = hear_or_block(edit table, wait.thread, wait.target, wait.hears_stops) catch refusal {
+    return :refused(refusal)
   }
-}
 
-fn make_plain_call(edit table: Table, call: Call) {
-  match call {
-    :exit(process) => table.exit(process, 7)
-    :stop(process) => table.stop(process)
-    :resume(process) => table.resume(process)
-    :stop_group(group) => table.stop_group(group)
-    :resume_group(group) => table.resume_group(group)
-    :found_group(process) => _ = table.found_group(process)
-    :hand_over(process, new_parent) => table.hand_over(process, new_parent)
-  }
+  :heard(try report)
 }
 
 fn play_plain(take table: Table, scene: Scene) -> List<Ending> {
@@ -115,7 +91,7 @@ fn play_plain(take table: Table, scene: Scene) -> List<Ending> {
   for at, burst in scene.bursts {
     // A call may come too late, once its process has ended.
     for call in burst {
-      make_plain_call(edit table, call) catch :no_such_process | :has_exited {}
+      _ = call_plain(edit table, call) catch :no_such_process | :has_exited {}
     }
 
     while table.next_woken() is some(thread) {
@@ -129,26 +105,6 @@ fn play_plain(take table: Table, scene: Scene) -> List<Ending> {
   endings
 }
 
-fn hear(wait: Wait) -> Report {
-  if wait.hears_stops {
-    return shared_table.wait_with_stops(Processes, wait.thread, wait.target)
-  }
-
-  :collected(shared_table.wait(Processes, wait.thread, wait.target))
-}
-
-fn make_shared_call(call: Call) {
-  match call {
-    :exit(process) => Processes.exit(process, 7)
-    :stop(process) => Processes.stop(process)
-    :resume(process) => Processes.resume(process)
-    :stop_group(group) => Processes.stop_group(group)
-    :resume_group(group) => Processes.resume_group(group)
-    :found_group(process) => _ = Processes.found_group(process)
-    :hand_over(process, new_parent) => Processes.hand_over(process, new_parent)
-  }
-}
-
 fn play_shared(scene: Scene) -> List<Ending> {
   start = Clock.monotonic()
   with Endings = Diary<Ending> {} {
@@ -156,7 +112,9 @@ fn play_shared(scene: Scene) -> List<Ending> {
       () => tasks.each_index(scene.waits.size, at => tasks.limit_waits(1m, () => {
         _ = tasks.sleep(1ms * at)
         wait = scene.waits[at]
-        answer = Answer.heard(hear(wait)) catch failure {
+        answer = Answer.heard(
+          hear(Processes, wait.thread, wait.target, wait.hears_stops)
+        ) catch failure {
           Refusal(refusal) = failure else return
           Answer.refused(refusal)
         }
@@ -167,7 +125,7 @@ fn play_shared(scene: Scene) -> List<Ending> {
       () => for burst in scene.bursts {
         _ = tasks.sleep(1s)
         for call in burst {
-          make_shared_call(call) catch :no_such_process | :has_exited {}
+          _ = call_shared(Processes, call) catch :no_such_process | :has_exited {}
         }
       },
     )
