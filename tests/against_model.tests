@@ -1,6 +1,7 @@
 // Makes the same calls on the real table and on the model, and compares all that a caller can see.
 import proctable { Exit, Group, Process, Refusal, Report, Status, Table, Target, Thread }
 import random
+import ./helpers { hear_or_block, try_hear }
 import ./model { Heard, Id, Model, Wanted }
 
 // A pick chooses among all the handles that have been returned, including stale ones.
@@ -27,6 +28,15 @@ type Step =
   | stop_group(Pick)
   | resume_group(Pick)
   | hand_over(Pick, Pick)
+
+// How a step turned out. The model's processes and threads are given by their real handles.
+type Answer =
+  | done
+  | refused(Refusal)
+  | heard(Report?)
+  | woken(Thread?)
+  | was_blocked(Bool)
+  | founded(Id?)
 
 // `processes`, `threads` and `groups` have the real handle for each of the model's ids.
 type Pair {
@@ -58,6 +68,12 @@ fn Pair.thread_id(self, pick: Pick) -> Id { Int(pick) % @threads.size }
 
 fn Pair.group_id(self, pick: Pick) -> Id { Int(pick) % @groups.size }
 
+fn Pair.process(self, pick: Pick) -> Process { @processes[@process_id(pick)] }
+
+fn Pair.thread(self, pick: Pick) -> Thread { @threads[@thread_id(pick)] }
+
+fn Pair.group(self, pick: Pick) -> Group { @groups[@group_id(pick)] }
+
 fn Pair.wanted(self, picked: Picked) -> Wanted {
   match picked {
     :any_child => :any_child
@@ -66,148 +82,107 @@ fn Pair.wanted(self, picked: Picked) -> Wanted {
   }
 }
 
-fn Pair.target(self, wanted: Wanted) -> Target {
-  match wanted {
+fn Pair.target(self, picked: Picked) -> Target {
+  match picked {
     :any_child => :any_child
-    :child(id) => :child(@processes[id])
-    :group(id) => :group(@groups[id])
+    :child(pick) => :child(@process(pick))
+    :group(pick) => :group(@group(pick))
   }
 }
 
 fn Pair.handles(self, ids: [Id]) -> List<Process> { ids.map(id => @processes[id]) }
 
-fn refusal_of(call: fn() fails Refusal) -> Refusal? {
-  call() catch refusal { return refusal }
-  none
-}
-
 // Returns whether the step was accepted.
 fn Pair.run(edit self, step: Step) -> Bool {
   before = copy @table
   status = Status(@model.time)  // Every exit gets its own status.
-  var real: Refusal? = none, plain: Refusal? = none
-  match step {
-    :spawn(pick) => {
-      id = @process_id(pick)
-      plain = refusal_of(() => @model.spawn(id))
-      real = refusal_of(() => {
-        child = @table.spawn(@processes[id])
-        expect not @processes.has(child) and not @threads.has(child.main_thread())
-        @processes.push(child)
-        @threads.push(child.main_thread())
-      })
-    }
-    :spawn_thread(pick) => {
-      id = @process_id(pick)
-      plain = refusal_of(() => @model.spawn_thread(id))
-      real = refusal_of(() => {
-        thread = @table.spawn_thread(@processes[id])
-        expect not @threads.has(thread)
-        @threads.push(thread)
-      })
-    }
-    :exit_thread(pick) => {
-      id = @thread_id(pick)
-      plain = refusal_of(() => @model.exit_thread(id, status))
-      real = refusal_of(() => @table.exit_thread(@threads[id], status))
-    }
-    :exit(pick) => {
-      id = @process_id(pick)
-      plain = refusal_of(() => @model.exit(id, status))
-      real = refusal_of(() => @table.exit(@processes[id], status))
-    }
-    :try_wait(pick, picked, hears_stops) => {
-      (id, wanted) = (@process_id(pick), @wanted(picked))
-      (parent, target) = (@processes[id], @target(wanted))
-      var expected: Heard? = none, found: Report? = none
-      plain = refusal_of(() => { expected = @model.try_wait(id, wanted, hears_stops) })
-      real = refusal_of(() => {
-        if hears_stops {
-          found = @table.try_wait_with_stops(parent, target)
-        } else if @table.try_wait(parent, target) is some(exit) {
-          found = :collected(exit)
-        }
-      })
-
-      expect found == expected.map(heard => @report_of(heard))
-    }
-    :wait(pick, picked, hears_stops) => {
-      (id, wanted) = (@thread_id(pick), @wanted(picked))
-      (thread, target) = (@threads[id], @target(wanted))
-      var expected: Heard? = none, found: Report? = none
-      plain = refusal_of(() => { expected = @model.wait(id, wanted, hears_stops) })
-      real = refusal_of(() => {
-        if hears_stops {
-          found = @table.wait_with_stops(thread, target)
-        } else if @table.wait(thread, target) is :collected(exit) {
-          found = :collected(exit)
-        }
-      })
-
-      expect found == expected.map(heard => @report_of(heard))
-    }
-    :next_woken => expect @table.next_woken() == @model.next_woken().map(id => @threads[id])
-    :cancel_wait(pick) => {
-      id = @thread_id(pick)
-      expect @table.cancel_wait(@threads[id]) == @model.cancel_wait(id)
-    }
-    :set_volunteer(pick, is_volunteer) => {
-      id = @process_id(pick)
-      plain = refusal_of(() => @model.set_volunteer(id, is_volunteer))
-      real = refusal_of(() => @table.set_volunteer(@processes[id], is_volunteer))
-    }
-    :found_group(pick) => {
-      id = @process_id(pick)
-      var expected: Id? = none
-      plain = refusal_of(() => { expected = @model.found_group(id) })
-      real = refusal_of(() => {
-        group = @table.found_group(@processes[id])
-        @groups.push_unique(group)
-        expect @groups.find(group) == expected and group.number == @processes[id].number
-      })
-    }
-    :join_group(pick, group_pick) => {
-      (id, group) = (@process_id(pick), @group_id(group_pick))
-      plain = refusal_of(() => @model.join_group(id, group))
-      real = refusal_of(() => @table.join_group(@processes[id], @groups[group]))
-    }
-    :end_group(pick) => {
-      id = @group_id(pick)
-      plain = refusal_of(() => @model.end_group(id, status))
-      real = refusal_of(() => @table.end_group(@groups[id], status))
-    }
-    :stop(pick) => {
-      id = @process_id(pick)
-      plain = refusal_of(() => @model.stop(id))
-      real = refusal_of(() => @table.stop(@processes[id]))
-    }
-    :resume(pick) => {
-      id = @process_id(pick)
-      plain = refusal_of(() => @model.resume(id))
-      real = refusal_of(() => @table.resume(@processes[id]))
-    }
-    :stop_group(pick) => {
-      id = @group_id(pick)
-      plain = refusal_of(() => @model.stop_group(id))
-      real = refusal_of(() => @table.stop_group(@groups[id]))
-    }
-    :resume_group(pick) => {
-      id = @group_id(pick)
-      plain = refusal_of(() => @model.resume_group(id))
-      real = refusal_of(() => @table.resume_group(@groups[id]))
-    }
-    :hand_over(pick, parent_pick) => {
-      (id, parent) = (@process_id(pick), @process_id(parent_pick))
-      plain = refusal_of(() => @model.hand_over(id, parent))
-      real = refusal_of(() => @table.hand_over(@processes[id], @processes[parent]))
-    }
-  }
-
-  expect real == plain
-  if real is not none { expect @table == before }
+  expected = @run_on_model(step, status) catch refusal { Answer.refused(refusal) }
+  found = @run_on_table(step, status) catch refusal { Answer.refused(refusal) }
+  expect found == expected
+  is_refused = found is :refused(_)
+  if is_refused { expect @table == before }
   @expect_agreement()
   @expect_threads_in_turn()
-  real is none
+  not is_refused
+}
+
+fn Pair.run_on_model(edit self, step: Step, status: Status) -> Answer {
+  match step {
+    :spawn(pick) => @model.spawn(@process_id(pick))
+    :spawn_thread(pick) => @model.spawn_thread(@process_id(pick))
+    :exit(pick) => @model.exit(@process_id(pick), status)
+    :exit_thread(pick) => @model.exit_thread(@thread_id(pick), status)
+    :set_volunteer(pick, is_volunteer) => @model.set_volunteer(@process_id(pick), is_volunteer)
+    :try_wait(pick, picked, hears_stops) => {
+      heard = @model.try_wait(@process_id(pick), @wanted(picked), hears_stops)
+      return :heard(@report_of(heard))
+    }
+    :wait(pick, picked, hears_stops) => {
+      heard = @model.wait(@thread_id(pick), @wanted(picked), hears_stops)
+      return :heard(@report_of(heard))
+    }
+    :next_woken => return :woken(@model.next_woken().map(id => @threads[id]))
+    :cancel_wait(pick) => return :was_blocked(@model.cancel_wait(@thread_id(pick)))
+    :found_group(pick) => return :founded(@model.found_group(@process_id(pick)))
+    :join_group(pick, group) => @model.join_group(@process_id(pick), @group_id(group))
+    :end_group(pick) => @model.end_group(@group_id(pick), status)
+    :stop(pick) => @model.stop(@process_id(pick))
+    :resume(pick) => @model.resume(@process_id(pick))
+    :stop_group(pick) => @model.stop_group(@group_id(pick))
+    :resume_group(pick) => @model.resume_group(@group_id(pick))
+    :hand_over(pick, parent) => @model.hand_over(@process_id(pick), @process_id(parent))
+  }
+
+  :done
+}
+
+fn Pair.report_of(self, heard: Heard?) -> Report? {
+  match try heard {
+    :collected(id, status) => :collected(Exit { child: @processes[id], status })
+    :stopped(id) => :stopped(@processes[id])
+  }
+}
+
+fn Pair.run_on_table(edit self, step: Step, status: Status) -> Answer {
+  match step {
+    :spawn(pick) => @add_process(@table.spawn(@process(pick)))
+    :spawn_thread(pick) => @add_thread(@table.spawn_thread(@process(pick)))
+    :exit(pick) => @table.exit(@process(pick), status)
+    :exit_thread(pick) => @table.exit_thread(@thread(pick), status)
+    :set_volunteer(pick, is_volunteer) => @table.set_volunteer(@process(pick), is_volunteer)
+    :try_wait(pick, picked, hears_stops) =>
+      return :heard(try_hear(edit @table, @process(pick), @target(picked), hears_stops))
+    :wait(pick, picked, hears_stops) =>
+      return :heard(hear_or_block(edit @table, @thread(pick), @target(picked), hears_stops))
+    :next_woken => return :woken(@table.next_woken())
+    :cancel_wait(pick) => return :was_blocked(@table.cancel_wait(@thread(pick)))
+    :found_group(pick) => {
+      group = @table.found_group(@process(pick))
+      expect group.number == @process(pick).number
+      @groups.push_unique(group)
+      return :founded(@groups.find(group))
+    }
+    :join_group(pick, group) => @table.join_group(@process(pick), @group(group))
+    :end_group(pick) => @table.end_group(@group(pick), status)
+    :stop(pick) => @table.stop(@process(pick))
+    :resume(pick) => @table.resume(@process(pick))
+    :stop_group(pick) => @table.stop_group(@group(pick))
+    :resume_group(pick) => @table.resume_group(@group(pick))
+    :hand_over(pick, parent) => @table.hand_over(@process(pick), @process(parent))
+  }
+
+  :done
+}
+
+fn Pair.add_process(edit self, process: Process) {
+  expect not @processes.has(process)
+  @processes.push(process)
+  @add_thread(process.main_thread())
+}
+
+fn Pair.add_thread(edit self, thread: Thread) {
+  expect not @threads.has(thread)
+  @threads.push(thread)
 }
 
 // Whatever has been stopped and continued, the scheduler gets each process's threads in the order
@@ -229,13 +204,6 @@ fn Pair.expect_threads_in_turn(edit self) {
   }
 
   expect left.is_empty()
-}
-
-fn Pair.report_of(self, heard: Heard) -> Report {
-  match heard {
-    :collected(id, status) => :collected(Exit { child: @processes[id], status })
-    :stopped(id) => :stopped(@processes[id])
-  }
 }
 
 fn Pair.expect_agreement(self) {

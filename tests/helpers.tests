@@ -9,6 +9,12 @@ pub fn chain(length: Capacity) -> (Table, List<Process>) {
   (table, line)
 }
 
+// Makes either kind of non-blocking wait.
+pub fn try_hear(edit table: Table, parent: Process, target: Target, hears_stops: Bool) -> Report? {
+  if hears_stops { return table.try_wait_with_stops(parent, target) }
+  :collected(try table.try_wait(parent, target))
+}
+
 // Makes either kind of blocking wait. Returns none if the thread is now blocked.
 pub fn hear_or_block(
   edit table: Table,
