@@ -362,23 +362,28 @@ test "they agree through long runs with hand-overs" {
   expect handed > 50
 }
 
+// Tries every series of these steps, up to the given length. It doesn't go on from a step that
+// changed nothing, since the series without that step covers the same.
+fn explore(pair: Pair, steps: [Step], length: Int) {
+  if length == 0 { return }
+  for step in steps {
+    var next = copy pair
+    _ = next.run(step)
+    if next != pair { explore(next, steps, length - 1) }
+  }
+}
+
 // Remembered adopters matter most in a deep tree, which the runs above seldom build.
 test "they agree on every five exits and changes of volunteer in a chain" {
   set_time_limit(120s)
   var pair = Pair.new(7)
   for parent in 0..6 { _ = pair.run(:spawn(Pick(parent))) }
-  explore(pair, 5)
-}
-
-fn explore(pair: Pair, steps_left: Int) {
-  if steps_left == 0 { return }
-  for id in 1..pair.processes.size - 1 {
-    toggle: Step = :set_volunteer(Pick(id), not pair.model.is_living_volunteer(id))
-    for step in [toggle, :exit(Pick(id))] {
-      var next = copy pair
-      if next.run(step) { explore(next, steps_left - 1) }
-    }
+  var steps = List<Step>()
+  for id in Pick(1)..=5 {
+    steps.extend([:set_volunteer(id, true), :set_volunteer(id, false), :exit(id)])
   }
+
+  explore(pair, steps, length: 5)
 }
 
 // A chain of processes 1 to 7 starts with a volunteer, and process 8 is another beside it. The
@@ -426,11 +431,6 @@ fn pair_with_many_waiters() -> Pair {
 
 test "they agree on every three changes under a parent with many waiters" {
   set_time_limit(120s)
-  explore_jobs(pair_with_many_waiters(), 3)
-}
-
-fn explore_jobs(pair: Pair, steps_left: Int) {
-  if steps_left == 0 { return }
   var steps: List<Step> = [:next_woken]
   for id in Pick(1)..=4 {
     steps.extend([:exit(id), :stop(id), :resume(id), :join_group(id, 1), :join_group(id, 2)])
@@ -440,10 +440,7 @@ fn explore_jobs(pair: Pair, steps_left: Int) {
     steps.extend([:end_group(id), :stop_group(id), :resume_group(id)])
   }
 
-  for step in steps {
-    var next = copy pair
-    if next.run(step) { explore_jobs(next, steps_left - 1) }
-  }
+  explore(pair_with_many_waiters(), steps, length: 3)
 }
 
 test "they agree on every three hand-overs, stops and exits among many waiters" {
@@ -457,21 +454,13 @@ test "they agree on every three hand-overs, stops and exits among many waiters" 
       and pair.run(:wait(Pick(pair.threads.size - 1), picked, false))
   }
 
-  explore_hand_overs(pair, 3)
-}
-
-fn explore_hand_overs(pair: Pair, steps_left: Int) {
-  if steps_left == 0 { return }
   var steps = List<Step>()
   for id in Pick(1)..=4 {
     steps.extend([:exit(id), :stop(id)])
     for new_parent in Pick(0)..=4 { steps.push(:hand_over(id, new_parent)) }
   }
 
-  for step in steps {
-    var next = copy pair
-    if next.run(step) { explore_hand_overs(next, steps_left - 1) }
-  }
+  explore(pair, steps, length: 3)
 }
 
 // Process 1 has three threads, and the first process has two. Each waits for a child of its own.
@@ -485,16 +474,7 @@ test "they agree on every six exits, stops, continues and turns of the scheduler
       and pair.run(:wait(thread, :child(thread + 2), false))
   }
 
-  explore_continues(pair, 6)
-}
-
-fn explore_continues(pair: Pair, steps_left: Int) {
-  if steps_left == 0 { return }
   var steps: List<Step> = [:next_woken, :stop(1), :resume(1)]
   for id in Pick(2)..=6 { steps.push(:exit(id)) }
-  for step in steps {
-    var next = copy pair
-    _ = next.run(step)
-    if next.table != pair.table { explore_continues(next, steps_left - 1) }
-  }
+  explore(pair, steps, length: 6)
 }
