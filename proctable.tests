@@ -57,6 +57,16 @@ test "an old handle doesn't reach the process that reuses its number" {
   expect table.try_wait(first, :child(earlier)) fails :no_such_child
 }
 
+test "the number that was freed last is reused first, and a process's is freed after its threads'" {
+  var table = Table.new(8)
+  first = table.first_process()
+  p = table.spawn(first)
+  expect [p.number, table.spawn_thread(p).number, table.spawn_thread(p).number] == [2, 3, 4]
+  table.exit(p, -2147483648)
+  expect table.try_wait(first, :child(p)) == Exit { child: p, status: -2147483648 }
+  expect List.filled_by(4, _ => table.spawn(first).number) == [2, 4, 3, 5]
+}
+
 test "a zombie takes up an entry until it's collected" {
   var table = Table.new(2)
   first = table.first_process()
@@ -73,18 +83,6 @@ test "the smallest table holds just the first process, which can't exit" {
   expect table.spawn(first) fails :full
   expect table.exit(first, 0) fails :first_process
   expect table.find(each(Int.min_value(), -1, 0, 2, 1 << 32, Int.max_value())) is none
-}
-
-test "the first process's refusal has one text, whichever call it was" {
-  var table = Table.new(1)
-  first = table.first_process()
-  group = table.found_group(first)
-  text = "that can't be done to the first process"
-  expect table.exit(first, 0) fails refusal and "{refusal}" == text
-  expect table.exit_thread(first.main_thread(), 0) fails refusal and "{refusal}" == text
-  expect table.stop(first) fails refusal and "{refusal}" == text
-  expect table.end_group(group, 0) fails refusal and "{refusal}" == text
-  expect table.stop_group(group) fails refusal and "{refusal}" == text
 }
 
 test "a process lives until its last thread ends, and takes that one's status" {
@@ -126,4 +124,31 @@ test "the first process keeps its last thread, and a thread isn't a child" {
   table.exit_thread(first.main_thread(), 0)
   expect table.exit_thread(helper, 0) fails :first_process
   expect table.threads(first) == [helper]
+}
+
+test "the first process's refusal has one text, whichever call it was" {
+  var table = Table.new(1)
+  first = table.first_process()
+  group = table.found_group(first)
+  text = "that can't be done to the first process"
+  expect table.exit(first, 0) fails refusal and "{refusal}" == text
+  expect table.exit_thread(first.main_thread(), 0) fails refusal and "{refusal}" == text
+  expect table.stop(first) fails refusal and "{refusal}" == text
+  expect table.end_group(group, 0) fails refusal and "{refusal}" == text
+  expect table.stop_group(group) fails refusal and "{refusal}" == text
+}
+
+test "each refusal has its text" {
+  expect Refusal.all.map(refusal => "{refusal}") == [
+    "the process table is full",
+    "there is no such process",
+    "there is no such thread",
+    "the process has already exited",
+    "that can't be done to the first process",
+    "the process has no such child",
+    "the thread is already blocked",
+    "there is no such group",
+    "the process is stopped",
+    "the process would be its own ancestor",
+  ]
 }

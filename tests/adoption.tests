@@ -70,3 +70,19 @@ test "an adopter that was found earlier isn't used once the volunteers have chan
   table.exit(line[5], 0)
   expect table.parent(line[6]) == line[1]
 }
+
+test "when a group that holds a volunteer is ended, the orphans go to the next one above" {
+  var table = Table.new(8)
+  u = table.spawn(table.first_process())
+  table.set_volunteer(u, true)
+  v = table.spawn(u)
+  table.set_volunteer(v, true)
+  m = table.spawn(v)
+  x = table.spawn(m)
+  expect [u, v, m, x].map(process => process.number) == [2, 3, 4, 5]
+  group = table.found_group(m)
+  table.join_group(v, group)
+
+  table.end_group(group, 9)
+  expect table.children(u) == [x] and table.zombies(u) == [v, m]
+}

@@ -31,6 +31,22 @@ test "two threads are woken for one child, and only one collects it" {
   expect table.wait(helper, :any_child) fails :no_such_child
 }
 
+test "after a stop in a group, an exit there still wakes a thread that didn't ask for stops" {
+  var table = Table.new(8)
+  p = table.spawn(table.first_process())
+  (a, b, t) = (table.spawn(p), table.spawn(p), table.spawn_thread(p))
+  expect [p.number, a.number, b.number, t.number] == [2, 3, 4, 5]
+  expect table.wait_with_stops(p.main_thread(), :any_child) is none
+  expect table.wait(t, :any_child) == :blocked
+
+  table.stop(a)
+  expect table.next_woken() == p.main_thread() and table.next_woken() is none
+  table.exit(b, 3)
+  expect table.next_woken() == t and table.next_woken() is none
+  expect table.wait(t, :any_child) == :collected(Exit { child: b, status: 3 })
+  expect table.wait_with_stops(p.main_thread(), :any_child) == Report.stopped(a)
+}
+
 test "adopting a zombie wakes the adopter" {
   var (table, line) = chain(4)
   expect table.wait(line[0].main_thread(), :any_child) == :blocked
@@ -100,6 +116,44 @@ test "a stopped process's woken threads let others by, and keep their own order"
   expect table.next_woken() == helper and table.next_woken() == parent.main_thread()
 }
 
+test "a held thread goes to the back of the line" {
+  var table = Table.new(8)
+  first = table.first_process()
+  (p, q) = (table.spawn(first), table.spawn(first))
+  (a, b) = (table.spawn(p), table.spawn(q))
+  expect [p, q, a, b].map(process => process.number) == [2, 3, 4, 5]
+  expect table.wait(p.main_thread(), :any_child) == :blocked
+  expect table.wait(q.main_thread(), :any_child) == :blocked
+  table.exit(a, 0)
+  table.stop(p)
+  expect table.next_woken() is none
+
+  table.exit(b, 0)
+  table.resume(p)
+  expect table.next_woken() == q.main_thread()
+  expect table.next_woken() == p.main_thread() and table.next_woken() is none
+}
+
+test "a held thread goes to the front of the line if its process has another there" {
+  var table = Table.new(8)
+  first = table.first_process()
+  (p, q) = (table.spawn(first), table.spawn(first))
+  (a, c, t, b) = (table.spawn(p), table.spawn(p), table.spawn_thread(p), table.spawn(q))
+  expect [p.number, q.number, a.number, c.number, t.number, b.number] == [2, 3, 4, 5, 6, 7]
+  expect table.wait(p.main_thread(), :child(a)) == :blocked
+  expect table.wait(t, :child(c)) == :blocked
+  expect table.wait(q.main_thread(), :child(b)) == :blocked
+  table.exit(a, 0)
+  table.stop(p)
+  expect table.next_woken() is none
+
+  table.exit(b, 0)
+  table.exit(c, 0)
+  table.resume(p)
+  expect table.next_woken() == p.main_thread() and table.next_woken() == q.main_thread()
+  expect table.next_woken() == t and table.next_woken() is none
+}
+
 test "a held thread stays ahead of its process's others" {
   var table = Table.new(8)
   first = table.first_process()
@@ -122,6 +176,22 @@ test "a held thread stays ahead of its process's others" {
   expect table.next_woken() == t
   expect table.wait_with_stops(t, :child(a)) == Report.collected(Exit { child: a, status: 7 })
   expect table.next_woken() == p.main_thread() and table.next_woken() is none
+}
+
+test "a held thread whose wait is canceled doesn't go back in line, and its zombie stays" {
+  var table = Table.new(8)
+  p = table.spawn(table.first_process())
+  a = table.spawn(p)
+  expect (p.number, a.number) == (2, 3)
+  expect table.wait(p.main_thread(), :child(a)) == :blocked
+  table.exit(a, 5)
+  table.stop(p)
+  expect table.next_woken() is none
+
+  expect table.cancel_wait(p.main_thread())
+  table.resume(p)
+  expect table.next_woken() is none
+  expect table.try_wait(p, :child(a)) == Exit { child: a, status: 5 }
 }
 
 test "continuing a process doesn't wake a thread that has no answer" {

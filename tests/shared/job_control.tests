@@ -1,4 +1,4 @@
-// Examples of what groups and stops do to waiting tasks. continues.tests has those that compete.
+// Examples of groups and stops in a shared table. continues.tests has those with competing tasks.
 import proctable { Exit, Report }
 import tasks
 import /shared_table { Canceled, SharedTable, wait, wait_with_stops }
@@ -132,4 +132,20 @@ test "a task is refused as soon as its last child leaves the group"
       }
     },
   )
+}
+
+test "continuing an old group doesn't reach the next one with its number"
+    with Processes = shared_table.new(8) {
+  first = Processes.first_process()
+  a = Processes.spawn(first)
+  earlier = Processes.found_group(a)
+  Processes.exit(a, 2147483647)
+  expect Processes.resume_group(earlier) succeeds
+  expect Processes.try_wait(first, :child(a)) == Exit { child: a, status: 2147483647 }
+
+  b = Processes.spawn(first)
+  expect (a.number, b.number, Processes.found_group(b).number) == (2, 2, 2)
+  Processes.stop(b)
+  expect Processes.resume_group(earlier) fails :no_such_group
+  expect Processes.is_stopped(b)
 }

@@ -143,6 +143,11 @@ test "an exit wakes the task of every one of its threads" {
   })
 }
 
+test "a canceled wait's failure has its text" {
+  canceled = Canceled {}
+  expect "{canceled}" == "the wait for a child was canceled"
+}
+
 test "a thread whose wait was canceled can wait again" with Processes = shared_table.new(2) {
   first = Processes.first_process()
   _ = Processes.spawn(first)
