@@ -38,7 +38,7 @@ demo/main.stet is a longer example, with an adoption and a reused number. Build 
 | `hand_over(process, new_parent)` | Gives a living process or a zombie a new parent, as a debugger or a new supervisor needs. |
 | `try_wait(parent, target)` | Collects `:any_child`, `:child(handle)` or a child in `:group(handle)`, or returns none if that's still living. |
 | `wait(thread, target)` | Does the same, but blocks the thread in place of returning none. |
-| `next_woken()` | Unblocks and returns a thread that should repeat its wait. It holds back those of a stopped process. A thread that it has returned is yours to keep, even if its process is then stopped (see Job control). |
+| `next_woken()` | Unblocks and returns a thread that should repeat its wait. It holds those of a stopped process. A thread that it has returned is yours to keep, even if its process is then stopped (see Job control). |
 | `cancel_wait(thread)` | Unblocks a thread early, as a signal or a timeout would. |
 | `find(number)`, `find_thread(number)` | Returns a handle for whatever has that number now. |
 | `state`, `parent`, `children`, `zombies`, `threads`, `process_of`, `is_volunteer`, `is_blocked` | Look at a process or a thread. For an old handle they return none, false or an empty list. |
@@ -143,7 +143,7 @@ Job control never scans the table:
 - A stop, a change of group or an exit may take a step for each of the parent's waiting threads, even those that it doesn't wake. If one waits for the group that was left, it may take a step for each sibling too.
 - A call on a group takes a step for each member, and looks at each parent's waiting threads once. Ending a group also does the rest of each member's exit.
 - Orphans that are stopped or zombies make an exit look at their adopter's waiting threads again, each time that the group changes from one orphan to the next. With 32,768 such groups and as many threads, that takes about 10 s. The same goes for the orphans of a group that's ended, if they're in other groups.
-- `next_woken` takes a step for each thread that it holds back, and so does continuing their process. That may also take a step for each of its threads, but no more than there are woken threads in line. In `shared_table`, continuing a stopped process takes a step for each of its threads, and sorts the tasks that it wakes.
+- `next_woken` takes a step for each thread that it holds, and so does continuing their process. That may also take a step for each of its threads, but no more than there are woken threads in line. In `shared_table`, continuing a stopped process takes a step for each of its threads, and sorts the tasks that it wakes.
 
 A hand-over may take a step for each waiting thread of the two parents. If one of the old parent's waits for the process's group, it may take a step for each sibling too. If the process has living children, it takes a step for each of the new parent's ancestors, to rule out a cycle.
 
@@ -201,7 +201,7 @@ The claims are in proctable.stet, groups.stet, stops.stet and hand_overs.stet, a
 The proofs rest on four invariants. Each ring is one cycle (rings.stet), each entry is free or in just the rings that its fields name (entries.stet), the processes form a tree whose remembered adopters are right (adopters.stet), and each process is in a group whose number is in use (proofs/proctable.stet). Their lemmas are in proofs/. `stet check -v` still says that some loops may not end, since it leaves their `claim terminates` to `stet prove`.
 
 ## What's only tested
-A `Table` is compared with a plain model, after every step of generated and long random runs (tests/). That's the only check on these:
+A `Table` is compared with a slow, simple model, after every step of generated and long random runs (tests/). That's the only check on these:
 - Order: which zombie or stop a wait takes, which woken thread comes next, that no continue changes that order among a process's threads, the order in which a call on a group reaches its members, and the order of the lists, which have no repeats.
 - Which process has the orphans once `end_group` has returned.
 - Which `Refusal` a refused call fails with.
@@ -209,4 +209,4 @@ A `Table` is compared with a plain model, after every step of generated and long
 
 That collecting, job control and hand-overs never scan the table is tested by running 4 million entries. Which free number a spawn takes is only tested by examples.
 
-Nothing is proved about `shared_table` itself. Its calls are compared with a `Table`'s in random runs, and its blocking is tested by simulating competing tasks and cores. In generated scenes (tests/shared/waiting_tasks.tests), waiting tasks are canceled, time out or are stopped by a panic, in any order with the exits that they wait for. In others (tests/shared/job_tasks.tests), the waiting process and its children are stopped, continued, moved and ended, and the children are handed away and back. In a third kind (tests/shared/waking_order.tests), each process's tasks have to get the answers that its threads would in a `Table`, in the same order. Its index into the list of waiters, and its count of wakes, are checked at run time.
+Nothing is proved about `shared_table` itself. Its calls are compared with a `Table`'s in random runs, and its blocking is tested by simulating competing tasks and cores. In generated scenes (tests/shared/waiting_tasks.tests), waiting tasks are canceled, time out or are ended by a panic, in any order with the exits that they wait for. In others (tests/shared/job_tasks.tests), the waiting process and its children are stopped, continued, moved and ended, and the children are handed away and back. In a third kind (tests/shared/waking_order.tests), each process's tasks have to get the answers that its threads would in a `Table`, in the same order. Its index into the list of waiters, and its count of wakes, are checked at run time.

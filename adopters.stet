@@ -60,7 +60,7 @@ pub spec fn Depths.once_moved(
 // living, since a process gives up its children as it exits. Those that the search passes remember
 // the answer, or else ending a deep chain from the bottom up would take quadratic time.
 pub fn find(edit entries: Entries, depths: Depths, epoch: Int, process: Index) -> Index {
-  proved require is_tree(entries.slots, depths), is_descendant(entries.slots, process)
+  proved require is_tree(entries.slots, depths), is_living_child(entries.slots, process)
   proved require are_remembered(entries.slots, epoch)
   spec before = (old entries).slots
   claim result == nearest(before, depths, process)
@@ -73,7 +73,7 @@ pub fn find(edit entries: Entries, depths: Depths, epoch: Int, process: Index) -
   proof all_remembered_are_nearest(before, depths, epoch)
   var top = process
   while entries.slots[top].adopter_epoch != epoch {
-    invariant is_descendant(before, top)
+    invariant is_living_child(before, top)
       and nearest(before, depths, top) == nearest(before, depths, process)
     invariant search_end(before, depths, epoch, top) == search_end(before, depths, epoch, process)
     invariant are_right_so_far(before, depths, entries.slots, epoch, nobody)
@@ -95,7 +95,7 @@ pub fn find(edit entries: Entries, depths: Depths, epoch: Int, process: Index) -
   // This retraces the search's steps, so it meets `top` before any ancestor that adopts.
   var passed = process
   while passed != top {
-    invariant is_descendant(before, passed) and nearest(before, depths, passed) == adopter
+    invariant is_living_child(before, passed) and nearest(before, depths, passed) == adopter
     invariant search_end(before, depths, epoch, passed) == top
     invariant are_right_so_far(before, depths, entries.slots, epoch, passed)
     invariant passed == process or entries.slots[process].adopter_epoch == epoch
@@ -109,7 +109,7 @@ pub fn find(edit entries: Entries, depths: Depths, epoch: Int, process: Index) -
   adopter
 }
 
-// Call this when a process starts or stops being a living volunteer. Only that and a hand-over
+// Call this when a process becomes or ceases to be a living volunteer. Only that and a hand-over
 // change anyone's adopter, since any other exit moves the orphans to the one that they already had.
 pub fn forget_below(entries: Entries, edit epoch: Int, process: Index) {
   proved require nobody < process < entries.slots.size
@@ -179,8 +179,8 @@ pub spec fn is_tree(slots: [Slot], depths: Depths) -> Bool {
   }
 }
 
-// Whether this is a living process other than the first.
-pub spec fn is_descendant(slots: [Slot], number: Int) -> Bool {
+// Whether this is a living process that has a parent, as all but the first do.
+pub spec fn is_living_child(slots: [Slot], number: Int) -> Bool {
   first_number < number < slots.size and slots[number].kind is :living
 }
 
@@ -199,7 +199,7 @@ pub spec fn leads_up_to(slots: [Slot], depths: Depths, process: Int, top: Index)
 
 // What `find` would return if nothing were remembered.
 pub spec fn nearest(slots: [Slot], depths: Depths, process: Index) -> Index {
-  require is_tree(slots, depths), is_descendant(slots, process)
+  require is_tree(slots, depths), is_living_child(slots, process)
   decreases depths.at(process)
   claim nobody < result < slots.size and slots[result].kind is :living and adopts(slots, result)
   claim 0 <= depths.at(result) < depths.at(process)
@@ -212,7 +212,7 @@ pub spec fn nearest(slots: [Slot], depths: Depths, process: Index) -> Index {
 pub spec fn are_remembered(slots: [Slot], epoch: Int) -> Bool {
   every i, slot in slots {
     slot.adopter_epoch <= epoch
-      and if is_descendant(slots, i) and slot.adopter_epoch == epoch {
+      and if is_living_child(slots, i) and slot.adopter_epoch == epoch {
         if adopts(slots, slot.parent) {
           slot.adopter == slot.parent
         } else {

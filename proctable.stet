@@ -357,7 +357,7 @@ pub fn Table.try_wait(edit self, parent: Process, target: Target) -> Exit? fails
   @check_running(parent)
   number = try @find_zombie(parent.number, target)
   exit = Exit { child: @process_at(number), status: @entries.slots[number].status }
-  @size -= release(edit @entries, number)
+  @size -= remove_zombie(edit @entries, number)
   proof collecting_keeps_rules((old self).entries.slots, @entries.slots, number, @epoch)
   exit
 }
@@ -410,7 +410,7 @@ pub fn Table.wait(edit self, thread: Thread, target: Target) -> Waited fails Ref
 }
 
 // Unblocks and returns the next thread that should repeat its wait, in the order that they were
-// woken. It sets aside those whose process is stopped, until that's continued.
+// woken. It holds those whose process is stopped, until that's continued.
 //
 // Careful: if a thread's process is stopped after this has returned it, its wait is refused, and
 // this won't return it again. The scheduler has to keep it, and run it once its process is
@@ -679,7 +679,8 @@ inline fn block(
 // Does the rest of an exit, and returns how many entries that frees. The adopter is nobody if there
 // are no orphans.
 inline fn bury(edit all: Entries, process: Index, status: Status, adopter: Index) -> Int {
-  proved require adopters.is_descendant(all.slots, process), entries.threads_own_nothing(all.slots)
+  proved require adopters.is_living_child(all.slots, process),
+    entries.threads_own_nothing(all.slots)
   proved require nobody < all.slots[process].parent < all.slots.size
     and all.slots[process].parent != process
   proved require adopter < all.slots.size and adopter != process
@@ -703,7 +704,7 @@ inline fn bury(edit all: Entries, process: Index, status: Status, adopter: Index
 
 // Removes a zombie, and returns how many entries that frees. Its own number is freed before its
 // group's, and either is kept while the group with that number lasts.
-inline fn release(edit all: Entries, zombie: Index) -> Int {
+inline fn remove_zombie(edit all: Entries, zombie: Index) -> Int {
   proved require zombie < all.slots.size and all.slots[zombie].kind is :zombie
   proved require all.slots[zombie].activity is :absent
   proved require nobody < all.slots[zombie].group < all.slots.size

@@ -65,7 +65,7 @@ Link is Equal {
 }
 
 pub data Slot {
-  // How often this slot has been released. With 63 bits, it can't run out in centuries.
+  // How often this slot has been retired. With 63 bits, it can't run out in centuries.
   generation: Int = 0,
   kind: Kind = :free,
   activity: Activity = :absent,

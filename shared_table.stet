@@ -13,7 +13,7 @@ pub port type SharedTable { table: Table, waiters: List<Waiter>, last_turn: Int 
 
 type Waiter {
   wakeup: tasks.Notify,
-  // While a task is inside `wait`, this is its unit of work. A panic or a limit can stop that
+  // While a task is inside `wait`, this is its unit of work. A panic or a limit can end that
   // without telling the table, so the wait only counts while the unit is running.
   unit: tasks.UnitId? = none,
   // Waits are numbered in the order that the table wakes them. One that hasn't been woken is last.
@@ -200,7 +200,7 @@ internal fn SharedTable.begin_wait(edit self, thread: Thread) -> tasks.Notify fa
   if @table.is_stopped(process) { fail :stopped }
   if @is_blocked(thread) { fail :already_blocked }
 
-  // A task that was stopped may have left its wait behind.
+  // A task that a panic or a limit ended may have left its wait behind.
   _ = @table.cancel_wait(thread)
   @waiters[thread.number].unit = tasks.current_unit()
   @waiters[thread.number].turn = no_turn

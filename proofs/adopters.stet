@@ -1,8 +1,8 @@
 part of adopters
 
-// Where the walk up from a process stops.
+// Where the walk up from a process ends.
 spec fn search_end(slots: [Slot], depths: Depths, epoch: Int, process: Index) -> Index {
-  require is_tree(slots, depths), is_descendant(slots, process)
+  require is_tree(slots, depths), is_living_child(slots, process)
   decreases depths.at(process)
 
   parent = slots[process].parent
@@ -26,7 +26,7 @@ spec fn are_right_so_far(
   every i in 0..after.size {
     parent = before[i].parent
     after[i].adopter_epoch <= epoch
-      and if is_descendant(before, i) and after[i].adopter_epoch == epoch {
+      and if is_living_child(before, i) and after[i].adopter_epoch == epoch {
         after[i].adopter == nearest(before, depths, u32(i))
           and (adopts(before, parent) or parent == next or after[parent].adopter_epoch == epoch)
       }
@@ -34,7 +34,7 @@ spec fn are_right_so_far(
 }
 
 proof fn remembered_is_nearest(slots: [Slot], depths: Depths, epoch: Int, process: Index) {
-  require is_tree(slots, depths), are_remembered(slots, epoch), is_descendant(slots, process)
+  require is_tree(slots, depths), are_remembered(slots, epoch), is_living_child(slots, process)
   require slots[process].adopter_epoch == epoch
   decreases depths.at(process)
   claim slots[process].adopter == nearest(slots, depths, process)
@@ -48,11 +48,11 @@ proof fn all_remembered_are_nearest(slots: [Slot], depths: Depths, epoch: Int) {
   claim are_right_so_far(slots, depths, slots, epoch, nobody)
 
   prove every i in 0..slots.size {
-    if is_descendant(slots, i) and slots[i].adopter_epoch == epoch {
+    if is_living_child(slots, i) and slots[i].adopter_epoch == epoch {
       slots[i].adopter == nearest(slots, depths, u32(i))
     }
   } by {
-    if is_descendant(slots, i) and slots[i].adopter_epoch == epoch {
+    if is_living_child(slots, i) and slots[i].adopter_epoch == epoch {
       remembered_is_nearest(slots, depths, epoch, u32(i))
     }
   }
@@ -78,7 +78,7 @@ proof fn ancestor_has_child(slots: [Slot], depths: Depths, process: Index, top: 
     any slot in slots { slot.kind is :living and slot.parent == top }
   }
 
-  if is_descendant(slots, process) {
+  if is_living_child(slots, process) {
     ancestor_has_child(slots, depths, slots[process].parent, top)
   }
 }

@@ -26,7 +26,7 @@ spec fn sleeps_soundly(slots: [Slot], number: Int) -> Bool {
   match slots[number].activity {
     :absent | :running | :woken => true
     :held => owner == process and owner < slots.size and slots[owner].stop is not :not_stopped
-    :awaiting_one => adopters.is_descendant(slots, owner)
+    :awaiting_one => adopters.is_living_child(slots, owner)
       and slots[owner].parent == process
       and not has_news(slots[owner], waiter.hears_stops)
     :awaiting_any => owner == process
@@ -91,7 +91,7 @@ spec fn is_buried(
       or entries.is_answered_by_orphan(before, was, process, adopter, :zombies)
     parent = if is_child_of(was, process) { adopter } else { was.parent }
     if belongs(was, process, :extra_threads) {
-      entries.is_released(was, after[i])
+      entries.has_freed_thread(was, after[i])
     } else if i == process {
       after[i].is_like(zombie)
     } else {
@@ -118,7 +118,7 @@ proof fn exit_keeps_rules(
   next_epoch: Int,
 ) {
   require are_sound(before, epoch)
-  require adopters.is_descendant(before, process), before[process].parent != process
+  require adopters.is_living_child(before, process), before[process].parent != process
   require is_buried(before, after, process, status, adopter)
   require (every slot in before { not is_child_of(slot, process) })
     or (adopter < before.size
@@ -276,7 +276,7 @@ proof fn ending_thread_keeps_rules(
   require if thread == process {
     after[thread].is_like(Slot { ..before[thread], activity: :absent })
   } else {
-    entries.is_released(before[thread], after[thread])
+    entries.has_freed_thread(before[thread], after[thread])
   }
 
   claim are_sound(after, epoch)

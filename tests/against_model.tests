@@ -186,9 +186,9 @@ fn Pair.add_thread(edit self, thread: Thread) {
 }
 
 // Whatever has been stopped and continued, the scheduler gets each process's threads in the order
-// that they were woken. This doesn't rely on where the model puts the threads that it passed over.
+// that they were woken. This doesn't rely on where the model puts the threads that it held.
 fn Pair.expect_threads_in_turn(edit self) {
-  woken = @model.woken + @model.passed_over
+  woken = @model.woken + @model.held
   @wakes.retain(id => woken.has(id))
   for id in woken { @wakes.push_unique(id) }
   if @wakes.size < 2 { return }

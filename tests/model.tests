@@ -1,4 +1,4 @@
-// A slow, plain process table, written from the spec. It never reuses an id, has no links, and
+// A slow, simple process table, written from the spec. It never reuses an id, has no links, and
 // answers each question by looking at every process. It shares only types with the real one.
 import proctable { Refusal, State, Status }
 
@@ -39,7 +39,7 @@ pub data Model {
   asleep: List<Wait> = [],
   woken: List<Id> = [],
   // The woken threads whose turn came while their process was stopped.
-  passed_over: List<Id> = [],
+  held: List<Id> = [],
   time: Int = 0,
 }
 
@@ -186,9 +186,9 @@ pub fn Model.resume(edit self, id: Id) {
   @processes[id].is_stopped = false
   @processes[id].is_stop_reported = false
   own = @threads_of(id)
-  held = @passed_over.filter(thread => own.has(thread))
-  @woken = if @woken.any(thread => own.has(thread)) { held + @woken } else { @woken + held }
-  @passed_over.retain(thread => not own.has(thread))
+  own_held = @held.filter(thread => own.has(thread))
+  @woken = if @woken.any(thread => own.has(thread)) { own_held + @woken } else { @woken + own_held }
+  @held.retain(thread => not own.has(thread))
 }
 
 pub fn Model.stop_group(edit self, group: Id) {
@@ -250,7 +250,7 @@ pub fn Model.next_woken(edit self) -> Id? {
   while not @woken.is_empty() {
     thread = @woken.remove(0)
     if not @processes[@threads[thread].process].is_stopped { return thread }
-    @passed_over.push(thread)
+    @held.push(thread)
   }
 
   none
@@ -260,12 +260,12 @@ pub fn Model.cancel_wait(edit self, thread: Id) -> Bool {
   was_blocked = @is_blocked(thread)
   @asleep.retain(wait => wait.thread != thread)
   @woken.retain(other => other != thread)
-  @passed_over.retain(other => other != thread)
+  @held.retain(other => other != thread)
   was_blocked
 }
 
 pub fn Model.is_blocked(self, thread: Id) -> Bool {
-  @asleep.any(wait => wait.thread == thread) or @woken.has(thread) or @passed_over.has(thread)
+  @asleep.any(wait => wait.thread == thread) or @woken.has(thread) or @held.has(thread)
 }
 
 // Whether a wait would collect a child, report a stop or fail, if it were made now.

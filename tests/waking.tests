@@ -163,7 +163,7 @@ test "a held thread stays ahead of its process's others" {
   expect table.wait_with_stops(t, :child(a)) is none
   expect table.wait(first.main_thread(), :child(other)) == :blocked
 
-  // T is passed over, and the main thread's turn doesn't come before the continue.
+  // T is held, and the main thread's turn doesn't come before the continue.
   table.stop(a)
   table.exit(other, 0)
   exits_early = each(false, true)

@@ -11,7 +11,7 @@ const last_second = 3
 
 type Second = Int where 0 <= it <= last_second
 type Pick = Int where 0 <= it <= 1
-type Interruption = cancel | deadline | stop
+type Interruption = cancel | deadline | panic
 
 // One task's wait. A child of none means any child.
 data Wait {
@@ -117,10 +117,10 @@ fn play_wait(id: Int, wait: Wait) {
   match wait.interruption {
     :cancel => tasks.cancel_when(() => make_wait(id, wait), () => { _ = tasks.sleep(time) })
     :deadline => tasks.limit_waits(time, () => make_wait(id, wait))
-    :stop => tasks.isolated(
+    :panic => tasks.isolated(
       () => tasks.cancel_when(
         () => make_wait(id, wait),
-        () => if tasks.sleep(time) is :woke { panic("stopping a waiter") },
+        () => if tasks.sleep(time) is :woke { panic("a bug beside the waiter") },
       )
     ) catch tasks.StopReport(_) {}
   }
@@ -176,7 +176,7 @@ fn play(scene: Scene) {
 
 test "however waits are interrupted, each does what it should" (scene: Scene) {
   sim.set_max_delay(0ms)
-  sim.allow_panics(scene.waits.count(wait => wait.interruption == :stop))
+  sim.allow_panics(scene.waits.count(wait => wait.interruption == :panic))
   simulate(only: [], () => with Processes = shared_table.new(4) {
     with Cast = set_stage() { play(scene) }
   })

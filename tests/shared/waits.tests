@@ -165,7 +165,7 @@ test "a wait that's canceled as its child exits leaves the status"
   first = Processes.first_process()
   child = Processes.spawn(first)
 
-  // A supervisor kills its child, and then stops its reaper, whose result nobody reads.
+  // A supervisor kills its child, and then cancels its reaper, whose result nobody reads.
   tasks.cancel_when(
     () => {
       _ = tasks.sleep(1s)
