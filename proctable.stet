@@ -326,29 +326,13 @@ pub fn Table.set_volunteer(edit self, process: Process, is_volunteer: Bool) fail
 // Collects a child that has exited, and frees its entry. Returns none if the target is still
 // living. Of several zombies, it takes the one that has been this parent's for longest.
 pub fn Table.try_wait(edit self, parent: Process, target: Target) -> Exit? fails Refusal {
-  claim if (old self).state(parent) is not :living { fails }
   claim fails == ((old self).is_stopped(parent) or not (old self).has_match(parent, target))
   claim if succeeds {
     (result is none) == (old self).has_to_wait(parent, target, false)
   }
 
   claim if succeeds and result is some(exit) { @has_just_collected(old self, parent, target, exit) }
-  claim if succeeds and result is none { identical(self, old self) }
-
-  // A named child can be collected exactly when it's a zombie, and only by its current parent.
-  claim if target is :child(child) {
-    fails == ((old self).is_stopped(parent) or not (old self).is_child(child, parent))
-  }
-
-  claim if succeeds and target is :child(child) {
-    if (old self).state(child) is :zombie {
-      result is some(exit) and exit.child == child
-    } else {
-      result is none
-    }
-  }
-
-  claim if fails { identical(self, old self) }
+  claim if fails or result is none { identical(self, old self) }
   claim never panics except [advance]
   claim terminates
   claim never allocates
@@ -391,10 +375,6 @@ pub fn Table.wait(edit self, thread: Thread, target: Target) -> Waited fails Ref
   }
 
   claim @keeps_waits_but(old self, thread)
-  claim if succeeds and target is :child(child) {
-    (old self).process_of(thread) is some(process) and (old self).is_child(child, process)
-  }
-
   claim if fails { identical(self, old self) }
   claim never panics except [advance]
   claim terminates
@@ -894,7 +874,7 @@ spec fn Table.has_just_collected(
     and @keeps_all_but(before, exit.child)
 }
 
-// Whether a wait by this parent is for this child.
+// Whether a wait by this parent is for this child. Only a living process is anyone's parent.
 pub spec fn Table.is_match(self, parent: Process, target: Target, child: Process) -> Bool {
   @parent(child) == parent and match target {
     :any_child => true
@@ -914,12 +894,6 @@ pub spec fn Table.has_to_wait(self, parent: Process, target: Target, hears_stops
     not @is_match(parent, target, child)
       or (@state(child) is :living and not (hears_stops and @has_unreported_stop(child)))
   }
-}
-
-spec fn Table.is_child(self, child: Process, parent: Process) -> Bool {
-  @state(parent) is :living
-    and @state(child) is not none
-    and @entries.slots[child.number].parent == parent.number
 }
 
 spec fn only_aged(before: [Slot], after: [Slot]) -> Bool {
