@@ -5,14 +5,14 @@
 
 pub module
 
-part groups, stops, hand_overs, proofs/proctable
+part groups, stops, hand_overs, waking, proofs/proctable
 
 // This makes a method that's added later prove its indexes too.
 must only panic explicitly
 
 import ./adopters { Depths }
-import ./entries { Entries, advance, answers, belongs, first_number, has_news, is_for, woken_if }
-import ./rings { Index, Slot, Stop, nobody }
+import ./entries { Entries, advance, belongs, first_number, is_for }
+import ./rings { Index, Ring, Slot, Stop, nobody }
 
 // How many entries a table has. The upper limit is the largest 32-bit number.
 pub type Capacity = Int where 1 <= it <= 0xffff_ffff
@@ -389,71 +389,6 @@ pub fn Table.wait(edit self, thread: Thread, target: Target) -> Waited fails Ref
   :blocked
 }
 
-// Unblocks and returns the next thread that should repeat its wait, in the order that they were
-// woken. It holds those whose process is stopped, until that's continued.
-//
-// Careful: if a thread's process is stopped after this has returned it, its wait is refused, and
-// this won't return it again. The scheduler has to keep it, and run it once its process is
-// continued.
-pub fn Table.next_woken(edit self) -> Thread? {
-  claim if result is some(thread) {
-    (old self).is_ready(thread) and not @is_blocked(thread)
-  } else {
-    every thread: Thread { not @is_ready(thread) }
-  }
-
-  claim @keeps_waits_but(old self, result)
-  claim never panics
-  claim terminates
-  claim never allocates
-
-  spec before = (old self).entries.slots
-  loop {
-    invariant @entries.slots.size == before.size and every i, slot in before {
-      now = @entries.slots[i]
-      now.is_like(slot)
-        or (slot.activity is :woken
-          and now.is_like(Slot { ..slot, activity: :held, queue_owner: now.queue_owner }))
-    }
-
-    invariant are_sound(@entries.slots, @epoch) and @entries.free == (old self).entries.free
-    decreases entries.ring_size(@entries.slots, nobody, :woken)
-
-    spec earlier = @entries.slots
-    number = try @entries.dequeue_first(nobody, :woken)
-    proof thread_change_keeps_rules(earlier, @entries.slots, number, @epoch)
-    process = @owner_of(number)
-    if @entries.slots[process].stop is :not_stopped { return @thread_at(number) }
-    @entries.enqueue(number, :held, process, :held)
-    proof {
-      thread_change_keeps_rules(earlier, @entries.slots, number, @epoch)
-      entries.ring_shrinks(earlier, @entries.slots, nobody, :woken, number)
-    }
-  }
-}
-
-// Unblocks a thread without an answer, as a signal or a timeout would. Returns whether it was
-// blocked.
-pub fn Table.cancel_wait(edit self, thread: Thread) -> Bool {
-  claim result == (old self).is_blocked(thread) and not @is_blocked(thread)
-  claim @keeps_waits_but(old self, thread)
-  claim never panics
-  claim terminates
-  claim never allocates
-
-  if not @is_blocked(thread) { return false }
-  @entries.dequeue(thread.number, :running)
-  proof thread_change_keeps_rules((old self).entries.slots, @entries.slots, thread.number, @epoch)
-  true
-}
-
-// A thread is blocked until next_woken returns it, its wait is canceled or it ends.
-pub fn Table.is_blocked(self, thread: Thread) -> Bool {
-  claim never panics
-
-  @process_of(thread) is not none and @entries.slots[thread.number].activity is not :running
-}
-
 // Returns none once the process has been collected.
 pub fn Table.state(self, process: Process) -> State? {
   claim never panics
@@ -556,7 +491,7 @@ pub fn Table.threads(self, process: Process) -> List<Thread> {
   numbers.filter_map(number => @find_thread(number))
 }
 
-fn Table.processes_in(self, parent: Process, ring: rings.Ring) -> List<Process> {
+fn Table.processes_in(self, parent: Process, ring: Ring) -> List<Process> {
   proved require ring is :children | :zombies
 
   if @state(parent) is not :living { return [] }
@@ -627,35 +562,6 @@ fn Table.find_zombie(self, parent: Index, target: Target) -> Index? fails Refusa
   }
 }
 
-// Puts a running thread to sleep. Its wait mustn't have an answer yet.
-inline fn block(
-  edit all: Entries,
-  thread: Index,
-  process: Index,
-  target: Target,
-  hears_stops: Bool,
-) {
-  proved require thread < all.slots.size and all.slots[thread].activity is :running
-  proved require nobody < process < all.slots.size
-  proved require if target is :child(child) { nobody < child.number < all.slots.size }
-  spec before = (old all).slots
-  claim entries.only_changed(
-    before,
-    all.slots,
-    thread,
-    asleep(before[thread], process, target, hears_stops),
-  )
-  claim all.free == (old all).free
-  claim never panics
-
-  awaited_group = if target is :group(group) { group.number } else { nobody }
-  all.set_awaited(thread, awaited_group, hears_stops)
-  match target {
-    :any_child | :group(_) => all.enqueue(thread, :awaiting_any, process, :any_waiters)
-    :child(child) => all.enqueue(thread, :awaiting_one, child.number, :exit_waiters)
-  }
-}
-
 // Does the rest of an exit, and returns how many entries that frees. The adopter is nobody if there
 // are no orphans.
 inline fn bury(edit all: Entries, process: Index, status: Status, adopter: Index) -> Int {
@@ -673,13 +579,59 @@ inline fn bury(edit all: Entries, process: Index, status: Status, adopter: Index
 
   freed = all.end_threads(process)
   all.make_zombie(process, status)
-  all.announce(process)
+  announce(edit all, process)
   if adopter != nobody {
-    all.adopt_orphans(process, adopter, :children)
-    all.adopt_orphans(process, adopter, :zombies)
+    adopt_orphans(edit all, process, adopter, :children)
+    adopt_orphans(edit all, process, adopter, :zombies)
   }
 
   freed
+}
+
+// Moves one ring of orphans to the back of their adopter's, and wakes the threads that they answer.
+inline fn adopt_orphans(edit all: Entries, from: Index, adopter: Index, ring: Ring) {
+  proved require nobody < from < all.slots.size
+    and nobody < adopter < all.slots.size
+    and from != adopter
+  proved require ring is :children | :zombies
+  spec before = (old all).slots
+  claim all.slots.size == before.size and every i, slot in before {
+    parent = if belongs(slot, from, ring) { adopter } else { slot.parent }
+    all.slots[i].is_like(Slot {
+      ..woken_if(is_answered_by_orphan(before, slot, from, adopter, ring), slot),
+      parent,
+    })
+  }
+
+  claim all.free == (old all).free
+  claim never panics
+  claim terminates
+
+  while all.first(from, ring) != nobody {
+    invariant all.slots.size == before.size and every i, slot in before {
+      is_woken = all.slots[i].activity != slot.activity
+      parent = all.slots[i].parent
+      all.slots[i].is_like(Slot { ..woken_if(is_woken, slot), parent })
+        and (parent == slot.parent or (belongs(slot, from, ring) and parent == adopter))
+        and if is_woken { is_answered_by_orphan(before, slot, from, adopter, ring) }
+    }
+
+    invariant every i, slot in before {
+      every j, child in before {
+        if all.slots[j].parent != child.parent and answers(child, j, adopter, slot) {
+          all.slots[i].activity is :woken
+        }
+      }
+    }
+
+    decreases entries.ring_size(all.slots, from, ring)
+
+    spec earlier = all.slots
+    orphan = all.first(from, ring)
+    all.set_parent(orphan, adopter, ring)
+    announce(edit all, orphan)
+    proof entries.ring_shrinks(earlier, all.slots, from, ring, orphan)
+  }
 }
 
 // Removes a zombie, and returns how many entries that frees. Its own number is freed before its
@@ -793,57 +745,6 @@ pub spec fn Table.keeps_handles(self, before: Table) -> Bool {
         @state(process) is none
       }
     }
-}
-
-// What a thread is asleep for. This is none if it isn't blocked, or has been woken.
-pub spec fn Table.awaited(self, thread: Thread) -> Target? {
-  if @process_of(thread) is none { return none }
-  slot = @entries.slots[thread.number]
-  match slot.activity {
-    :absent | :running | :woken | :held => none
-    :awaiting_any => if slot.awaited_group == nobody {
-      :any_child
-    } else {
-      :group(@group_at(slot.awaited_group))
-    }
-    :awaiting_one => :child(@process_at(slot.queue_owner))
-  }
-}
-
-// Whether a thread is asleep in a wait that asked for stops.
-pub spec fn Table.hears_stops(self, thread: Thread) -> Bool {
-  @awaited(thread) is not none and @entries.slots[thread.number].hears_stops
-}
-
-pub spec fn Table.is_woken(self, thread: Thread) -> Bool {
-  @is_blocked(thread) and @awaited(thread) is none
-}
-
-// Whether a thread is there for the scheduler to take.
-pub spec fn Table.is_ready(self, thread: Thread) -> Bool {
-  @is_woken(thread) and @process_of(thread) is some(process) and not @is_stopped(process)
-}
-
-// Every other thread has ended, has been woken, or is as it was.
-spec fn Table.keeps_waits_but(self, before: Table, changed: Thread?) -> Bool {
-  every other: Thread {
-    changed == other
-      or @process_of(other) is none
-      or (@is_blocked(other) == before.is_blocked(other)
-        and (@is_woken(other)
-          or (@awaited(other) == before.awaited(other)
-            and @hears_stops(other) == before.hears_stops(other))))
-  }
-}
-
-// No thread is left asleep once its wait has an answer.
-pub proof fn sleeper_has_to_wait(table: Table, thread: Thread) {
-  claim if table.awaited(thread) is some(target) {
-    table.process_of(thread) is some(process)
-      and table.has_to_wait(process, target, table.hears_stops(thread))
-  }
-
-  if table.process_of(thread) is some(process) { matches_are_in_slots(table, process) }
 }
 
 // Whether a handle's slot has moved on to a later generation.

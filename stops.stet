@@ -20,7 +20,7 @@ pub fn Table.stop(edit self, process: Process) fails Refusal {
   if process.number == first_number { fail :first_process }
   if @is_stopped(process) { return }
   @entries.set_stop(process.number, :unreported)
-  @entries.announce(process.number)
+  announce(edit @entries, process.number)
   proof stop_change_keeps_rules(
     (old self).entries.slots,
     @entries.slots,
@@ -43,7 +43,7 @@ pub fn Table.resume(edit self, process: Process) fails Refusal {
   @check_living(process)
   if not @is_stopped(process) { return }
   @entries.set_stop(process.number, :not_stopped)
-  @entries.requeue_held(process.number)
+  requeue_held(edit @entries, process.number)
   proof stop_change_keeps_rules(
     (old self).entries.slots,
     @entries.slots,

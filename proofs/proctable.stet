@@ -87,8 +87,8 @@ spec fn is_buried(
   zombie = Slot { ..before[process], kind: :zombie, activity: :absent, status, stop: :not_stopped }
   after.size == before.size and every i, was in before {
     is_answered = answers(zombie, process, zombie.parent, was)
-      or entries.is_answered_by_orphan(before, was, process, adopter, :children)
-      or entries.is_answered_by_orphan(before, was, process, adopter, :zombies)
+      or is_answered_by_orphan(before, was, process, adopter, :children)
+      or is_answered_by_orphan(before, was, process, adopter, :zombies)
     parent = if is_child_of(was, process) { adopter } else { was.parent }
     if belongs(was, process, :extra_threads) {
       entries.has_freed_thread(was, after[i])
