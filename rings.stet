@@ -154,19 +154,20 @@ pub inline fn push_back(edit slots: [Slot], owner: Index, ring: Ring, member: In
   proof stay_linked_with(old slots, slots, owner, ring, member)
 }
 
-pub inline fn push_front(edit slots: [Slot], owner: Index, ring: Ring, member: Index) {
-  proved require are_linked(slots), can_own(slots, owner, ring)
-  proved require nobody < member < slots.size and slots[member].links[ring.link].place is none
+// Moves a ring's last member to its front. In a cycle, the front is just behind the back.
+pub inline fn rotate(edit slots: [Slot], owner: Index, ring: Ring) {
+  proved require are_linked(slots), can_own(slots, owner, ring), first(slots, owner, ring) != nobody
+  spec member = last(old slots, owner, ring)
+  claim is_in(old slots, member, owner, ring)
   claim only_moved(old slots, slots, member, ring.link, Place { owner, ring })
   claim are_linked(slots)
   claim never panics
 
-  // In a cycle, the front is just behind the back.
-  push_back(edit slots, owner, ring, member)
   head = first(slots, owner, ring)
-  slots[member].links[ring.link].rank =
+  back = last(slots, owner, ring)
+  slots[back].links[ring.link].rank =
     proof_only(Level { value: slots[head].links[ring.link].rank.value - 1 })
-  slots[owner].heads[ring.head] = member
+  slots[owner].heads[ring.head] = back
 }
 
 pub inline fn remove(edit slots: [Slot], owner: Index, ring: Ring, member: Index) {

@@ -1,5 +1,5 @@
 type Member = Index where 2 <= it <= 6
-type Step = push(Member) | remove(Member) | pop
+type Step = push(Member) | remove(Member) | pop | rotate
 
 test "a ring behaves like a list" (steps: List<Step>) {
   var slots = List.filled(7, Slot {}), model = List<Index>()
@@ -15,6 +15,10 @@ test "a ring behaves like a list" (steps: List<Step>) {
       :pop => {
         expect pop_front(edit slots, 1, :zombies) == model.first()
         if not model.is_empty() { _ = model.remove(0) }
+      }
+      :rotate => if model.pop() is some(member) {
+        model.insert(0, member)
+        rotate(edit slots, 1, :zombies)
       }
     }
 

@@ -42,7 +42,7 @@ pub fn Table.next_woken(edit self) -> Thread? {
     proof thread_change_keeps_rules(earlier, @entries.slots, number, @epoch)
     process = @owner_of(number)
     if @entries.slots[process].stop is :not_stopped { return @thread_at(number) }
-    @entries.enqueue(number, :held, process, :held)
+    @entries.enqueue(number, process, :held)
     proof {
       thread_change_keeps_rules(earlier, @entries.slots, number, @epoch)
       entries.ring_shrinks(earlier, @entries.slots, nobody, :woken, number)
@@ -96,8 +96,8 @@ inline fn block(
   awaited_group = if target is :group(group) { group.number } else { nobody }
   all.set_awaited(thread, awaited_group, hears_stops)
   match target {
-    :any_child | :group(_) => all.enqueue(thread, :awaiting_any, process, :any_waiters)
-    :child(child) => all.enqueue(thread, :awaiting_one, child.number, :exit_waiters)
+    :any_child | :group(_) => all.enqueue(thread, process, :any_waiters)
+    :child(child) => all.enqueue(thread, child.number, :exit_waiters)
   }
 }
 
@@ -166,7 +166,7 @@ inline fn wake_where(
   ring: Ring,
   is_answered: pure fn(Slot) -> Bool,
 ) {
-  proved require nobody < owner < all.slots.size and ring is :any_waiters | :exit_waiters | :held
+  proved require nobody < owner < all.slots.size and ring is :any_waiters | :exit_waiters
   spec before = (old all).slots
   claim all.slots.size == before.size and every i, slot in before {
     all.slots[i].is_like(woken_if(belongs(slot, owner, ring) and is_answered(slot), slot))
@@ -189,13 +189,17 @@ inline fn wake_where(
     decreases rings.way_left(before, thread, ring)
 
     next = all.after(owner, ring, thread)
-    if is_answered(all.slots[thread]) {
-      all.dequeue(thread, :running)
-      all.enqueue(thread, :woken, nobody, :woken)
-    }
-
+    if is_answered(all.slots[thread]) { put_in_line(edit all, thread) }
     thread = next
   }
+}
+
+// Moves a blocked thread to the back of the line.
+inline fn put_in_line(edit all: Entries, thread: Index) {
+  proved require thread < all.slots.size and all.slots[thread].activity is not :absent | :running
+
+  all.dequeue(thread, :running)
+  all.enqueue(thread, nobody, :woken)
 }
 
 // Puts a process's held threads back in line, in the same order. They go to the back, unless that's
@@ -212,11 +216,7 @@ inline fn requeue_held(edit all: Entries, process: Index) {
   claim terminates
 
   if all.first(process, :held) == nobody { return }
-  if not has_thread_in_line(all, process) {
-    wake_where(edit all, process, :held, _ => true)
-    return
-  }
-
+  goes_first = has_thread_in_line(all, process)
   while all.first(process, :held) != nobody {
     invariant all.slots.size == before.size and every i, slot in before {
       all.slots[i].is_like(slot)
@@ -226,9 +226,11 @@ inline fn requeue_held(edit all: Entries, process: Index) {
     decreases entries.ring_size(all.slots, process, :held)
 
     spec earlier = all.slots
-    thread = all.last(process, :held)
-    all.dequeue(thread, :running)
-    all.enqueue(thread, :woken, nobody, :woken, goes_first: true)
+
+    // At the front, each goes ahead of those that were moved before it, so the last is moved first.
+    thread = if goes_first { all.last(process, :held) } else { all.first(process, :held) }
+    put_in_line(edit all, thread)
+    if goes_first { all.rotate(nobody, :woken) }
     proof entries.ring_shrinks(earlier, all.slots, process, :held, thread)
   }
 }
