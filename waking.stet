@@ -134,6 +134,77 @@ inline fn announce(edit all: Entries, child: Index) {
   all.remember_told(parent, group, has_exited)
 }
 
+// Call this once a process has left one group for another. It wakes the waits that have no child
+// left in the old group, and then those to which it brings an unreported stop.
+inline fn announce_new_group(edit all: Entries, process: Index, left: Index) {
+  proved require nobody < process < all.slots.size and all.slots[process].group != left
+  proved require all.slots[process].parent < all.slots.size
+  proved require all.slots[process].parent != nobody or not has_news(all.slots[process], true)
+  spec before = (old all).slots
+  spec moved = before[process]
+  claim all.slots.size == before.size and every i, slot in before {
+    is_answered = is_deserted(before, process, moved.parent, left, slot)
+      or answers(moved, process, moved.parent, slot)
+    all.slots[i].is_like(woken_if(is_answered, slot))
+  }
+
+  claim all.free == (old all).free
+  claim never panics
+  claim terminates
+
+  parent = all.slots[process].parent
+  if parent != nobody { wake_if_deserted(edit all, parent, left) }
+
+  spec told = all.slots
+  prove told.size == before.size and every i, slot in before {
+    told[i].is_like(woken_if(is_deserted(before, process, parent, left, slot), slot))
+  }
+
+  announce(edit all, process)
+}
+
+// Call this once a process has been handed to another parent. It wakes the old parent's waits that
+// have no child left, and then the new parent's that it answers.
+inline fn announce_new_parent(edit all: Entries, process: Index, old_parent: Index) {
+  proved require nobody < process < all.slots.size and nobody < old_parent < all.slots.size
+  proved require nobody < all.slots[process].parent < all.slots.size
+    and all.slots[process].parent != old_parent
+  spec before = (old all).slots
+  spec moved = before[process]
+  claim all.slots.size == before.size and every i, slot in before {
+    is_answered = is_left_without(before, process, old_parent, slot)
+      or answers(moved, process, moved.parent, slot)
+    all.slots[i].is_like(woken_if(is_answered, slot))
+  }
+
+  claim all.free == (old all).free
+  claim never panics
+  claim terminates
+
+  // No thread is asleep in a wait that a zombie would answer, so none misses one that leaves.
+  Slot { kind, group, .. } = all.slots[process]
+  if kind is :living {
+    wake_where(edit all, process, :exit_waiters, _ => true)
+    spec named = all.slots
+    prove named.size == before.size and every i, slot in before {
+      named[i].is_like(woken_if(belongs(slot, process, :exit_waiters), slot))
+    }
+
+    if all.first(old_parent, :children) == nobody {
+      wake_where(edit all, old_parent, :any_waiters, _ => true)
+    } else {
+      wake_if_deserted(edit all, old_parent, group)
+    }
+  }
+
+  spec told = all.slots
+  prove told.size == before.size and every i, slot in before {
+    told[i].is_like(woken_if(is_left_without(before, process, old_parent, slot), slot))
+  }
+
+  announce(edit all, process)
+}
+
 // A parent's wait for a group is answered, by a refusal, once it has no living child left there.
 // Its children are only searched if there is such a wait.
 inline fn wake_if_deserted(edit all: Entries, parent: Index, group: Index) {
@@ -341,4 +412,34 @@ spec fn is_answered_by_orphan(
   any i, child in slots {
     belongs(child, from, ring) and answers(child, i, adopter, waiter)
   }
+}
+
+// Whether a thread of this parent waits for this group, where that has no living child but
+// `leaver`.
+spec fn is_deserted(
+  slots: [Slot],
+  leaver: Index,
+  parent: Index,
+  group: Index,
+  waiter: Slot,
+) -> Bool {
+  parent != nobody
+    and belongs(waiter, parent, :any_waiters)
+    and waiter.awaited_group == group
+    and every i, slot in slots {
+      i == leaver or not belongs(slot, parent, :children) or slot.group != group
+    }
+}
+
+// Whether a thread has nothing left to wait for, once `leaver` has gone from this parent to
+// another.
+spec fn is_left_without(slots: [Slot], leaver: Index, parent: Index, waiter: Slot) -> Bool {
+  require leaver < slots.size
+
+  Slot { kind, group, .. } = slots[leaver]
+  is_only_child = every i, slot in slots { i == leaver or not belongs(slot, parent, :children) }
+  kind is :living
+    and (belongs(waiter, leaver, :exit_waiters)
+      or (is_only_child and belongs(waiter, parent, :any_waiters))
+      or is_deserted(slots, leaver, parent, group, waiter))
 }

@@ -317,26 +317,13 @@ proof fn collecting_keeps_rules(before: [Slot], after: [Slot], zombie: Index, ep
   claim are_sound(after, epoch)
 }
 
-// Whether a thread waits for a process's group, in which its own process has no other living child.
-spec fn is_deserted(slots: [Slot], process: Index, waiter: Slot) -> Bool {
-  require process < slots.size
-
-  Slot { parent, group, .. } = slots[process]
-  parent != nobody
-    and belongs(waiter, parent, :any_waiters)
-    and waiter.awaited_group == group
-    and every i, slot in slots {
-      i == process or not belongs(slot, parent, :children) or slot.group != group
-    }
-}
-
 // What moving a process to another group does to each slot.
 spec fn is_regrouped(before: [Slot], after: [Slot], process: Index, group: Index) -> Bool {
   require process < before.size
 
   Slot { parent, group: left, .. } = before[process]
   after.size == before.size and every i, was in before {
-    is_answered = is_deserted(before, process, was)
+    is_answered = is_deserted(before, process, parent, left, was)
       or answers(Slot { ..before[process], group }, process, parent, was)
     now = woken_if(is_answered, was)
     after[i].is_like(
@@ -409,25 +396,13 @@ proof fn stop_change_keeps_rules(
   claim are_sound(after, epoch)
 }
 
-// Whether a thread has nothing left to wait for, once this process has gone to another parent.
-spec fn is_left_without(slots: [Slot], process: Index, waiter: Slot) -> Bool {
-  require process < slots.size
-
-  Slot { kind, parent, .. } = slots[process]
-  is_only_child = every i, slot in slots { i == process or not belongs(slot, parent, :children) }
-  kind is :living
-    and (belongs(waiter, process, :exit_waiters)
-      or (is_only_child and belongs(waiter, parent, :any_waiters))
-      or is_deserted(slots, process, waiter))
-}
-
 // What handing a process to a different parent does to each slot.
 spec fn is_reparented(before: [Slot], after: [Slot], process: Index, new_parent: Index) -> Bool {
   require process < before.size
 
   after.size == before.size and every i, was in before {
-    is_answered =
-      is_left_without(before, process, was) or answers(before[process], process, new_parent, was)
+    is_answered = is_left_without(before, process, before[process].parent, was)
+      or answers(before[process], process, new_parent, was)
     parent = if i == process { new_parent } else { was.parent }
     after[i].is_like(Slot { ..woken_if(is_answered, was), parent })
   }
