@@ -260,16 +260,17 @@ inline fn wake_where(
     decreases rings.way_left(before, thread, ring)
 
     next = all.after(owner, ring, thread)
-    if is_answered(all.slots[thread]) { put_in_line(edit all, thread) }
+    if is_answered(all.slots[thread]) { put_in_line(edit all, thread, owner, ring) }
     thread = next
   }
 }
 
-// Moves a blocked thread to the back of the line.
-inline fn put_in_line(edit all: Entries, thread: Index) {
-  proved require thread < all.slots.size and all.slots[thread].activity is not :absent | :running
+// Moves a thread from the ring that it's blocked in to the back of the line.
+inline fn put_in_line(edit all: Entries, thread: Index, owner: Index, ring: Ring) {
+  proved require nobody < owner < all.slots.size and ring is :any_waiters | :exit_waiters | :held
+  proved require thread < all.slots.size and belongs(all.slots[thread], owner, ring)
 
-  all.dequeue(thread, :running)
+  all.dequeue_from(thread, owner, ring)
   all.enqueue(thread, nobody, :woken)
 }
 
@@ -300,7 +301,7 @@ inline fn requeue_held(edit all: Entries, process: Index) {
 
     // At the front, each goes ahead of those that were moved before it, so the last is moved first.
     thread = if goes_first { all.last(process, :held) } else { all.first(process, :held) }
-    put_in_line(edit all, thread)
+    put_in_line(edit all, thread, process, :held)
     if goes_first { all.rotate(nobody, :woken) }
     proof entries.ring_shrinks(earlier, all.slots, process, :held, thread)
   }
