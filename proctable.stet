@@ -487,8 +487,27 @@ pub fn Table.threads(self, process: Process) -> List<Thread> {
   claim terminates
 
   if @state(process) is not :living { return [] }
-  numbers = [process.number] + @entries.members(process.number, :extra_threads)
-  numbers.filter_map(number => @find_thread(number))
+  var found = List<Thread>()
+  if @find_thread(process.number) is some(main) { found.push(main) }
+  spec slots = @entries.slots
+  var extra = @entries.first(process.number, :extra_threads)
+  while extra != nobody {
+    invariant extra == nobody
+      or (extra < slots.size and belongs(slots[extra], process.number, :extra_threads))
+    invariant every thread: Thread {
+      found.has(thread)
+        == (@process_of(thread) == process
+          and (thread.number == process.number
+            or slots[thread.number].is_ahead_of(slots, extra, :extra_threads)))
+    }
+
+    decreases rings.way_left(slots, extra, :extra_threads)
+
+    found.push(@thread_at(extra))
+    extra = @entries.after(process.number, :extra_threads, extra)
+  }
+
+  found
 }
 
 fn Table.processes_in(self, parent: Process, ring: Ring) -> List<Process> {
