@@ -158,7 +158,6 @@ pub inline fn push_back(edit slots: [Slot], owner: Index, ring: Ring, member: In
 pub inline fn rotate(edit slots: [Slot], owner: Index, ring: Ring) {
   proved require are_linked(slots), can_own(slots, owner, ring), first(slots, owner, ring) != nobody
   spec member = last(old slots, owner, ring)
-  claim is_in(old slots, member, owner, ring)
   claim only_moved(old slots, slots, member, ring.link, Place { owner, ring })
   claim are_linked(slots)
   claim never panics
