@@ -157,8 +157,7 @@ pub inline fn push_back(edit slots: [Slot], owner: Index, ring: Ring, member: In
 // Moves a ring's last member to its front. In a cycle, the front is just behind the back.
 pub inline fn rotate(edit slots: [Slot], owner: Index, ring: Ring) {
   proved require are_linked(slots), can_own(slots, owner, ring), first(slots, owner, ring) != nobody
-  spec member = last(old slots, owner, ring)
-  claim only_moved(old slots, slots, member, ring.link, Place { owner, ring })
+  claim only_moved(old slots, slots, last(old slots, owner, ring), ring.link, Place { owner, ring })
   claim are_linked(slots)
   claim never panics
 
@@ -167,6 +166,7 @@ pub inline fn rotate(edit slots: [Slot], owner: Index, ring: Ring) {
   slots[back].links[ring.link].rank =
     proof_only(Level { value: slots[head].links[ring.link].rank.value - 1 })
   slots[owner].heads[ring.head] = back
+  proof stay_linked_rotated(old slots, slots, owner, ring, back)
 }
 
 pub inline fn remove(edit slots: [Slot], owner: Index, ring: Ring, member: Index) {

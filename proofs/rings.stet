@@ -217,3 +217,32 @@ pub proof fn stay_linked(before: [Slot], after: [Slot]) {
 
   claim are_linked(after)
 }
+
+// Making a ring's last member its head, with a rank below the old head's, leaves every ring whole.
+proof fn stay_linked_rotated(before: [Slot], after: [Slot], owner: Index, ring: Ring, back: Index) {
+  require are_linked(before), is_in(before, back, owner, ring), after.size == before.size
+  require can_own(before, owner, ring)
+
+  spec head = before[owner].heads[ring.head]
+
+  require before[back].links[ring.link].next == head
+  require rank_of(after, back, ring) < rank_of(before, head, ring)
+  require every i in 0..before.size {
+    every link in 0..link_count {
+      was = before[i].links[link]
+      now = after[i].links[link]
+      now.place == was.place
+        and now.next == was.next
+        and now.previous == was.previous
+        and (now.rank == was.rank or (i == back and link == ring.link))
+    }
+  }
+
+  require every i in 0..before.size {
+    every at in 0..head_count {
+      after[i].heads[at] == if i == owner and at == ring.head { back } else { before[i].heads[at] }
+    }
+  }
+
+  claim are_linked(after)
+}
