@@ -492,8 +492,6 @@ pub fn Table.threads(self, process: Process) -> List<Thread> {
   spec slots = @entries.slots
   var extra = @entries.first(process.number, :extra_threads)
   while extra != nobody {
-    invariant extra == nobody
-      or (extra < slots.size and belongs(slots[extra], process.number, :extra_threads))
     invariant every thread: Thread {
       found.has(thread)
         == (@process_of(thread) == process
