@@ -1,7 +1,21 @@
 # proctable
-A fixed-size table of simulated processes and threads, for a kernel, an emulator or a sandbox. It handles creation, exit, waiting, the adoption of orphans and job control, and its handles stay safe when process numbers are reused.
+This Stet package is a fixed-size table of simulated processes and threads, for a kernel, an emulator or a sandbox. It keeps track of whose child is whose. You spawn processes, end them and wait for them. A process that has exited stays as a zombie until its parent collects its status, and its orphans go to the nearest ancestor that has volunteered to adopt them. The table also does job control, and an old handle never reaches a newer process with the same number.
 
-Add it to a program with `stet add DIR local/proctable`, where DIR is this folder.
+There are two tables. With the plain `Table`, you write the scheduler, and the table tells it which threads can go on. With `shared_table`, a wait blocks a real task.
+
+**How fast is it?** A whole life of a process, from its spawn to its collection, takes about 45 ns, and no wait scans the table. Some patterns take quadratic time, such as hearing of every stop in a large job, or having many threads wait for any child. With tens of thousands of processes, those take from seconds to a minute. [Speed](#speed) lists them.
+
+**What's proved?** For the plain table, it's proved that each status is kept until the current parent collects it, and is collected at most once. It's also proved that an exit gives its orphans to the right adopter, that an old handle never reaches a newer process, and that no thread sleeps through its answer. The order in which children and threads are served is only tested, and so is all of `shared_table`. [What's proved](#whats-proved) and [What's only tested](#whats-only-tested) have the fine points.
+
+## A first program
+In an empty folder, create a program and add this package to it. Replace DIR with the path of the folder that holds this README.md.
+
+```sh
+stet new . tool empty
+stet add DIR local/proctable
+```
+
+Put this in src/main.stet:
 
 ```stet
 import local/proctable { Table }
@@ -24,7 +38,14 @@ fn main() {
 }
 ```
 
-demo/main.stet is a longer example, with an adoption and a reused number. Build it with `stet build demo/main.stet -o tmp/demo`, and run tmp/demo.
+Then run it with `stet run`. It prints:
+
+```text
+blocked
+process 2 exited with 7
+```
+
+The other whole programs on this page run in the same way. demo/main.stet is a longer example, with an adoption and a reused number. To see it, run `stet run demo/main.stet` in this package's folder.
 
 ## Calls
 | Call | What it does |
@@ -44,6 +65,8 @@ demo/main.stet is a longer example, with an adoption and a reused number. Build 
 | `state`, `parent`, `children`, `zombies`, `threads`, `process_of`, `is_volunteer`, `is_blocked` | Look at a process or a thread. For an old handle they return none, false or an empty list. |
 
 A call that's refused fails with a `Refusal`, such as `:full` or `:no_such_child`. Keep handles and not numbers, since a number is reused at once. Use a handle only with the table that it came from. Another table can't tell it from one of its own, so there it may reach an unrelated process.
+
+**A restored copy of a table counts as another table.** Say that you save `copy table`, spawn X, put the copy back, and spawn Y. X's handle now equals Y's, so ending X ends Y. When you restore a saved state, drop every handle that you got after saving it.
 
 ## Job control
 Every process is in one group, so a shell can treat a pipeline as one job.
@@ -68,6 +91,8 @@ fn main() {
   table.end_group(job, 130)
 }
 ```
+
+This prints `process 3 stopped`, and then `process 4 stopped`. On a job of many thousands, that Ctrl-Z loop is slow (see [Speed](#speed)).
 
 | Call | What it does |
 |-|-|
@@ -95,7 +120,7 @@ To replace a supervisor, hand over its `zombies` as well as its `children`, whic
 The new parent can be any living process but the worker itself and its descendants. Those are refused with `:own_ancestor`, since the parents would form a cycle. So a debugger that attaches to its own parent has to be handed to another process first.
 
 ## Blocking a real task
-If each simulated thread is a task of yours, use `shared_table`, whose `wait` and `wait_with_stops` block the task. It has `hand_over`, the calls of job control and every look-up too. It needs `may use tasks` under the package's line in your package.stet. To share the table between cores, write `locked` in place of `shared`.
+If each simulated thread is a task of yours, use `shared_table`, whose `wait` and `wait_with_stops` block the task. It has `hand_over`, the calls of job control and every look-up too. To share the table between cores, write `locked` in place of `shared`.
 
 ```stet
 import local/proctable/shared_table { SharedTable }
@@ -117,6 +142,8 @@ fn main() {
 }
 ```
 
+Before you run this, add `may use tasks` to your package.stet, indented under the line that starts with `package local/proctable`. It then prints `the child exited with 7`.
+
 **A limit can lose a status.** A status leaves the table as soon as a wait takes it, and the table can't know whether the caller has used it. If a limit on processor time or memory, or a panic, ends the task just then, that status is gone with the task, even if its very next step would have recorded it. That goes for every kind of wait, and for the report of a stop too. A cancel or a deadline doesn't end a task, so the wait either returns its answer or takes none.
 
 When no status may be lost, collect in a task that's under no limit, such as one of `main`'s own, and not in a server's request or a limited `tasks.isolated` call. Record each status there. Put whatever may panic or needs a limit in a `tasks.isolated` call that comes afterward:
@@ -131,28 +158,36 @@ tasks.isolated(limits: limits, () => write_report(exit)) catch tasks.StopReport(
 ```
 
 ## Speed
+A whole life (spawn, block, exit, wake and collect) takes about 45 ns. Spawning 4 million children, and then ending and collecting them in random order, takes about 300 ns each. Stopping, continuing and ending a job of that size takes about 200 ns a member. Spawning as many workers, handing them over, and ending and collecting them takes about 100 ns each. test/full_size.stet measures these.
+
+### What's slow
+These patterns take quadratic time. Each time is for an n of 32,768.
+
+| Pattern | Time |
+|-|-|
+| Hearing of each stop in a job of n, as the Ctrl-Z loop above does | About 3 s. For a job of 131,072, it takes about a minute. |
+| Ending n children one at a time, while n threads of their parent keep waiting for any child | About 5 s. |
+| The same in `shared_table`, with n tasks that get to run after each exit | About a minute. If each task names its child, it takes about 0.04 s. |
+| Ending a chain of n processes from the bottom up, while another process keeps changing its offer to adopt | About 5 s. |
+| Ending a chain of n volunteers from the bottom up, if none of them collects its zombies | About 5 s. |
+| Ending a process whose orphans are stopped or zombies in n groups, while n threads of their adopter are waiting | About 10 s. |
+
+### What each call costs
 Without job control, spawning, waiting and collecting take constant time. An exit also takes a step for each of its threads, orphans and woken waiters. If it leaves orphans, it walks up to their adopter. That walk is remembered until any process with living children starts or stops being a volunteer, which includes a volunteer's exit. Handing such a process over may make the table forget too.
 
-So a series of exits can take quadratic time. Each of these takes about 5 s when n is 32,768:
-- Ending a chain of n processes from the bottom up, while another process keeps changing its offer to adopt.
-- Ending a chain of n volunteers from the bottom up, if none of them collects its zombies.
-- Ending n children one at a time, while n threads of their parent keep waiting for any child.
-
 Job control never scans the table:
-- A wait for a group, or for any child's stop, may take a step for each of the caller's children. So hearing of n stopped children, one wait at a time, takes quadratic time.
+- A wait for a group, or for any child's stop, may take a step for each of the caller's children.
 - A stop, a change of group or an exit may take a step for each of the parent's waiting threads, even those that it doesn't wake. If one waits for the group that was left, it may take a step for each sibling too.
 - A call on a group takes a step for each member, and looks at each parent's waiting threads once. Ending a group also does the rest of each member's exit.
-- Orphans that are stopped or zombies make an exit look at their adopter's waiting threads again, each time that the group changes from one orphan to the next. With 32,768 such groups and as many threads, that takes about 10 s. The same goes for the orphans of a group that's ended, if they're in other groups.
+- Orphans that are stopped or zombies make an exit look at their adopter's waiting threads again, each time that the group changes from one orphan to the next. The same goes for the orphans of a group that's ended, if they're in other groups.
 - `next_woken` takes a step for each thread that it holds, and so does continuing their process. That may also take a step for each of its threads, but no more than there are woken threads in line. In `shared_table`, continuing a stopped process takes a step for each of its threads, and sorts the tasks that it wakes.
 
 A hand-over may take a step for each waiting thread of the two parents. If one of the old parent's waits for the process's group, it may take a step for each sibling too. If the process has living children, it takes a step for each of the new parent's ancestors, to rule out a cycle.
 
-A whole life (spawn, block, exit, wake and collect) takes about 45 ns. Spawning 4 million children, and then ending and collecting them in random order, takes about 300 ns each. Stopping, continuing and ending a job of that size takes about 200 ns a member. Spawning as many workers, handing them over, and ending and collecting them takes about 100 ns each. test/full_size.stet measures these.
-
 ## What's proved
 These hold for a `Table` of any capacity, after any calls. They don't cover `shared_table`, or the order in which children and threads are served, which are only tested. The rules about old handles are for handles that came from the same table.
 
-The claims are in proctable.stet, groups.stet, stops.stet and hand_overs.stet, and those about a series of calls are in proved.stet.
+The claims are in proctable.stet, groups.stet, stops.stet, hand_overs.stet and waking.stet, and those about a series of calls are in proved.stet.
 
 **Collecting**
 - A wait of any kind collects only a zombie whose current parent is the caller. If it names a child or a group, it collects only that child or a member of that group. It's refused if the caller is stopped or has no such child, or if the thread that would block has ended or is already blocked. Otherwise it collects a child whenever one that it's waiting for is a zombie.
@@ -201,7 +236,7 @@ The claims are in proctable.stet, groups.stet, stops.stet and hand_overs.stet, a
 The proofs rest on four invariants. Each ring is one cycle (rings.stet), each entry is free or in just the rings that its fields name (entries.stet), the processes form a tree whose remembered adopters are right (adopters.stet), and each process is in a group whose number is in use (proofs/proctable.stet). Their lemmas are in proofs/. `stet check -v` still says that some loops may not end, since it leaves their `claim terminates` to `stet prove`.
 
 ## What's only tested
-A `Table` is compared with a slow, simple model, after every step of generated and long random runs (tests/). That's the only check on these:
+A `Table` is compared with a slow, simple model, after every step of generated and long random runs (tests/against_model.tests). That's the only check on these:
 - Order: which zombie or stop a wait takes, which woken thread comes next, that no continue changes that order among a process's threads, the order in which a call on a group reaches its members, and the order of the lists, which have no repeats.
 - Which process has the orphans once `end_group` has returned.
 - Which `Refusal` a refused call fails with.
@@ -209,4 +244,6 @@ A `Table` is compared with a slow, simple model, after every step of generated a
 
 That collecting, job control and hand-overs never scan the table is tested by running 4 million entries. Which free number a spawn takes is only tested by examples.
 
-Nothing is proved about `shared_table` itself. Its calls are compared with a `Table`'s in random runs, and its blocking is tested by simulating competing tasks and cores. In generated scenes (tests/shared/waiting_tasks.tests), waiting tasks are canceled, time out or are ended by a panic, in any order with the exits that they wait for. In others (tests/shared/job_tasks.tests), the waiting process and its children are stopped, continued, moved and ended, and the children are handed away and back. In a third kind (tests/shared/waking_order.tests), each process's tasks have to get the answers that its threads would in a `Table`, in the same order. Its index into the list of waiters, and its count of wakes, are checked at run time.
+Nothing is proved about `shared_table` itself. Its calls are compared with a `Table`'s in random runs (tests/shared/against_plain.tests), and its blocking is tested by simulating competing tasks and cores (tests/shared/races.tests). In generated scenes (tests/shared/waiting_tasks.tests), waiting tasks are canceled, time out or are ended by a panic, in any order with the exits that they wait for. In others (tests/shared/job_tasks.tests), the waiting process and its children are stopped, continued, moved and ended, and the children are handed away and back. In a third kind (tests/shared/waking_order.tests), each process's tasks have to get the answers that its threads would in a `Table`, in the same order. Its index into the list of waiters, and its count of wakes, are checked at run time.
+
+To check all of this yourself, run `stet prove --thorough` and then `stet test --thorough --scripts` in this package's folder. The examples of each feature are in the file that's named for it, in tests/ for the plain table and in tests/shared/ for the shared one. Those of collecting, handles and threads are in proctable.tests.
