@@ -167,7 +167,7 @@ These patterns take quadratic time. Each time is for an n of 32,768.
 |-|-|
 | Hearing of each stop in a job of n, as the Ctrl-Z loop above does | About 3 s. For a job of 131,072, it takes about a minute. |
 | Ending n children one at a time, while n threads of their parent keep waiting for any child | About 5 s. |
-| The same in `shared_table`, with n tasks that get to run after each exit | About a minute. If each task names its child, it takes about 0.04 s. |
+| The same in `shared_table`, with n tasks that get to run after each exit | About a minute. If each task names its child, it takes about a second or less. |
 | Ending a chain of n processes from the bottom up, while another process keeps changing its offer to adopt | About 5 s. |
 | Ending a chain of n volunteers from the bottom up, if none of them collects its zombies | About 5 s. |
 | Ending a process whose orphans are stopped or zombies in n groups, while n threads of their adopter are waiting | About 10 s. |
